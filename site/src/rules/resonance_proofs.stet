@@ -1,0 +1,103 @@
+// Why a longer tube sounds lower. None of this runs.
+part of resonance
+
+spec fn widened(phase: Int, pull: Pull) -> Int {
+  require phase >= 0
+  claim result >= 0 and result / quarter_turn == phase / quarter_turn
+
+  phase + shift(phase % half_turn, pull)
+}
+
+spec fn phase_after(bore: [Section], frequency: Int, count: Int) -> Int {
+  require frequency >= 0, 0 <= count <= bore.size
+  decreases count
+  claim result >= 0
+
+  if count == 0 { return 0 }
+  before = phase_after(bore, frequency, count - 1)
+  widened(before, pull_into(bore, count - 1)) + frequency * bore[count - 1].length / speed_of_sound
+}
+
+pub spec fn have_same_widths(a: [Section], b: [Section]) -> Bool {
+  a.size == b.size and every i in 0..a.size { a[i].width == b[i].width }
+}
+
+// Tubing that's added anywhere never raises a note.
+pub proof fn longer_is_never_higher(short: [Section], long: [Section], partial: Partial) {
+  require 0 < short.size <= most_sections, have_same_widths(short, long)
+  require every i in 0..short.size { short[i].length <= long[i].length }
+  claim resonance(long, partial) <= resonance(short, partial)
+
+  phases_keep_order(
+    short,
+    resonance(short, partial),
+    long,
+    resonance(long, partial) - 1,
+    short.size,
+  )
+}
+
+// A tube of up to 15 meters, with every section longer by a part in 5,000 or more, has every note
+// lower.
+pub proof fn stretched_is_lower(short: [Section], long: [Section], partial: Partial) {
+  require 0 < short.size <= most_sections, have_same_widths(short, long)
+  require short.sum(section => section.length) <= 1_500_000
+  require every i in 0..short.size { 5001 * short[i].length <= 5000 * long[i].length }
+  claim resonance(long, partial) < resonance(short, partial)
+
+  note = resonance(short, partial)
+  first_quarter_takes_time(short, note, short.size)
+  prove note > 5000
+  prove every i in 0..short.size { note * short[i].length <= (note - 1) * long[i].length }
+  phases_keep_order(short, note, long, resonance(long, partial) - 1, short.size)
+}
+
+// Widening only holds the phase back at first, so a horn's notes are no lower than a plain pipe's.
+proof fn first_quarter_takes_time(bore: [Section], frequency: Int, count: Int) {
+  require frequency >= 0, 0 <= count <= bore.size
+  claim min(phase_after(bore, frequency, count), quarter_turn) * speed_of_sound
+    <= frequency * bore[..count].sum(section => section.length)
+
+  if count > 0 { first_quarter_takes_time(bore, frequency, count - 1) }
+}
+
+proof fn quarters_are_kept(bore: [Section], frequency: Int, count: Int) {
+  require frequency >= 0, 1 <= count <= bore.size
+  claim phase_after(bore, frequency, count) / quarter_turn
+    >= frequency * bore[0].length / speed_of_sound / quarter_turn
+
+  if count > 1 { quarters_are_kept(bore, frequency, count - 1) }
+}
+
+proof fn arch_is_gentle(a: Int, b: Int, pull: Pull) {
+  require 0 <= a <= b < quarter_turn
+  claim a - b <= arch(b, pull) - arch(a, pull) <= b - a
+
+  slope = (quarter_turn - a - b) * pull
+  prove -quarter_turn * full_pull <= slope <= quarter_turn * full_pull
+  prove b * (quarter_turn - b) * pull - a * (quarter_turn - a) * pull == (b - a) * slope
+  prove (a - b) * quarter_turn * full_pull <= (b - a) * slope <= (b - a) * quarter_turn * full_pull
+}
+
+proof fn widening_keeps_order(a: Int, b: Int, pull: Pull) {
+  require 0 <= a <= b
+  claim widened(a, pull) <= widened(b, pull)
+
+  if a / quarter_turn == b / quarter_turn {
+    arch_is_gentle(a % quarter_turn, b % quarter_turn, pull)
+  }
+}
+
+// A wave that gains more phase in every section stays ahead.
+proof fn phases_keep_order(a: [Section], f: Int, b: [Section], g: Int, count: Int) {
+  require f >= 0, g >= 0, have_same_widths(a, b), 0 <= count <= a.size
+  claim if every i in 0..a.size { f * a[i].length <= g * b[i].length } {
+    phase_after(a, f, count) <= phase_after(b, g, count)
+  }
+
+  if count > 0 {
+    phases_keep_order(a, f, b, g, count - 1)
+    (behind, ahead) = (phase_after(a, f, count - 1), phase_after(b, g, count - 1))
+    if behind <= ahead { widening_keeps_order(behind, ahead, pull_into(a, count - 1)) }
+  }
+}
