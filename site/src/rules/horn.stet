@@ -1,0 +1,140 @@
+// A horn, with its valves and its slide, and the column of air that they make.
+part horn_proofs
+
+import ./flare { Flare, usual_flare, width_at }
+import ./pipe { Pipe, step_length }
+import ./point { Point }
+import ./resonance { Extent, Millihertz, Partial, Section, partial_count, resonance }
+import ./resonance { longer_is_never_higher, stretched_is_lower }
+import ./slide { Slide, find_slide, is_slide }
+
+// These count steps, so a tube is from 0.4 to 12 meters long.
+pub const shortest_tube = 80
+pub const longest_tube = 2400
+pub const shortest_detour = 16
+pub const longest_detour = 1000
+
+// Three valves have eight fingerings, which is as many as the chart has room for.
+pub const most_valves = 3
+
+// With a hundred sections, each is as many hundredths of a millimeter as the tube is millimeters.
+const section_count = 100
+
+// A detour leaves the tube at the start of step `at` and comes back to the same place. It bypasses
+// nothing, so all of its length is added.
+pub data Valve { at: Size, detour: Pipe }
+
+// Which valves are down, and how many millimeters the slide is out. Whatever a horn lacks is
+// ignored.
+pub data Fingering { valves: [Bool; most_valves] = [false; most_valves], slide: Size = 0 }
+
+pub type Horn {
+  pub readonly mouthpiece: Point,
+  pub readonly tube: Pipe,
+  pub readonly flare: Flare,
+  pub readonly valves: List<Valve>,
+  pub readonly slide: Slide?,
+}
+  claim shortest_tube <= @tube.steps() <= longest_tube
+  claim @valves.size <= most_valves
+  claim every valve in @valves {
+    valve.at < @tube.steps() and valve.detour.steps() <= longest_detour
+  }
+  claim if @slide is some(slide) { is_slide(@tube, slide) }
+
+// This is none if the tube is too short or too long.
+pub fn Horn.of(mouthpiece: Point, tube: Pipe, flare: Flare = usual_flare) -> Horn? {
+  if not (shortest_tube <= tube.steps() <= longest_tube) { return none }
+  Horn { mouthpiece, tube, flare, valves: [], slide: find_slide(tube) }
+}
+
+pub fn Horn.set_flare(edit self, flare: Flare) { @flare = flare }
+
+// The valves stay where they are. A tube that's shorter than this one, or too long, is ignored.
+pub fn Horn.lengthen_to(edit self, tube: Pipe) {
+  if not (@tube.steps() <= tube.steps() <= longest_tube) { return }
+  @slide = find_slide(tube)
+  @tube = tube
+}
+
+// The bell is too wide for a valve.
+pub fn Horn.bell_start(self) -> Int { @tube.steps() * 85 / 100 }
+
+// Returns false if there's no room for it, or its detour is too short or too long.
+pub fn Horn.add_valve(edit self, valve: Valve) -> Bool {
+  has_room = @valves.size < most_valves and valve.at < @bell_start()
+  if not (has_room and shortest_detour <= valve.detour.steps() <= longest_detour) { return false }
+  @valves.push(valve)
+  true
+}
+
+pub fn Horn.remove_valve(edit self, index: Size) {
+  if index < @valves.size { _ = @valves.remove(index) }
+}
+
+// How far out the slide really is, in millimeters.
+pub fn Horn.pull(self, fingering: Fingering) -> Int {
+  claim 0 <= result <= 250
+
+  min(fingering.slide, @slide?.travel() else 0)
+}
+
+fn Horn.section_at(self, step: Int) -> Int { step * section_count / @tube.steps() }
+
+fn section_width(flare: Flare, section: Int) -> Extent {
+  along = (F64(section) + 0.5) / F64(section_count)
+  (width_at(flare, along) * 100.0).round().to_int_clamped(1, 100_000)
+}
+
+// How many millimeters a valve adds to one section.
+fn Horn.detour_in(self, section: Int, valve: Int, fingering: Fingering) -> Int {
+  require 0 <= valve < most_valves
+  claim 0 <= result <= 5000
+
+  if valve >= @valves.size or not fingering.valves[valve] { return 0 }
+  if @section_at(@valves[valve].at) == section { @valves[valve].detour.length() } else { 0 }
+}
+
+// The slide adds the same length where each of its legs begins.
+fn Horn.slide_in(self, section: Int, fingering: Fingering) -> Int {
+  claim 0 <= result <= 500
+
+  slide = @slide else return 0
+  out = if @section_at(slide.start()) == section { @pull(fingering) } else { 0 }
+  back = if @section_at(slide.end() - 1) == section { @pull(fingering) } else { 0 }
+  out + back
+}
+
+fn Horn.section(self, index: Int, fingering: Fingering) -> Section {
+  added = @slide_in(index, fingering)
+    + @detour_in(index, 0, fingering)
+    + @detour_in(index, 1, fingering)
+    + @detour_in(index, 2, fingering)
+  Section { length: @tube.length() + 100 * added, width: section_width(@flare, index) }
+}
+
+// The air's way from the lips to the bell. Added tubing is as wide as the place where it's added.
+pub fn Horn.bore(self, fingering: Fingering) -> List<Section> {
+  claim result.size == section_count
+  claim every i in 0..section_count { result[i] == @section(i, fingering) }
+
+  List.filled_by(section_count, i => @section(i, fingering))
+}
+
+// In millimeters, measured along the bore that gives the notes.
+pub fn Horn.length(self, fingering: Fingering) -> Int {
+  @bore(fingering).sum(section => section.length) / 100
+}
+
+pub fn Horn.note(self, fingering: Fingering, partial: Partial) -> Millihertz {
+  resonance(@bore(fingering), partial)
+}
+
+// From the lowest up.
+pub fn Horn.notes(self, fingering: Fingering) -> List<Millihertz> {
+  claim result.size == partial_count
+  claim every i in 0..partial_count { result[i] == @note(fingering, i + 1) }
+
+  bore = @bore(fingering)
+  List.filled_by(partial_count, i => resonance(bore, i + 1))
+}

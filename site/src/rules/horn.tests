@@ -1,0 +1,71 @@
+import ./pitch { Pitch }
+
+fn horn_of(tube: Pipe, flare: Flare = usual_flare) -> Horn {
+  Horn.of(Point {}, tube, flare: flare) else panic("the tube is too short or too long")
+}
+
+fn ring(steps: Int) -> Pipe { Pipe(0).then(steps - 1, 360) }
+
+fn open_names(horn: Horn) -> Text {
+  horn.notes(Fingering {}).map(note => Pitch.of(note).name()).join(" ")
+}
+
+test "a horn of 2.53 meters plays a bugle's notes in C" {
+  expect open_names(horn_of(Pipe(0).then(505))).ends_with(" C3 G3 C4 E4 G4 B♭4 C5 D5 E5")
+}
+
+test "with no flare, it has only the odd harmonics of a plain pipe" {
+  expect horn_of(Pipe(0).then(199), flare: 0).notes(Fingering {})[..3] == [85_750, 257_250, 428_750]
+}
+
+test "a tube is from 0.4 to 12 meters long" {
+  expect Horn.of(Point {}, Pipe(0).then(78)) is none
+  expect Horn.of(Point {}, Pipe(0).then(2400)) is none
+  expect horn_of(Pipe(0).then(79)).length(Fingering {}) == 400
+  expect horn_of(Pipe(0).then(2399)).length(Fingering {}) == 12_000
+}
+
+test "a horn takes three valves, and none in its bell" {
+  var horn = horn_of(Pipe(0).then(199))
+  expect not horn.add_valve(Valve { at: 170, detour: ring(40) })
+  expect not horn.add_valve(Valve { at: 20, detour: Pipe(0).then(14) })
+  for at in [0, 50, 169] { expect horn.add_valve(Valve { at, detour: ring(20 + at) }) }
+  expect not horn.add_valve(Valve { at: 20, detour: ring(40) })
+  expect horn.length(Fingering { valves: [true, false, true] }) == 1000 + 100 + 945
+
+  horn.remove_valve(0)
+  expect horn.length(Fingering { valves: [true, false, true] }) == 1000 + 350
+}
+
+test "a slide adds twice its pull, as far as it goes" {
+  horn = horn_of(Pipe(0).then(49).then(20, 180).then(130))
+  expect horn.length(Fingering { slide: 70 }) == 1140
+  expect horn.length(Fingering { slide: 900 }) == 1500
+  expect horn_of(Pipe(0).then(199)).length(Fingering { slide: 70 }) == 1000
+}
+
+test "a lengthened horn keeps its valves, and may gain a slide" {
+  var horn = horn_of(Pipe(0).then(99))
+  expect horn.add_valve(Valve { at: 20, detour: ring(40) }) and horn.slide is none
+  horn.lengthen_to(horn.tube.then(20, 180).then(100))
+  expect horn.length(Fingering { valves: [true, false, false] }) == 1300 and horn.slide is not none
+}
+
+type TubeSteps = Int where shortest_tube <= it <= longest_tube
+type DetourSteps = Int where 19 <= it <= longest_detour
+type Percent = Int where 0 <= it < 84
+
+test "the notes rise from partial to partial, and a valve lowers each of them" (
+  steps: TubeSteps,
+  flare: Flare,
+  place: Percent,
+  detour: DetourSteps,
+) {
+  var horn = horn_of(Pipe(0).then(steps - 1), flare: flare)
+  expect horn.add_valve(Valve { at: steps * place / 100, detour: ring(detour) })
+  open = horn.notes(Fingering {})
+  pressed = horn.notes(Fingering { valves: [true, false, false] })
+  for i in 0..partial_count {
+    expect pressed[i] < open[i] and (i == 0 or open[i - 1] < open[i])
+  }
+}
