@@ -70,16 +70,17 @@ fn find_with_leg(tube: Pipe, leg: Int) -> Slide? {
   none
 }
 
-// For each run of `size` steps, the middle of its headings if it's straight.
+// For each run of `size` steps, its average heading if it's straight.
 fn straight_stretches(tube: Pipe, size: Int) -> List<Int?> {
   List.filled_by(max(0, tube.steps() - size + 1), start => {
-    var (least, most) = (tube.headings[start], tube.headings[start])
-    for heading in tube.headings[start..start + size] {
+    stretch = tube.headings[start..start + size]
+    var (least, most) = (stretch[0], stretch[0])
+    for heading in stretch {
       (least, most) = (min(least, heading), max(most, heading))
       if most - least > 2 * most_wobble { return none }
     }
 
-    some((least + most) / 2)
+    some((stretch.sum(it => Int(it)) + size / 2).floor_div(size))
   })
 }
 

@@ -8,7 +8,7 @@ fn hairpin(leg: Int, bend: Int, degrees: Int, heading: Heading = 0) -> Pipe {
 test "a hairpin is a slide, whichever way it points and turns" (heading: i16, is_clockwise: Bool) {
   swing = if is_clockwise { 180 } else { -180 }
   slide = find_slide(hairpin(50, 20, swing, heading)) else panic("there's no slide")
-  expect slide.travel() == 250 and slide.swing == swing and (slide.axis - heading).abs() <= 5
+  expect slide.travel() == 250 and slide.swing == swing and slide.axis == heading
 }
 
 test "a straight tube, a coil, a corner, a V and an S have no slide" {

@@ -1,0 +1,94 @@
+// The picture of a horn.
+import ../rules/horn { Fingering }
+import ../rules/layout { Layout, Station }
+import ../rules/point { Point }
+import ./tubing { Band, Piece, placement }
+
+pub view Instrument(layout: Layout, fingering: Fingering) {
+  live tube = tubing.tube_pieces(layout)
+
+  <Metals/>
+  for i, detour in layout.detours key i {
+    <g class="detour" class.down={fingering.valves[i]}>
+      <Tubing pieces={tubing.pieces(detour, :copper)}/>
+    </g>
+  }
+  if layout.brace() is some(ends) { <Brace from={ends.0} to={ends.1}/> }
+  <g class="tube"><Tubing pieces={@tube}/></g>
+  <Mouthpiece station={layout.mouthpiece()}/>
+  <Bell station={layout.bell()}/>
+  for i, detour in layout.detours key i {
+    <Casing station={detour[0]} number={i + 1} is_down={fingering.valves[i]}/>
+  }
+}
+
+pub view Tubing(pieces: List<Piece>) {
+  for i, piece in pieces key i {
+    <g class="metal-{piece.metal.name}">
+      for band in Band.all {
+        <path class="band-{band.name}" d={piece.bands[Int(band)]}/>
+      }
+      <path class="air" d={piece.middle}/>
+    </g>
+  }
+}
+
+view Metals() {
+  <defs>
+    <linearGradient id="plating" x2="0" y2="1">
+      <stop offset="0" stop-color="#8795a6"/>
+      <stop offset="0.3" stop-color="#fff"/>
+      <stop offset="0.7" stop-color="#7a8798"/>
+      <stop offset="1" stop-color="#c5cfda"/>
+    </linearGradient>
+    <radialGradient id="throat" cx="0.25" r="0.75">
+      <stop offset="0.1" stop-color="#241102"/>
+      <stop offset="0.6" stop-color="#9a6115"/>
+      <stop offset="1" stop-color="#f3c862"/>
+    </radialGradient>
+  </defs>
+}
+
+view Mouthpiece(station: Station) {
+  live shank = station.width / 2.0 + 0.5
+
+  <g class="mouthpiece" transform={placement(station)}>
+    <path d="M4 {-@shank}L-20 -4.5Q-27 -4.5 -30 -10T-40 -15V15Q-33 15 -30 10T-20 4.5L4 {@shank}Z"/>
+    <rect x="-46" y="-17" width="7" height="34" rx="3.5"/>
+  </g>
+}
+
+view Bell(station: Station) {
+  live radius = station.width / 2.0
+
+  <g class="bell" transform={placement(station)}>
+    <ellipse class="rim" rx={@radius * 0.27 + 1.0} ry={@radius + 2.0}/>
+    <ellipse class="throat" rx={@radius * 0.27 - 1.0} ry={@radius - 1.5}/>
+  </g>
+}
+
+view Brace(from: Point, to: Point) {
+  live middle = (from + to) / 2.0
+
+  <g class="brace">
+    <path d={tubing.path_through([from, to])}/>
+    <g transform={placement(Station { at: @middle, heading: (to - from).degrees(), width: 0.0 })}>
+      <circle r="13"/>
+      <path class="arrows" d="M-4.5 -3L0 -8L4.5 -3M-4.5 3L0 8L4.5 3"/>
+    </g>
+  </g>
+}
+
+view Casing(station: Station, number: Int, is_down: Bool) {
+  live radius = max(19.0, station.width / 2.0 + 5.0)
+
+  <g
+    class="casing valve-{number}"
+    class.down={is_down}
+    transform={placement(Station { ..station, heading: 0.0 })}
+  >
+    <circle class="case" r={@radius}/>
+    <circle class="cap" r={@radius - 5.5}/>
+    <text dy="0.35em">"{number}"</text>
+  </g>
+}
