@@ -12,13 +12,24 @@
   --font-heading: "Iowan Old Style", "Palatino Linotype", Palatino, Georgia, serif;
 }
 
-body { background: var(--night); color: var(--ink) }
+html, body { background: var(--night); color: var(--ink) }
 
 .valve-1 { --valve: #7fdcd0 }
 .valve-2 { --valve: #ffa3b8 }
 .valve-3 { --valve: #b9b0ff }
 
-h1 { color: var(--brass); font-size: 1.7rem; font-style: italic; white-space: nowrap }
+/* The picture is as large as the window allows, with the controls under it and the chart beside it. */
+main {
+  display: grid;
+  grid-template-columns: minmax(0, max(560px, (100dvh - 215px) * 1000 / 680)) clamp(340px, 29vw, 460px);
+  justify-content: center;
+  column-gap: 18px;
+  padding: 0 18px 14px;
+  overflow-x: clip;
+}
 
-.stage { position: relative; aspect-ratio: 1000 / 680; user-select: none; max-width: 1000px }
-.stage > svg { position: absolute; inset: 0; width: 100%; height: 100%; border-radius: 14px }
+.toasts { --toasts-inset: 70px auto auto 50%; translate: -50% }
+
+@media (max-width: 900px) {
+  main { grid-template-columns: minmax(0, 1fr); padding-inline: 10px }
+}

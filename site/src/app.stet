@@ -1,20 +1,19 @@
 // Draw a horn, and play it to a field of cattle.
-import ./rules/samples { Sample }
+import widgets/toasts
+import widgets/tooltips
+import ./rules/horn { Fingering }
 import ./state/workshop
 import ./views/stage { Stage }
+import ./views/toolbar { Toolbar }
 
 view Page() {
   <main class="dark">
-    <header>
-      <h1>"Draw a Horn"</h1>
-      <div class="samples" role="group" aria-label="Ready-made horns">
-        for sample in Sample.all {
-          <button class="ghost small" on.click={workshop.replace(sample.horn())}>
-            {sample.label}
-          </button>
-        }
-      </div>
-    </header>
-    <Stage/>
+    <Toolbar/>
+    <div class="workshop">
+      <Stage/>
+      <p class="length">"{workshop.horn.length(Fingering {}).with_commas()} mm"</p>
+    </div>
+    <toasts.ToastList/>
+    <tooltips.Tooltips/>
   </main>
 }

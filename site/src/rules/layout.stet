@@ -1,6 +1,6 @@
 // Where the parts of a horn are in the picture, with its slide pulled out some way.
 import ./flare { width_at }
-import ./horn { Horn, Valve }
+import ./horn { Horn }
 import ./pipe { Pipe, step_length }
 import ./point { Point }
 import ./slide { Slide }
@@ -15,7 +15,13 @@ const wall = 2.0
 pub data Station { at: Point, heading: F64, width: F64 }
 
 // `tube` has a station for each end of each step, and `detours` has such a list for each valve.
-pub data Layout { tube: List<Station>, detours: List<List<Station>>, slide: Slide?, pull: Point }
+pub data Layout {
+  tube: List<Station>,
+  detours: List<List<Station>>,
+  slide: Slide?,
+  pull: Point,
+  bell_start: Int,
+}
 
 pub fn Layout.of(horn: Horn, pulled_by: Int) -> Layout {
   steps = F64(horn.tube.steps())
@@ -30,10 +36,10 @@ pub fn Layout.of(horn: Horn, pulled_by: Int) -> Layout {
     stations(valve.detour, tube[valve.at].at, _ => width_at(horn.flare, F64(valve.at) / steps))
   })
 
-  Layout { tube, detours, slide: horn.slide, pull }
+  Layout { tube, detours, slide: horn.slide, pull, bell_start: horn.bell_start() }
 }
 
-pub fn stations(pipe: Pipe, start: Point, bore_at: fn(Int) -> F64) -> List<Station> {
+fn stations(pipe: Pipe, start: Point, bore_at: fn(Int) -> F64) -> List<Station> {
   points = pipe.points(start)
   List.filled_by(points.size, i => {
     width = bore_at(i) + 2.0 * wall
@@ -57,4 +63,31 @@ pub fn Layout.brace(self) -> (Point, Point)? {
   (from, to) = (@tube[slide.start() + slide.leg / 2].at, @tube[slide.end() - slide.leg / 2].at)
   across = F64(slide.axis + 90)
   (from, from + Point.toward(across) * (to - from).along(across))
+}
+
+// `tube` has the number of a station, and `valve` that of a valve, from 0.
+pub type Part = sky | mouthpiece | valve(Size) | slide | bell | tube(Size)
+
+// What's at a point, or within `reach` of it. Where tubing crosses, it's the run that's on top.
+pub fn Layout.part_at(self, point: Point, reach: F64) -> Part {
+  valves = List.filled_by(@detours.size, i => @detours[i][0].at.distance_to(point))
+  if valves.min() is some(nearest) and nearest <= 19.0 + reach {
+    return :valve(valves.find(nearest) else 0)
+  }
+
+  cup = @mouthpiece().at - Point.toward(@mouthpiece().heading) * 28.0
+  if cup.distance_to(point) <= 22.0 + reach { return :mouthpiece }
+  if @brace() is some(ends) and ((ends.0 + ends.1) / 2.0).distance_to(point) <= 13.0 + reach {
+    return :slide
+  }
+
+  station = @station_under(point, 0.0) else @station_under(point, reach) else return :sky
+  if station >= @bell_start { :bell } else { :tube(station) }
+}
+
+// The nearest station on the last run of tubing that covers a point.
+fn Layout.station_under(self, point: Point, reach: F64) -> Size? {
+  var i = try @tube.find_last_where(it => it.at.distance_to(point) <= it.width / 2.0 + reach)
+  while i > 0 and @tube[i - 1].at.distance_to(point) < @tube[i].at.distance_to(point) { i -= 1 }
+  i
 }

@@ -46,11 +46,4 @@ pub fn Pipe.points(self, start: Point) -> List<Point> {
   points
 }
 
-// How far the steps from `from` up to `to` go.
-pub fn Pipe.offset(self, from: Int, to: Int) -> Point {
-  var offset = Point {}
-  for heading in @headings[from..to] { offset += stride(heading) }
-  offset
-}
-
-pub fn Pipe.end(self, start: Point) -> Point { start + @offset(0, @steps()) }
+pub fn Pipe.end(self, start: Point) -> Point { @points(start)[@steps()] }

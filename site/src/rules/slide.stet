@@ -44,14 +44,15 @@ pub spec fn is_slide(tube: Pipe, slide: Slide) -> Bool {
 pub fn find_slide(tube: Pipe) -> Slide? {
   claim if result is some(slide) { is_slide(tube, slide) }
 
+  points = tube.points(Point {})
   for leg in leg_sizes {
-    if find_with_leg(tube, leg) is some(slide) { return slide }
+    if find_with_leg(tube, points, leg) is some(slide) { return slide }
   }
 
   none
 }
 
-fn find_with_leg(tube: Pipe, leg: Int) -> Slide? {
+fn find_with_leg(tube: Pipe, points: [Point], leg: Int) -> Slide? {
   require shortest_leg <= leg <= 50
   claim if result is some(slide) { is_slide(tube, slide) }
 
@@ -61,9 +62,10 @@ fn find_with_leg(tube: Pipe, leg: Int) -> Slide? {
       out = stretches[start] else continue
       back = stretches[start + leg + bend] else continue
       swing = if back > out { 180 } else { -180 }
+      if (back - out - swing).abs() > most_splay { continue }
       axis = (out + back - swing) / 2
       slide = Slide { bend_start: start + leg, bend_end: start + leg + bend, leg, axis, swing }
-      if fits(tube, slide) { return slide }
+      if are_side_by_side(points, slide) and fits(tube, slide) { return slide }
     }
   }
 
@@ -99,7 +101,6 @@ fn fits(tube: Pipe, slide: Slide) -> Bool {
       90 + most_bulge,
     )
     and are_parallel(tube, slide)
-    and are_side_by_side(tube, slide)
 }
 
 fn stays_within(tube: Pipe, from: Int, to: Int, heading: Int, degrees: Int) -> Bool {
@@ -130,9 +131,9 @@ fn is_opposite_over(tube: Pipe, slide: Slide, steps: Int) -> Bool {
 }
 
 // Whether the legs are abreast, with a gap between them at both ends.
-fn are_side_by_side(tube: Pipe, slide: Slide) -> Bool {
-  near = tube.offset(slide.bend_start, slide.bend_end)
-  far = tube.offset(slide.start(), slide.end())
+fn are_side_by_side(points: [Point], slide: Slide) -> Bool {
+  near = points[slide.bend_end] - points[slide.bend_start]
+  far = points[slide.end()] - points[slide.start()]
   across = F64(slide.axis + slide.swing / 2)
   near.along(F64(slide.axis)).abs() <= most_stagger
     and min(near.along(across), far.along(across)) >= narrowest_gap

@@ -1,7 +1,73 @@
 // The horn that's on the page, and the changes that are made to it.
+import extra/undo
+import widgets/toasts
+import ../rules/flare { Flare }
 import ../rules/horn { Horn }
+import ../rules/point { Point }
 import ../rules/samples { Sample }
+import ../rules/sketch { Sketch }
 
-pub var horn = Sample.curly.horn()
+var finished = Sample.curly.horn()
+var history = undo.History<Horn>.new(max_steps: 100)
 
-pub fn replace(next: Horn) { @horn = next }
+// These are changes that are still being made. They show at once, and are kept when they end.
+pub var sketch: Sketch? = none
+var trial_flare: Flare? = none
+
+pub live sketched = @sketch?.horn()
+pub live horn = @sketched else with_flare(@finished, @trial_flare)
+pub live can_undo = @history.can_undo()
+pub live can_redo = @history.can_redo()
+
+fn with_flare(take base: Horn, flare: Flare?) -> Horn {
+  var changed = base
+  changed.set_flare(flare else base.flare)
+  changed
+}
+
+pub fn keep(take next: Horn) {
+  drop_unfinished()
+  if next == @finished { return }
+  @history.record(@finished)
+  @finished = next
+}
+
+pub fn drop_unfinished() {
+  @sketch = none
+  @trial_flare = none
+}
+
+pub fn go_back() {
+  drop_unfinished()
+  @history.undo(edit @finished)
+}
+
+pub fn go_forward() {
+  drop_unfinished()
+  @history.redo(edit @finished)
+}
+
+pub fn try_flare(flare: Flare) { @trial_flare = flare }
+pub fn keep_flare(flare: Flare) { keep(with_flare(@finished, flare)) }
+
+pub fn remove_valve(index: Size) {
+  var next = @finished
+  next.remove_valve(index)
+  keep(next)
+}
+
+pub fn begin_sketch(take begun: Sketch) { @sketch = begun }
+
+pub fn follow(pen: Point) {
+  if edit @sketch is some(current) { current.follow(pen) }
+}
+
+pub fn finish_sketch() {
+  purpose = @sketch?.purpose else return
+  if @sketched is some(next) { return keep(next) }
+  drop_unfinished()
+  toasts.show(match purpose {
+    :new_horn => "Hold and draw a longer line. A horn needs 40 cm of tube."
+    else => "To add a valve, hold the tube and pull out a loop."
+  })
+}

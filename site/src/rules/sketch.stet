@@ -1,0 +1,64 @@
+// What a stroke does to a horn, which depends on where it starts.
+import ./bender { Bender }
+import ./horn { Horn, Valve, longest_tube }
+import ./layout { Layout, picture_height, picture_width }
+import ./point { Point }
+
+// This many steps leave room to close any detour before it's too long for a valve.
+const longest_detour_stroke = 600
+
+// Tubing keeps this far inside the picture.
+const margin = 28.0
+
+// For the bell, `offset` goes from the pen to the tube's end, so it can be pulled by any part.
+pub type Purpose = new_horn | detour(at: Size) | longer(offset: Point)
+
+pub type Sketch { pub readonly purpose: Purpose, base: Horn, start: Point, bender: Bender }
+
+pub fn Sketch.new_horn(base: Horn, pen: Point) -> Sketch {
+  inside = in_picture(pen)
+  start = Point { x: inside.x.round(), y: inside.y.round() }
+  Sketch { purpose: :new_horn, base, start, bender: Bender(start, longest_tube) }
+}
+
+pub fn Sketch.detour(base: Horn, layout: Layout, at: Size) -> Sketch {
+  start = layout.tube[at].at
+  Sketch { purpose: :detour(at), base, start, bender: Bender(start, longest_detour_stroke) }
+}
+
+pub fn Sketch.longer(base: Horn, pen: Point) -> Sketch {
+  offset = base.tube.end(base.mouthpiece) - pen
+  bender = Bender.continuing(base.tube, base.mouthpiece, longest_tube)
+  Sketch { purpose: :longer(offset), base, start: base.mouthpiece, bender }
+}
+
+pub fn Sketch.follow(edit self, pen: Point) {
+  offset = if @purpose is :longer(held_at) { held_at } else { Point {} }
+  @bender.follow(in_picture(pen + offset))
+}
+
+pub fn Sketch.is_out_of_brass(self) -> Bool { @bender.is_full() }
+
+// The horn that there'd be if the pen were lifted now, or none if the stroke is too short.
+pub fn Sketch.horn(self) -> Horn? {
+  var horn = @base
+  match @purpose {
+    :new_horn => return Horn.of(@start, try @bender.open_pipe(), flare: horn.flare)
+    :longer(_) => horn.lengthen_to(try @bender.open_pipe())
+    :detour(at) => if not horn.add_valve(Valve { at, detour: try @bender.closed_pipe() }) {
+      return none
+    }
+  }
+
+  horn
+}
+
+// The line of the tubing so far, to show until there's enough for a horn.
+pub fn Sketch.line(self) -> List<Point> { @bender.open_pipe()?.points(@start) else [] }
+
+fn in_picture(point: Point) -> Point {
+  Point {
+    x: point.x.clamp(margin, picture_width - margin),
+    y: point.y.clamp(margin, picture_height - margin),
+  }
+}
