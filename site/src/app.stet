@@ -1,17 +1,20 @@
 // Draw a horn, and play it to a field of cattle.
 import widgets/toasts
 import widgets/tooltips
-import ./rules/horn { Fingering }
+import ./state/keys
+import ./state/player
 import ./state/workshop
+import ./views/controls { Controls }
 import ./views/stage { Stage }
 import ./views/toolbar { Toolbar }
 
 view Page() {
-  <main class="dark">
+  <main class="dark" on.keydown={keys.press(event)} on.keyup={keys.release(event)}>
     <Toolbar/>
     <div class="workshop">
       <Stage/>
-      <p class="length">"{workshop.horn.length(Fingering {}).with_commas()} mm"</p>
+      <Controls/>
+      <p class="length">"{workshop.horn.length(player.fingering).with_commas()} mm"</p>
     </div>
     <toasts.ToastList/>
     <tooltips.Tooltips/>

@@ -4,6 +4,7 @@ import ../rules/horn { most_valves }
 import ../rules/layout { Layout, Part, picture_width }
 import ../rules/point { Point }
 import ../rules/sketch { Sketch }
+import ./player
 import ./workshop
 
 // How near a press has to be, in pixels.
@@ -11,12 +12,13 @@ const mouse_reach = 5.0
 const finger_reach = 10.0
 
 // Only one pointer works the picture at a time, so a second finger can't spoil a stroke.
-data Grip { pointer: Int, part: Part, from: Point }
+// `from` and `pull` are where the pointer and the slide were at the press.
+data Grip { pointer: Int, part: Part, from: Point, pull: Int }
 
 var grip: Grip? = none
 var hovered = Part.sky
 
-pub live layout = Layout.of(workshop.horn, 0)
+pub live layout = Layout.of(workshop.horn, player.pull)
 
 // The part that's held, or else the one that the pointer is over.
 pub live part = @grip?.part else @hovered
@@ -33,13 +35,14 @@ fn part_under(event: PointerEvent) -> Part {
 pub fn press(event: PointerEvent) {
   if event.button != 0 or @grip is not none { return }
   (pressed, from) = (part_under(event), point_of(event))
-  @grip = Grip { pointer: event.id, part: pressed, from }
+  @grip = Grip { pointer: event.id, part: pressed, from, pull: player.pull }
   match pressed {
     :sky => workshop.begin_sketch(Sketch.new_horn(workshop.horn, from))
     :bell => workshop.begin_sketch(Sketch.longer(workshop.horn, from))
     :tube(_) if workshop.horn.valves.size == most_valves =>
       toasts.show("A horn has room for three valves. Remove one to draw another.")
     :tube(at) => workshop.begin_sketch(Sketch.detour(workshop.horn, @layout, at))
+    :valve(valve) => player.toggle_valve(valve)
     else => {}
   }
 }
@@ -50,7 +53,17 @@ pub fn move(event: PointerEvent) {
     return
   }
 
-  if held.pointer == event.id { workshop.follow(point_of(event)) }
+  if held.pointer != event.id { return }
+  match held.part {
+    :slide => drag_slide(held, point_of(event))
+    else => workshop.follow(point_of(event))
+  }
+}
+
+fn drag_slide(held: Grip, to: Point) {
+  slide = workshop.horn.slide else return
+  moved = (to - held.from).along(F64(slide.axis)).round().to_int_clamped(-1000, 1000)
+  player.pull_slide(held.pull + moved)
 }
 
 pub fn release(event: PointerEvent) {

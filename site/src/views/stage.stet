@@ -1,7 +1,8 @@
 // The picture, with the horn in front of the pasture.
-import ../rules/horn { Fingering, most_valves }
+import ../rules/horn { most_valves }
 import ../rules/layout { Part, picture_height, picture_width }
 import ../state/hand
+import ../state/player
 import ../state/workshop
 import ./instrument { Instrument }
 import ./scenery { Scenery }
@@ -26,7 +27,7 @@ pub view Stage() {
       on.pointerleave={hand.leave()}
     >
       <g class="horn" class.faded={@is_starting_over}>
-        <Instrument layout={hand.layout} fingering={Fingering {}}/>
+        <Instrument layout={hand.layout} fingering={player.fingering}/>
       </g>
       if @is_starting_over { <FirstLine/> }
     </svg>
