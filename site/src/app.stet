@@ -2,9 +2,8 @@
 import widgets/toasts
 import widgets/tooltips
 import ./state/keys
-import ./state/player
-import ./state/workshop
 import ./views/controls { Controls }
+import ./views/panel { Panel }
 import ./views/stage { Stage }
 import ./views/toolbar { Toolbar }
 
@@ -14,8 +13,8 @@ view Page() {
     <div class="workshop">
       <Stage/>
       <Controls/>
-      <p class="length">"{workshop.horn.length(player.fingering).with_commas()} mm"</p>
     </div>
+    <Panel/>
     <toasts.ToastList/>
     <tooltips.Tooltips/>
   </main>

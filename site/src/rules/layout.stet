@@ -55,6 +55,7 @@ fn heading_around(pipe: Pipe, point: Int, width: F64) -> F64 {
 }
 
 pub fn Layout.mouthpiece(self) -> Station { @tube[0] }
+pub fn Layout.cup(self) -> Point { @tube[0].at - Point.toward(@tube[0].heading) * 28.0 }
 pub fn Layout.bell(self) -> Station { @tube[@tube.size - 1] }
 
 // The two ends of the bar that the slide is pulled by.
@@ -75,8 +76,7 @@ pub fn Layout.part_at(self, point: Point, reach: F64) -> Part {
     return :valve(valves.find(nearest) else 0)
   }
 
-  cup = @mouthpiece().at - Point.toward(@mouthpiece().heading) * 28.0
-  if cup.distance_to(point) <= 22.0 + reach { return :mouthpiece }
+  if @cup().distance_to(point) <= 22.0 + reach { return :mouthpiece }
   if @brace() is some(ends) and ((ends.0 + ends.1) / 2.0).distance_to(point) <= 13.0 + reach {
     return :slide
   }

@@ -3,13 +3,18 @@ import widgets/toasts
 import ../rules/horn { most_valves }
 import ../rules/layout { Layout, Part, picture_width }
 import ../rules/point { Point }
+import ../rules/resonance { partial_count }
 import ../rules/sketch { Sketch }
+import ./breath
 import ./player
 import ./workshop
 
 // How near a press has to be, in pixels.
 const mouse_reach = 5.0
 const finger_reach = 10.0
+
+// A drag from the mouthpiece blows one partial harder for each of this many millimeters.
+pub const breath_step = 36.0
 
 // Only one pointer works the picture at a time, so a second finger can't spoil a stroke.
 // `from` and `pull` are where the pointer and the slide were at the press.
@@ -43,7 +48,8 @@ pub fn press(event: PointerEvent) {
       toasts.show("A horn has room for three valves. Remove one to draw another.")
     :tube(at) => workshop.begin_sketch(Sketch.detour(workshop.horn, @layout, at))
     :valve(valve) => player.toggle_valve(valve)
-    else => {}
+    :mouthpiece => blow_from(from)
+    :slide => {}
   }
 }
 
@@ -55,9 +61,15 @@ pub fn move(event: PointerEvent) {
 
   if held.pointer != event.id { return }
   match held.part {
+    :mouthpiece => blow_from(point_of(event))
     :slide => drag_slide(held, point_of(event))
     else => workshop.follow(point_of(event))
   }
+}
+
+fn blow_from(point: Point) {
+  steps = @layout.cup().distance_to(point) / breath_step
+  breath.blow(:mouthpiece, 1 + steps.to_int_clamped(0, partial_count - 1))
 }
 
 fn drag_slide(held: Grip, to: Point) {
@@ -82,5 +94,6 @@ pub fn leave() { @hovered = :sky }
 pub fn let_go() {
   @grip = none
   @hovered = :sky
+  breath.rest(:mouthpiece)
   workshop.drop_unfinished()
 }

@@ -15,6 +15,7 @@ fn is_down(valve: Size) -> Bool {
 }
 
 pub fn toggle_valve(valve: Size) { @latched[valve] = not @latched[valve] }
+pub fn set_valves(valves: [Bool; most_valves]) { @latched = valves }
 pub fn key_valve(valve: Size, is_held: Bool) { @keyed[valve] = is_held }
 pub fn pull_slide(millimeters: Int) { @slide_out = max(0, millimeters) }
 

@@ -11,7 +11,16 @@
 .band-sheen { fill: var(--sheen) }
 .band-glint { fill: var(--glint) }
 
-.air { display: none }
+.air { display: none; fill: none; stroke: #fff; stroke-width: 5; stroke-linecap: round; stroke-dasharray: 0 26; opacity: 0.9 }
+.has-air .air { display: inline; animation: flow 160ms linear infinite }
+@keyframes flow { to { stroke-dashoffset: -26 } }
+
+.waves path { fill: none; stroke: #ffe9a6; stroke-width: 3; stroke-linecap: round; animation: spread 1s linear infinite }
+@keyframes spread { to { opacity: 0; transform: translateX(120px) scale(2.2) } }
+
+@media (prefers-reduced-motion: reduce) {
+  .has-air .air, .waves path { animation-play-state: paused }
+}
 
 .mouthpiece { fill: url(#plating); stroke: #232b36; stroke-width: 1.2 }
 .rim { fill: #ffe9a6; stroke: #5c360c; stroke-width: 1.2 }

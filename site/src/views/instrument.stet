@@ -2,21 +2,26 @@
 import ../rules/horn { Fingering }
 import ../rules/layout { Layout, Station }
 import ../rules/point { Point }
+import ../rules/resonance { Partial }
 import ./tubing { Band, Piece, placement }
 
-pub view Instrument(layout: Layout, fingering: Fingering) {
+// `partial` is the one that's being blown, if any.
+pub view Instrument(layout: Layout, fingering: Fingering, partial: Partial?) {
   live tube = tubing.tube_pieces(layout)
 
   <Metals/>
   for i, detour in layout.detours key i {
-    <g class="detour" class.down={fingering.valves[i]}>
+    <g class="detour" class.has-air={fingering.valves[i] and partial is not none}>
       <Tubing pieces={tubing.pieces(detour, :copper)}/>
     </g>
   }
   if layout.brace() is some(ends) { <Brace from={ends.0} to={ends.1}/> }
-  <g class="tube"><Tubing pieces={@tube}/></g>
+  <g class="tube" class.has-air={partial is not none}><Tubing pieces={@tube}/></g>
   <Mouthpiece station={layout.mouthpiece()}/>
   <Bell station={layout.bell()}/>
+  if partial is some(strength) {
+    <Waves station={layout.bell()} count={2 + strength / 2}/>
+  }
   for i, detour in layout.detours key i {
     <Casing station={detour[0]} number={i + 1} is_down={fingering.valves[i]}/>
   }
@@ -64,6 +69,20 @@ view Bell(station: Station) {
   <g class="bell" transform={placement(station)}>
     <ellipse class="rim" rx={@radius * 0.27 + 1.0} ry={@radius + 2.0}/>
     <ellipse class="throat" rx={@radius * 0.27 - 1.0} ry={@radius - 1.5}/>
+  </g>
+}
+
+// A higher note has more of them, closer together.
+view Waves(station: Station, count: Int) {
+  live reach = station.width / 3.0 + 12.0
+
+  <g class="waves" transform={placement(station)}>
+    for i in 0..count {
+      <path
+        d="M12 {-@reach}Q{12.0 + @reach * 0.6} 0 12 {@reach}"
+        style.animation-delay="{-1000 * i / count}ms"
+      />
+    }
   </g>
 }
 

@@ -10,3 +10,6 @@
 .first-line { fill: none; stroke: var(--brass); stroke-width: 11; stroke-linecap: round; stroke-linejoin: round }
 
 .hint { margin: 0; padding-block: 9px; color: var(--faint); text-align: center }
+
+.breath-ring { fill: none; stroke: #fff; opacity: 0.05; clip-path: view-box }
+.breath-ring.reached { stroke: var(--brass); opacity: 0.28 }

@@ -1,6 +1,8 @@
 // The picture, with the horn in front of the pasture.
 import ../rules/horn { most_valves }
 import ../rules/layout { Part, picture_height, picture_width }
+import ../rules/resonance { partial_count }
+import ../state/breath
 import ../state/hand
 import ../state/player
 import ../state/workshop
@@ -27,12 +29,29 @@ pub view Stage() {
       on.pointerleave={hand.leave()}
     >
       <g class="horn" class.faded={@is_starting_over}>
-        <Instrument layout={hand.layout} fingering={player.fingering}/>
+        <Instrument layout={hand.layout} fingering={player.fingering} partial={breath.partial}/>
       </g>
+      if breath.is_blowing(:mouthpiece) { <BreathRings/> }
       if @is_starting_over { <FirstLine/> }
     </svg>
   </div>
   <p class="hint">{hint()}</p>
+}
+
+// Each ring that the pointer crosses is the next note up.
+view BreathRings() {
+  live cup = hand.layout.cup()
+
+  for partial in 1..=partial_count {
+    <circle
+      class="breath-ring"
+      class.reached={breath.partial == partial}
+      cx={@cup.x}
+      cy={@cup.y}
+      r={(F64(partial) - 0.5) * hand.breath_step}
+      stroke-width={hand.breath_step - 2.0}
+    />
+  }
 }
 
 view FirstLine() {

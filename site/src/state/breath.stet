@@ -1,0 +1,53 @@
+// How hard the horn is being blown, and the note that comes out.
+import ../rules/chart { columns_of }
+import ../rules/resonance { Partial }
+import ./player
+import ./workshop
+
+pub type Source = chart | mouthpiece | key(Partial) | tune
+
+// Several sources can blow at once, and the latest is the one that's heard.
+var blowing: List<(Source, Partial)> = []
+
+pub live columns = columns_of(workshop.horn, player.pull)
+
+pub live column = @columns.first_where(it => it.valves == player.fingering.valves)
+  else panic("the chart has every fingering")
+
+pub live partial = @blowing.last()?.1
+pub live pitch = @partial.map(it => @column.pitches[it - 1])
+
+pub fn blow(source: Source, strength: Partial) {
+  rest(source)
+  @blowing.push((source, strength))
+}
+
+pub fn rest(source: Source) { @blowing.retain(it => it.0 != source) }
+pub fn is_blowing(source: Source) -> Bool { @blowing.any(it => it.0 == source) }
+pub fn rest_keys() { @blowing.retain(it => it.0 is not :key(_)) }
+
+pub fn rest_all() {
+  play_call.stop()
+  @blowing = []
+}
+
+// A herdsman's call, as partials and how many beats each lasts.
+const call: List<(Partial, Int)> = [
+  (3, 2), (4, 3), (5, 1), (6, 6), (5, 1), (6, 1), (8, 3), (6, 1), (5, 2), (3, 2), (4, 8),
+]
+
+pub action play_call() {
+  skip if running
+
+  for (strength, beats) in call {
+    blow(:tune, strength)
+    await sleep(190ms * beats - 40ms)
+    rest(:tune)
+    await sleep(40ms)
+  }
+}
+
+pub fn stop_call() {
+  play_call.stop()
+  rest(:tune)
+}
