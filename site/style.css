@@ -21,11 +21,15 @@ html, body { background: var(--night); color: var(--ink) }
 /* The picture is as large as the window allows, with the controls under it and the chart beside it. */
 main {
   display: grid;
-  grid-template-columns: minmax(0, max(560px, (100dvh - 215px) * 1000 / 680)) clamp(340px, 29vw, 460px);
+  grid-template-columns: minmax(0, max(560px, (100dvh - 200px) * 1000 / 680)) clamp(340px, 29vw, 460px);
   justify-content: center;
   column-gap: 18px;
   padding: 0 18px 14px;
-  overflow-x: clip;
+  overflow: clip;
+  min-height: 100dvh;
+  align-content: start;
+  background: var(--night);
+  color: var(--ink);
 }
 
 .toasts { --toasts-inset: 70px auto auto 50%; translate: -50% }

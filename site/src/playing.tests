@@ -129,3 +129,28 @@ test "the call plays by itself, and can be stopped" {
   wait(6s)
   expect tab.count(css(".playing")) == 0 and tab.is_visible("Play a call")
 }
+
+// The keyboard has 5 units for each semitone from C1, and the middle of the first is at 2.5.
+test "the keyboard has a dot at each note's pitch, and a needle at the one that's played" {
+  tab = open_tab("/")
+  expect tab.count(css(".keyboard .ready")) == 10 and tab.count(css(".keyboard .other")) == 10
+  draw_straight_horn(tab)
+  tab.type("Flare", "0")
+
+  // The lowest note is 45 cents under A2, which is 21 semitones above C1.
+  expect tab.attribute(css(".ready:first-of-type"), "cx") == "105.3"
+  tab.key_down("q")
+  expect tab.attribute(css(".needle"), "x") == "103.3"
+}
+
+test "the unrolled horn grows by a valve's loop, where the valve is" {
+  tab = open_tab("/")
+  tab.click("Trumpet")
+  before = tab.bounding_box(css("figure .own"))
+  tab.click("Valve 3")
+  (after, added) = (tab.bounding_box(css("figure .own")), tab.bounding_box(css("figure .added")))
+  per_millimeter = before.width / 2255.0
+  expect (after.width / per_millimeter).is_near(2735.0, 5.0)
+  expect (added.width / per_millimeter).is_near(480.0, 20.0)
+  expect ((added.x - after.x) / per_millimeter).is_near(1100.0, 25.0)
+}

@@ -20,10 +20,10 @@ pub fn Sample.horn(self) -> Horn {
 }
 
 fn curly() -> Horn {
-  curl = Pipe(-6).then(22, 6).then(104, -360).then(36, 4)
+  curl = Pipe(-6).then(22, 6).then(116, -360).then(28, 4)
   hairpin = curl.then(16, -94).then(28).then(21, 180).then(28)
-  tube = hairpin.then(30, -90).then(66, -130).then(70, -170).then(42, -70).then(42, -28)
-  with_valves(Point { x: 90.0, y: 345.0 }, tube, [Valve { at: 152, detour: crook(90, 20) }])
+  tube = hairpin.then(30, -90).then(12).then(58, -130).then(62, -170).then(42, -70).then(42, -28)
+  with_valves(Point { x: 90.0, y: 345.0 }, tube, [Valve { at: 158, detour: crook(90, 20) }])
 }
 
 fn hunting_horn() -> Horn {

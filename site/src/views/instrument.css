@@ -15,11 +15,11 @@
 .has-air .air { display: inline; animation: flow 160ms linear infinite }
 @keyframes flow { to { stroke-dashoffset: -26 } }
 
-.waves path { fill: none; stroke: #ffe9a6; stroke-width: 3; stroke-linecap: round; animation: spread 1s linear infinite }
+.waves path { pointer-events: none; fill: none; stroke: #ffe9a6; stroke-width: 3; stroke-linecap: round; animation: spread 1s linear infinite }
 @keyframes spread { to { opacity: 0; transform: translateX(120px) scale(2.2) } }
 
 @media (prefers-reduced-motion: reduce) {
-  .has-air .air, .waves path { animation-play-state: paused }
+  .has-air .air, .waves path { pointer-events: none; animation-play-state: paused }
 }
 
 .mouthpiece { fill: url(#plating); stroke: #232b36; stroke-width: 1.2 }

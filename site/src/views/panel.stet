@@ -2,6 +2,8 @@
 import icons { Icon }
 import ../state/breath
 import ./chart { Chart }
+import ./keyboard { Keyboard }
+import ./unrolled { Unrolled }
 
 pub view Panel() {
   <section class="panel" aria-label="The horn's notes">
@@ -15,7 +17,8 @@ pub view Panel() {
       <CallButton/>
     </div>
     <Chart/>
-    <p class="length">"{breath.column.length.with_commas()} mm"</p>
+    <Keyboard/>
+    <Unrolled/>
   </section>
 }
 

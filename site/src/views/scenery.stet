@@ -23,7 +23,7 @@ pub view Scenery() {
     </defs>
     <rect width="1000" height="470" fill="url(#sky)"/>
     <path class="stars" d={scattered(1, 70, 0.0, 260.0, "h0")}/>
-    <path class="moon" d="M912 44a27 27 0 1 0 30 36a22 22 0 0 1 -30 -36Z"/>
+    <path class="moon" d="M112 40a27 27 0 1 0 30 36a22 22 0 0 1 -30 -36Z"/>
     <Mountains/>
     <path class="hill" d="M0 462Q130 430 300 462T620 458T1000 446V520H0Z"/>
     for i, tree in trees key i {

@@ -11,5 +11,5 @@
 
 .hint { margin: 0; padding-block: 9px; color: var(--faint); text-align: center }
 
-.breath-ring { fill: none; stroke: #fff; opacity: 0.05; clip-path: view-box }
+.breath-ring { fill: none; stroke: #fff; opacity: 0.05; pointer-events: none }
 .breath-ring.reached { stroke: var(--brass); opacity: 0.28 }
