@@ -32,8 +32,11 @@ main {
   color: var(--ink);
 }
 
+.panel { grid-area: 2 / 2 / 5 }
+
 .toasts { --toasts-inset: 70px auto auto 50%; translate: -50% }
 
 @media (max-width: 900px) {
   main { grid-template-columns: minmax(0, 1fr); padding-inline: 10px }
+  .panel { grid-area: auto; margin-bottom: 10px }
 }

@@ -2,19 +2,27 @@
 import widgets/toasts
 import widgets/tooltips
 import ./state/keys
+import ./state/speaker
 import ./views/controls { Controls }
 import ./views/panel { Panel }
 import ./views/stage { Stage }
 import ./views/toolbar { Toolbar }
 
 view Page() {
-  <main class="dark" on.keydown={keys.press(event)} on.keyup={keys.release(event)}>
+  <main
+    class="dark"
+    on.pointerdown={if not event.touch { speaker.wake() }}
+    on.pointerup={speaker.wake()}
+    on.keydown={
+      speaker.wake()
+      keys.press(event)
+    }
+    on.keyup={keys.release(event)}
+  >
     <Toolbar/>
-    <div class="workshop">
-      <Stage/>
-      <Controls/>
-    </div>
+    <Stage/>
     <Panel/>
+    <Controls/>
     <toasts.ToastList/>
     <tooltips.Tooltips/>
   </main>

@@ -37,8 +37,8 @@ pub fn Bender.follow(edit self, to: Point) {
 }
 
 // The pipe, run on to where the pen is now.
-pub fn Bender.open_pipe(take self) -> Pipe? {
-  var bender = self
+pub fn Bender.open_pipe(self) -> Pipe? {
+  var bender = copy self
   if bender.pipe is none { return none }
   while not bender.is_full() and bender.is_heading_for(bender.pen) {
     bender.step(bender.turn_toward(bender.pen))
@@ -48,8 +48,8 @@ pub fn Bender.open_pipe(take self) -> Pipe? {
 }
 
 // The pipe, brought back round to where it began. This may take it past `most_steps`.
-pub fn Bender.closed_pipe(take self) -> Pipe? {
-  var bender = self
+pub fn Bender.closed_pipe(self) -> Pipe? {
+  var bender = copy self
   if bender.pipe is none { return none }
   bender.most_steps = Int.max_value()
   bender.follow(bender.start)

@@ -1,6 +1,7 @@
 // What the horn can play, and what it's playing.
 import icons { Icon }
 import ../state/breath
+import ../state/speaker
 import ./chart { Chart }
 import ./keyboard { Keyboard }
 import ./unrolled { Unrolled }
@@ -27,7 +28,10 @@ view CallButton() {
 
   <button
     class="primary"
-    on.click={if @is_calling { breath.stop_call() } else { breath.play_call() }}
+    on.click={
+      speaker.wake()
+      if @is_calling { breath.stop_call() } else { breath.play_call() }
+    }
   >
     if @is_calling {
       <Icon name={icons.square}/>"Stop"

@@ -1,0 +1,94 @@
+#!/usr/bin/env node
+// Plays the built page in Chromium, and listens to what reaches the speakers. No page test can hear.
+import { spawn, spawnSync } from "node:child_process";
+import fs from "node:fs";
+import http from "node:http";
+import os from "node:os";
+import path from "node:path";
+import { setTimeout as sleep } from "node:timers/promises";
+
+const browserPath = [process.env.CHROME_PATH, "chromium", "google-chrome"]
+  .find((name) => name && spawnSync(name, ["--version"]).status === 0);
+if (!browserPath) {
+  fs.writeFileSync(process.env.SKIP_FILE, "Chromium wasn't found.");
+  process.exit(0);
+}
+
+const server = http.createServer((request, response) => {
+  const name = request.url === "/" ? "index.html" : path.normalize(request.url);
+  fs.readFile(path.join(process.env.SITE, name), (error, contents) => {
+    const type = name.endsWith(".html") ? "text/html" : "text/javascript";
+    response.writeHead(error ? 404 : 200, { "content-type": type }).end(contents);
+  });
+}).listen(0, "127.0.0.1");
+
+const profile = fs.mkdtempSync(path.join(os.tmpdir(), "horn-"));
+const browser = spawn(
+  browserPath,
+  ["--headless", "--no-sandbox", "--mute-audio", "--remote-debugging-pipe", `--user-data-dir=${profile}`],
+  { stdio: ["ignore", "ignore", "ignore", "pipe", "pipe"], timeout: 120_000 },
+);
+
+// The DevTools protocol is JSON, with a zero byte after each message.
+const waiting = new Map();
+let unread = "", nextId = 1, sessionId;
+browser.stdio[4].on("data", (bytes) => {
+  const messages = (unread + bytes).split("\0");
+  unread = messages.pop();
+  for (const { id, result } of messages.map((text) => JSON.parse(text))) waiting.get(id)?.(result);
+});
+
+function send(method, params = {}) {
+  browser.stdio[3].write(JSON.stringify({ id: nextId, method, params, sessionId }) + "\0");
+  return new Promise((resolve) => waiting.set(nextId++, resolve));
+}
+
+// This runs in the page. `heard` gives the lowest strong frequency, or 0 for silence.
+function tapTheSpeakers() {
+  const connect = AudioNode.prototype.connect;
+  AudioNode.prototype.connect = function (target) {
+    const ear = connect.call(this, new AnalyserNode(this.context, { fftSize: 16384, smoothingTimeConstant: 0 }));
+    window.heard = () => {
+      const levels = new Float32Array(ear.frequencyBinCount);
+      ear.getFloatFrequencyData(levels);
+      const peak = levels.findIndex((level, i) => level > -50 && level > levels[i + 1]);
+      return Math.max(0, peak) * this.context.sampleRate / ear.fftSize;
+    };
+    return connect.call(this, target);
+  };
+}
+
+async function waitFor(expression) {
+  for (let tries = 0; tries < 300; tries++) {
+    if ((await send("Runtime.evaluate", { expression }))?.result.value === true) return;
+    await sleep(100);
+  }
+  throw new Error(`This never came true: ${expression}`);
+}
+
+const hear = (hertz) => waitFor(`Math.abs(heard() - ${hertz}) < 3`);
+const key = (type, code) => send("Input.dispatchKeyEvent", { type, code, key: code.at(-1).toLowerCase() });
+
+try {
+  const { targetId } = await send("Target.createTarget", { url: "about:blank" });
+  ({ sessionId } = await send("Target.attachToTarget", { targetId, flatten: true }));
+  await send("Page.enable");
+  await send("Page.addScriptToEvaluateOnNewDocument", { source: `(${tapTheSpeakers})()` });
+  await send("Page.navigate", { url: `http://127.0.0.1:${server.address().port}/` });
+  await waitFor(`document.querySelector(".pad") !== null`);
+
+  // The first horn's seventh note is 457 Hz, and its fourth is 261 Hz, or 231 with the valve down.
+  await key("keyDown", "KeyU");
+  await hear(457);
+  await key("keyUp", "KeyU");
+  await hear(0);
+  await key("keyDown", "Digit1");
+  await key("keyDown", "KeyR");
+  await hear(231);
+  await key("keyUp", "Digit1");
+  await hear(261);
+} finally {
+  browser.on("exit", () => fs.rm(profile, { recursive: true, force: true, maxRetries: 5 }, () => {}));
+  browser.kill();
+  server.close();
+}
