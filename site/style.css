@@ -18,6 +18,15 @@ html, body { background: var(--night); color: var(--ink) }
 .valve-2 { --valve: #ffa3b8 }
 .valve-3 { --valve: #b9b0ff }
 
+/* A cow's color is on her collar, her wish and the notes that would call her. */
+.cow-clover { --cow: #ff8a80 }
+.cow-daisy { --cow: #ffb35c }
+.cow-elsie { --cow: #fbe96b }
+.cow-fern { --cow: #a5ec8a }
+.cow-greta { --cow: #7fdcf5 }
+.cow-annie { --cow: #a9b4ff }
+.cow-bella { --cow: #f0a6f5 }
+
 /* The picture is as large as the window allows, with the controls under it and the chart beside it. */
 main {
   display: grid;

@@ -29,7 +29,7 @@
   gap: 6px;
   min-height: 0;
   margin: 0;
-  padding-inline: 10px;
+  padding-inline: 6px 10px;
   border-radius: 7px;
   background: #1f2845;
   font-variant-numeric: tabular-nums;
@@ -42,6 +42,9 @@
 .note small { color: var(--faint); font-size: 0.72rem }
 .hertz { margin-inline-start: auto }
 
+.note-name { min-width: 40px; padding-block: 3px; border-radius: 12px; text-align: center }
+.calls { background: var(--cow); color: var(--night) }
+
 @media (hover: hover) {
   .column .note:hover { background: #3a4777 }
 }
@@ -51,6 +54,7 @@
 
 .is-crowded .note { flex-direction: column; justify-content: center; gap: 0; padding: 0; font-size: 0.8rem }
 .is-crowded .note small { font-size: 0.62rem }
+.is-crowded .note-name { min-width: 78%; padding-block: 1px }
 .is-crowded .hertz { display: none }
 
 @media (pointer: coarse) {

@@ -4,6 +4,7 @@ import ../rules/pitch { Pitch }
 import ../rules/resonance { partial_count }
 import ../state/breath
 import ../state/keys
+import ../state/pasture
 import ../state/player
 
 // The pointer that's blowing, and the column that it's over.
@@ -86,7 +87,11 @@ view Notes(column: Column) {
 
 view Note(pitch: Pitch, is_sounding: Bool) {
   <li class="note" class.sounding={is_sounding}>
-    <b class="note-name">{pitch.name()}</b>
+    if pasture.waiting_for(pitch) is some(cow) {
+      <b class="note-name calls cow-{cow.name}">{pitch.name()}</b>
+    } else {
+      <b class="note-name">{pitch.name()}</b>
+    }
     <small class="cents">"{if pitch.cents < 0 { "−" } else { "+" }}{pitch.cents.abs()}¢"</small>
     <small class="hertz">"{pitch.hertz.to_fixed(0)} Hz"</small>
   </li>

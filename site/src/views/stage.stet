@@ -6,6 +6,7 @@ import ../state/breath
 import ../state/hand
 import ../state/player
 import ../state/workshop
+import ./cattle { Cattle, Tally }
 import ./instrument { Instrument }
 import ./scenery { Scenery }
 import ./tubing
@@ -16,6 +17,7 @@ live is_starting_over = workshop.sketch?.purpose == :new_horn and workshop.sketc
 pub view Stage() {
   <div class="stage">
     <Scenery/>
+    <Cattle/>
     <svg
       class="easel"
       class.is-over-handle={hand.part is :mouthpiece | :valve(_) | :slide | :bell}
@@ -34,6 +36,7 @@ pub view Stage() {
       if breath.is_blowing(:mouthpiece) { <BreathRings/> }
       if @is_starting_over { <FirstLine/> }
     </svg>
+    <Tally/>
   </div>
   <p class="hint">{hint()}</p>
 }
