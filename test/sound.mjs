@@ -54,6 +54,8 @@ function tapTheSpeakers() {
       const peak = levels.findIndex((level, i) => level > -50 && level > levels[i + 1]);
       return Math.max(0, peak) * this.context.sampleRate / ear.fftSize;
     };
+    window.lowestEver = Infinity;
+    setInterval(() => lowestEver = Math.min(lowestEver, heard() || Infinity), 50);
     return connect.call(this, target);
   };
 }
@@ -87,6 +89,12 @@ try {
   await hear(231);
   await key("keyUp", "Digit1");
   await hear(261);
+
+  // That's Clover's note, so she trots home and moos, an octave below it.
+  await waitFor(`document.querySelector(".is-trotting") !== null`);
+  await send("Runtime.evaluate", { expression: "lowestEver = Infinity" });
+  await key("keyUp", "KeyR");
+  await waitFor(`90 < lowestEver && lowestEver < 140`);
 } finally {
   browser.on("exit", () => fs.rm(profile, { recursive: true, force: true, maxRetries: 5 }, () => {}));
   browser.kill();

@@ -119,6 +119,7 @@ test "one finger blows while another presses a valve, and an interruption stops 
 
 test "the call plays by itself, and can be stopped" {
   tab = open_tab("/")
+  tab.set_frame_rate(10)
   tab.click("Play a call")
   expect text_of(tab, ".playing") == "G3"
   wait(500ms)

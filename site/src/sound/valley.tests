@@ -59,3 +59,15 @@ test "no note of any horn is near clipping" {
     }
   }
 }
+
+test "a cow's bell and her moo are at her note, and end by themselves" {
+  for (cue, hertz) in [(Cue.cowbell(9), 880.0), (Cue.moo(9), 220.0)] {
+    var valley = Valley(rate)
+    valley.answer(cue)
+    samples = listen(edit valley, 0.8)
+    expect amount_of(hertz, samples) > 3.0 * amount_of(hertz * 1.06, samples)
+      and 0.05 < peak(samples) < 0.6
+    _ = listen(edit valley, 4.0)
+    expect valley.answers.is_empty() and peak(listen(edit valley, 0.1)) < 0.001
+  }
+}

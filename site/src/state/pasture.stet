@@ -2,6 +2,7 @@
 import ../rules/herd { Cow, Milliseconds, Name }
 import ../rules/pitch { Pitch }
 import ./breath
+import ./speaker
 
 pub var cows: List<Cow> = Name.all.map(name => Cow(name))
 
@@ -34,5 +35,11 @@ task wander {
 
 fn advance(milliseconds: Milliseconds) {
   heard = breath.pitch?.degree()
-  for edit cow in @cows { cow.advance(milliseconds, heard) }
+  for i in 0..@cows.size {
+    before = @cows[i].doing()
+    @cows[i].advance(milliseconds, heard)
+    after = @cows[i].doing()
+    if after != before and after == :trotting { speaker.cue(:cowbell(@cows[i].name.degree)) }
+    if after != before and after == :home { speaker.cue(:moo(@cows[i].name.degree)) }
+  }
 }

@@ -4,6 +4,7 @@ import sound
 import widgets/toasts
 import ../rules/resonance { partial_count }
 import ../sound/brass { Tone }
+import ../sound/cattle { Cue }
 import ../sound/valley { Valley }
 import ./breath
 import ./workshop
@@ -11,6 +12,11 @@ import ./workshop
 // A browser allows sound only after a click, a key press or the end of a touch, so this is made at
 // the first of those.
 var audio: AudioContext? = none
+
+// The cattle's answers that haven't been sent yet.
+var cues: List<Cue> = []
+
+pub fn cue(answer: Cue) { @cues.push(answer) }
 
 live tone = tone_of_horn()
 
@@ -52,8 +58,12 @@ task play {
 
   node.connect(context.destination)
   loop {
-    sent = @tone
-    await valley.run((edit it) => it.blow(sent))
-    await until @tone != sent
+    (sent, answers) = (@tone, replace(edit @cues, []))
+    await valley.run((edit it) => {
+      it.blow(sent)
+      for answer in answers { it.answer(answer) }
+    })
+
+    await until @tone != sent or not @cues.is_empty()
   }
 }
