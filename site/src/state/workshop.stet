@@ -6,8 +6,9 @@ import ../rules/horn { Horn }
 import ../rules/point { Point }
 import ../rules/samples { Sample }
 import ../rules/sketch { Sketch }
+import ./sharing
 
-var finished = Sample.curly.horn()
+var finished = sharing.saved_horn() else Sample.curly.horn()
 var history = undo.History<Horn>.new(max_steps: 100)
 
 // These are changes that are still being made. They show at once, and are kept when they end.
@@ -26,6 +27,13 @@ fn with_flare(take base: Horn, flare: Flare?) -> Horn {
 }
 
 pub fn keep(take next: Horn) {
+  if next == @finished { return drop_unfinished() }
+  show(next)
+  sharing.save(@finished)
+}
+
+// Changes the horn without saving it.
+pub fn show(take next: Horn) {
   drop_unfinished()
   if next == @finished { return }
   @history.record(@finished)
@@ -39,12 +47,12 @@ pub fn drop_unfinished() {
 
 pub fn go_back() {
   drop_unfinished()
-  @history.undo(edit @finished)
+  if @history.undo(edit @finished) { sharing.save(@finished) }
 }
 
 pub fn go_forward() {
   drop_unfinished()
-  @history.redo(edit @finished)
+  if @history.redo(edit @finished) { sharing.save(@finished) }
 }
 
 pub fn try_flare(flare: Flare) { @trial_flare = flare }

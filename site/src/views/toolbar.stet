@@ -1,6 +1,7 @@
 // The title, and the buttons that change the whole horn.
 import icons { Icon }
 import ../rules/samples { Sample }
+import ../state/sharing
 import ../state/workshop
 
 pub view Toolbar() {
@@ -29,6 +30,9 @@ pub view Toolbar() {
         on.click={workshop.go_forward()}
       >
         <Icon name={icons.redo_2}/>
+      </button>
+      <button class="ghost small" on.click={sharing.copy_link()}>
+        <Icon name={icons.link}/>"Copy link"
       </button>
     </div>
   </header>

@@ -1,0 +1,66 @@
+// A horn as a line of text, for a link or for the browser's storage.
+//
+// It's `x.y.flare.PIPE`, and then `~at.PIPE` for each valve. A PIPE is its first heading, a dot,
+// and a character for each turn. The slide isn't written, since it's found from the tube.
+import ./flare { Flare }
+import ./horn { Horn, Valve, longest_tube }
+import ./layout { picture_height, picture_width }
+import ./pipe { Pipe, Turn, sharpest_turn }
+import ./point { Point }
+
+const turn_letters = "ABCDEFGHIJKLMNOPQRST0abcdefghijklmnopqrst"
+
+// A detour has to end under its valve's casing, in millimeters.
+const widest_gap = 15.0
+
+pub fn encode(horn: Horn) -> Text {
+  Point { x, y } = horn.mouthpiece
+  valves = horn.valves.map(valve => "~{valve.at}.{encode_pipe(valve.detour)}")
+  "{x.to_fixed(0)}.{y.to_fixed(0)}.{horn.flare}.{encode_pipe(horn.tube)}{valves.join("")}"
+}
+
+fn encode_pipe(pipe: Pipe) -> Text {
+  var text = "{pipe.headings[0]}."
+  for i in 1..pipe.steps() {
+    text.push(turn_letters[pipe.headings[i] - pipe.headings[i - 1] + sharpest_turn])
+  }
+
+  text
+}
+
+// The text may come from anyone, so the horn is built by the same rules as one that's drawn.
+pub fn decode(text: Str) -> Horn? {
+  parts = text.split('~').list()
+  [x, y, flare, heading, turns] = (try parts.first()).split('.').list() else return none
+  mouthpiece = Point { x: try coordinate(x, picture_width), y: try coordinate(y, picture_height) }
+  tube = try decode_pipe(heading, turns)
+  var horn = try Horn.of(mouthpiece, tube, flare: try Flare.of(try flare.to_int()))
+  for part in parts[1..] {
+    if not horn.add_valve(try decode_valve(part)) { return none }
+  }
+
+  horn
+}
+
+fn coordinate(text: Str, limit: F64) -> F64? {
+  number = F64(try text.to_int())
+  if 0.0 <= number <= limit { number } else { none }
+}
+
+fn decode_valve(text: Str) -> Valve? {
+  [at, heading, turns] = text.split('.').list() else return none
+  detour = try decode_pipe(heading, turns)
+  if detour.end(Point {}).length() > widest_gap { return none }
+  Valve { at: try Size.of(try at.to_int()), detour }
+}
+
+fn decode_pipe(heading: Str, turns: Str) -> Pipe? {
+  first = try heading.to_int()
+  if not (-360 <= first <= 360) or turns.size >= longest_tube { return none }
+  var pipe = Pipe(first)
+  for letter in turns.bytes {
+    pipe.add_step(try Turn.of((try turn_letters.bytes.find(letter)) - sharpest_turn))
+  }
+
+  pipe
+}

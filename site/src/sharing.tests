@@ -1,0 +1,46 @@
+import test_tabs { open_blank_tab, open_tab }
+import ./helpers { text_of }
+
+with test_tabs
+
+const half_meter_link = "/#horn=100.50.80.0." + "0".repeat(99)
+
+test "the horn is still there after a reload, even when it was reached by Undo" {
+  tab = open_tab("/")
+  tab.click("Trumpet")
+  tab.click("Remove valve 2")
+  tab.click("Trombone")
+  tab.click("Undo")
+  tab.reload()
+  expect text_of(tab, ".length") == "2,255 mm" and text_of(tab, ".adds") == "+300 mm | +480 mm"
+}
+
+test "a friend who follows the link gets the same horn" {
+  tab = open_tab("/")
+  tab.click("Trumpet")
+  tab.type("Flare", "55")
+  tab.click("Copy link")
+  link = tab.copied() else panic("nothing was copied")
+  friend = open_tab("/#{link.cut('#').1 else ""}", browser: "friend")
+  expect text_of(friend, ".note") == text_of(tab, ".note") and friend.value("Flare") == "55"
+}
+
+test "a linked horn doesn't replace one's own until it's changed" {
+  tab = open_tab("/")
+  tab.click("Trombone")
+  tab.visit(half_meter_link)
+  expect text_of(tab, ".length") == "500 mm"
+  expect text_of(open_tab("/"), ".length") == "1,895 mm"
+
+  tab.click("Hunting horn")
+  tab.reload()
+  expect text_of(tab, ".length") == "3,370 mm" and tab.address() == "/"
+}
+
+test "a damaged link or save leaves the first horn" {
+  tab = open_blank_tab()
+  tab.store(:local, "horn", `"1.2.3"`)
+  tab.visit(half_meter_link[..40])
+  expect text_of(tab, ".length") == "2,530 mm"
+  expect tab.is_visible("That link’s horn is damaged. It may have been cut short.")
+}
