@@ -98,3 +98,36 @@ test "a second finger doesn't spoil a stroke, and an interrupted one is dropped"
   tab.cancel_touch()
   expect text_of(tab, ".length") == "2,530 mm" and tab.is_disabled("Undo")
 }
+
+test "the first screen invites a drawing, until there is one" {
+  tab = open_tab("/")
+  expect tab.count(css(".invitation")) == 1
+  tab.click("Surprise me")
+  expect tab.count(css(".invitation")) == 0
+}
+
+test "each surprise is a different tangle" {
+  tab = open_tab("/")
+  tab.click("Surprise me")
+  first = number_in(tab, ".length")
+  tab.click("Surprise me")
+  expect first > 1200.0 and number_in(tab, ".length") != first
+}
+
+test "the page fits a phone, with three valves and a note playing" {
+  tab = open_tab("/")
+  tab.resize(360, 740)
+  tab.click("Trumpet")
+  tab.key_down("p")
+  expect not tab.overflows_horizontally(css("html"))
+  for selector in ["header", ".panel", ".controls", ".note"] {
+    expect not tab.overflows_horizontally(css(selector))
+  }
+}
+
+test "nothing that's done at random makes the page panic" {
+  set_time_limit(120s)
+  tab = open_tab("/")
+  tab.set_frame_rate(4)
+  tab.run_random_steps(60)
+}

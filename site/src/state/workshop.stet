@@ -8,7 +8,9 @@ import ../rules/samples { Sample }
 import ../rules/sketch { Sketch }
 import ./sharing
 
-var finished = sharing.saved_horn() else Sample.curly.horn()
+const first_horn = Sample.curly.horn()
+
+var finished = sharing.saved_horn() else first_horn
 var history = undo.History<Horn>.new(max_steps: 100)
 
 // These are changes that are still being made. They show at once, and are kept when they end.
@@ -17,6 +19,7 @@ var trial_flare: Flare? = none
 
 pub live sketched = @sketch?.horn()
 pub live horn = @sketched else with_flare(@finished, @trial_flare)
+pub live is_untouched = @sketch is none and @finished == first_horn
 pub live can_undo = @history.can_undo()
 pub live can_redo = @history.can_redo()
 

@@ -1,4 +1,5 @@
 .controls {
+  z-index: 1;
   display: flex;
   flex-wrap: wrap;
   gap: 8px 22px;

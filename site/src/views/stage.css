@@ -9,7 +9,25 @@
 .horn.faded { opacity: 0.25 }
 .first-line { fill: none; stroke: var(--brass); stroke-width: 11; stroke-linecap: round; stroke-linejoin: round }
 
-.hint { margin: 0; padding-block: 9px; color: var(--faint); text-align: center }
+.hint { margin: 0; padding-block: 9px; color: var(--faint); font-size: 0.92rem; text-align: center }
 
 .breath-ring { fill: none; stroke: #fff; opacity: 0.05; pointer-events: none }
 .breath-ring.reached { stroke: var(--brass); opacity: 0.28 }
+
+.invitation path { fill: none; stroke: var(--brass); stroke-width: 3; stroke-linecap: round; stroke-dasharray: 1; animation: scribble 2s ease-in-out 3 }
+.invitation text { fill: var(--ink); font: italic 21px var(--font-heading) }
+@keyframes scribble { from { stroke-dashoffset: 1 } 70% { stroke-dashoffset: 0 } }
+
+/* The hint keeps its height as it changes, so that nothing moves under a finger. */
+@media (max-width: 1100px) {
+  .hint { display: grid; place-items: center; height: 44px; padding: 0; font-size: 0.82rem; line-height: 1.25 }
+}
+
+@media (max-width: 600px) {
+  .invitation { translate: 0 40px }
+  .invitation text { font-size: 34px }
+}
+
+@media (prefers-reduced-motion: reduce) {
+  .invitation path { animation: none }
+}

@@ -4,6 +4,7 @@ import ../rules/layout { Part, picture_height, picture_width }
 import ../rules/resonance { partial_count }
 import ../state/breath
 import ../state/hand
+import ../state/pasture
 import ../state/player
 import ../state/workshop
 import ./cattle { Cattle, Tally }
@@ -13,6 +14,9 @@ import ./tubing
 
 // The old horn fades while the start of a new one is drawn.
 live is_starting_over = workshop.sketch?.purpose == :new_horn and workshop.sketched is none
+
+// The invitation gives way to the slide and to the herd's homecoming, which need its room.
+live is_inviting = workshop.is_untouched and player.pull == 0 and not pasture.is_all_home
 
 pub view Stage() {
   <div class="stage">
@@ -30,15 +34,26 @@ pub view Stage() {
       on.pointercancel={hand.interrupt(event)}
       on.pointerleave={hand.leave()}
     >
+      if @is_inviting { <Invitation/> }
       <g class="horn" class.faded={@is_starting_over}>
         <Instrument layout={hand.layout} fingering={player.fingering} partial={breath.partial}/>
       </g>
-      if breath.is_blowing(:mouthpiece) { <BreathRings/> }
+      if breath.is_blowing(:mouthpiece) { <svg aria-hidden="true"><BreathRings/></svg> }
       if @is_starting_over { <FirstLine/> }
     </svg>
     <Tally/>
   </div>
   <p class="hint">{hint()}</p>
+}
+
+view Invitation() {
+  <g class="invitation">
+    <path
+      pathLength="1"
+      d="M176 72C206 78 236 58 228 42S196 50 216 70S272 72 268 52S238 58 258 74S300 70 312 60"
+    />
+    <text x="324" y="66">"Draw your own, anywhere in the sky"</text>
+  </g>
 }
 
 // Each ring that the pointer crosses is the next note up.

@@ -1,4 +1,5 @@
-header { grid-column: 1 / -1; display: flex; flex-wrap: wrap; align-items: center; gap: 0 20px; padding-block: 8px }
+/* A bell or a slide may stick out of the picture, and mustn't cover the buttons. */
+header { z-index: 1; grid-column: 1 / -1; display: flex; flex-wrap: wrap; align-items: center; gap: 0 20px; padding-block: 8px }
 h1 { margin: 0; color: var(--brass); font-size: 1.8rem; font-style: italic; white-space: nowrap }
 .samples, .tools { display: flex; align-items: center; gap: 2px }
 .tools { margin-inline-start: auto }
@@ -7,4 +8,5 @@ h1 { margin: 0; color: var(--brass); font-size: 1.8rem; font-style: italic; whit
   header { gap: 0; padding-block: 4px }
   h1 { font-size: 1.45rem }
   .samples { order: 1; width: 100%; justify-content: space-between }
+  .samples button { padding-inline: 4px }
 }

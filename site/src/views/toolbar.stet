@@ -1,6 +1,7 @@
 // The title, and the buttons that change the whole horn.
 import icons { Icon }
 import ../rules/samples { Sample }
+import ../rules/tangle { tangle }
 import ../state/sharing
 import ../state/workshop
 
@@ -11,6 +12,12 @@ pub view Toolbar() {
       for sample in Sample.all {
         <button class="ghost small" on.click={workshop.keep(sample.horn())}>{sample.label}</button>
       }
+      <button
+        class="ghost small"
+        on.click={workshop.keep(tangle(workshop.horn, Random.below(1_000_000)))}
+      >
+        "Surprise me"
+      </button>
     </div>
     <div class="tools">
       <button

@@ -9,7 +9,7 @@ const width = 360.0
 const height = 52.0
 
 // The widest bell just fits.
-const hundredths_in_height = 20_500.0
+const hundredths_in_height = 21_500.0
 
 pub view Unrolled() {
   live bore = workshop.horn.bore(player.fingering)
