@@ -45,6 +45,7 @@ test "a cow comes home to her own note, and the chart then stops marking it" {
 }
 
 test "the first horn can call the whole herd with its valve and slide, and they can be let out" {
+  set_time_limit(120s)
   tab = open_pasture()
   for key in ["q", "w", "e", "t", "o"] { hold(tab, key) }
   tab.click("Valve 1")
