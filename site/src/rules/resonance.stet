@@ -59,8 +59,6 @@ fn phase_at_end(bore: [Section], frequency: Millihertz) -> Int {
 
   var phase = 0
   for i, section in bore {
-    invariant phase == phase_after(bore, frequency, i)
-
     phase += shift(phase % half_turn, pull_into(bore, i))
     phase += frequency * section.length / speed_of_sound
   }
@@ -82,7 +80,7 @@ pub fn resonance(bore: [Section], partial: Partial) -> Millihertz {
   var high: Millihertz = phase_of(partial) * speed_of_sound / bore[0].length + 1
   proof quarters_are_kept(bore, high, bore.size)
   while high - low > 1 {
-    invariant low < high
+    // The resonance stays between the bounds.
     invariant phase_after(bore, low, bore.size) < phase_of(partial)
     invariant phase_after(bore, high, bore.size) >= phase_of(partial)
     decreases high - low

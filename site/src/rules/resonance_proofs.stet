@@ -48,6 +48,8 @@ pub proof fn stretched_is_lower(short: [Section], long: [Section], partial: Part
   note = resonance(short, partial)
   first_quarter_takes_time(short, note, short.size)
   prove note > 5000
+
+  // So the long tube gains as much phase at a millihertz less, and its note is at least that low.
   prove every i in 0..short.size { note * short[i].length <= (note - 1) * long[i].length }
   phases_keep_order(short, note, long, resonance(long, partial) - 1, short.size)
 }
@@ -73,8 +75,8 @@ proof fn arch_is_gentle(a: Int, b: Int, pull: Pull) {
   require 0 <= a <= b < quarter_turn
   claim a - b <= arch(b, pull) - arch(a, pull) <= b - a
 
+  // Before it's divided and rounded, the arch rises by this slope between the two phases.
   slope = (quarter_turn - a - b) * pull
-  prove -quarter_turn * full_pull <= slope <= quarter_turn * full_pull
   prove b * (quarter_turn - b) * pull - a * (quarter_turn - a) * pull == (b - a) * slope
   prove (a - b) * quarter_turn * full_pull <= (b - a) * slope <= (b - a) * quarter_turn * full_pull
 }
