@@ -89,3 +89,23 @@ test "Escape abandons a stroke" {
   draw_straight_horn(tab)
   expect text_of(tab, ".length") == "800 mm"
 }
+
+test "the slide is drawn further out by its pull, with steel tubes across the gap" {
+  tab = open_tab("/")
+  tab.click("Trombone")
+  millimeter = tab.bounding_box(easel()).width / 1000.0
+  before = tab.bounding_box(css(".brace"))
+  tab.type("Slide", "120")
+  expect ((tab.bounding_box(css(".brace")).x - before.x) / millimeter).is_near(120.0, 1.0)
+  gaps = tab.bounding_boxes(css(".metal-steel .band-edge"))
+  expect gaps.size == 2 and gaps.all(gap => (gap.width / millimeter).is_near(120.0, 1.0))
+}
+
+test "a valve whose key is held comes up when the tab is left" {
+  tab = open_tab("/")
+  tab.key_down("1")
+  expect text_of(tab, ".length") == "2,870 mm"
+  tab.hide()
+  tab.show()
+  expect text_of(tab, ".length") == "2,530 mm"
+}
