@@ -30,7 +30,7 @@ html, body { background: var(--night); color: var(--ink) }
 /* The picture is as large as the window allows, with the controls under it and the chart beside it. */
 main {
   display: grid;
-  grid-template-columns: minmax(0, max(560px, (100dvh - 200px) * 1000 / 680)) clamp(340px, 29vw, 460px);
+  grid-template-columns: minmax(0, max(690px, (100dvh - 200px) * 1000 / 680)) clamp(340px, 29vw, 460px);
   justify-content: center;
   column-gap: 18px;
   padding: 0 18px 14px;
@@ -42,8 +42,6 @@ main {
 }
 
 .panel { grid-area: 2 / 2 / 5 }
-
-.toasts { --toasts-inset: 70px auto auto 50%; translate: -50% }
 
 @media (max-width: 900px) {
   main { grid-template-columns: minmax(0, 1fr); padding-inline: 10px }

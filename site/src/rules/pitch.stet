@@ -20,7 +20,6 @@ pub fn Pitch.degree(self) -> Int { @key.floor_mod(12) }
 pub fn Pitch.letter(self) -> Text { names[@degree()] }
 pub fn Pitch.octave(self) -> Int { @key.floor_div(12) - 1 }
 pub fn Pitch.name(self) -> Text { "{@letter()}{@octave()}" }
-pub fn Pitch.semitones_above(self, other: Pitch) -> F64 { 12.0 * (@hertz / other.hertz).log2() }
 
 pub fn Pitch.tuning(self) -> Text {
   if @cents.abs() <= 5 { return "in tune" }

@@ -1,5 +1,5 @@
 // Finds the place in a tube, if there is one, that can be pulled out like a trombone's slide.
-import ./pipe { Heading, Pipe, step_length }
+import ./pipe { Pipe, step_length }
 import ./point { Point }
 
 // In steps, and longest first, since a longer slide reaches more notes.

@@ -1,4 +1,5 @@
 import ./bender { Bender }
+import ./pipe { Heading }
 
 // Two straight legs with a bend between, and a curl at the end for the bell.
 fn hairpin(leg: Int, bend: Int, degrees: Int, heading: Heading = 0) -> Pipe {

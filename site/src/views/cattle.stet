@@ -33,7 +33,7 @@ pub view Tally() {
 
 // Where each cow grazes, across the picture. At home they stand in a row, in the order of the
 // scale.
-const grazing_xs = [150.0, 62.0, 430.0, 560.0, 690.0, 815.0, 935.0]
+const grazing_xs = [150.0, 62.0, 480.0, 585.0, 700.0, 815.0, 935.0]
 
 fn home_x(name: Name) -> F64 { 72.0 + 140.0 * F64(Int(name)) }
 

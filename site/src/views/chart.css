@@ -3,7 +3,7 @@
   flex: 1;
   grid-template: ". . heads" auto "strength keys pad" 1fr / auto auto minmax(0, 1fr);
   gap: 3px 4px;
-  min-height: 340px;
+  min-height: 330px;
   user-select: none;
   -webkit-user-select: none;
 }

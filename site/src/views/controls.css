@@ -2,14 +2,14 @@
   z-index: 1;
   display: flex;
   flex-wrap: wrap;
-  gap: 8px 22px;
+  gap: 8px 16px;
   padding: 11px 16px;
   border-radius: 14px;
   background: var(--panel);
 }
 
-.controls > * { display: grid; flex: 1 1 140px; grid-template-rows: auto 1fr; align-items: center; gap: 4px; min-height: 60px }
-.controls > .valves { flex: 1 1 400px }
+.controls > * { display: grid; flex: 1 1 120px; grid-template-rows: auto 1fr; align-items: center; gap: 4px; min-height: 60px }
+.controls > .valves { flex: 1 1 378px }
 .name { display: flex; justify-content: space-between; font-size: 0.85rem; font-weight: 600 }
 output, p { margin: 0; color: var(--faint); font-size: 0.85rem; font-weight: 400; font-variant-numeric: tabular-nums }
 input { width: 100%; accent-color: var(--brass) }

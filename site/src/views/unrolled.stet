@@ -15,7 +15,11 @@ pub view Unrolled() {
   live bore = workshop.horn.bore(player.fingering)
 
   // The scale leaves room for every valve and the whole slide, so the horn is seen to grow.
-  live longest = workshop.horn.length(Fingering { valves: [true, true, true], slide: 250 })
+  live longest = workshop.horn.length(Fingering {
+    valves: [true, true, true],
+    slide: workshop.horn.slide?.travel() else 0,
+  })
+
   live outlines = outlines_of(@bore, workshop.horn.tube.length(), width / F64(100 * @longest))
 
   <figure>
