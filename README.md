@@ -35,7 +35,7 @@ It's written in Stet, whose pages are experimental. It has only been tried in Ch
 
 The proofs are about site/src/rules, and not about what's drawn or heard. These are only tested too: bending a stroke into a tube, naming the notes, the chart and the other pictures, the gestures, links and saving, and the sound. test/sound.mjs listens to the built page in Chromium.
 
-The notes are an estimate, from Webster's horn equation over 100 sections. Tests find them exact for a plain pipe, within 10 cents of the formula for a cone, and within 15 cents of a transfer-matrix model for flared tubes. They leave out the mouthpiece's cup, friction, and the air just beyond the bell.
+The notes are an estimate, from Webster's horn equation over 100 sections. Tests find them exact for a plain pipe, and within 10 cents of the formula for a cone. Against an exact calculation on the page's own sections, they find the open notes and the ready-made horns within 3 cents, and other horns within 10, with their valves down and their slides out. They leave out the mouthpiece's cup, friction, and the air just beyond the bell.
 
 ## The code
 

@@ -36,7 +36,7 @@ test "the cattle graze in silence, come closer to any note, and drift back" {
 
 test "a cow comes home to her own note, and the chart then stops marking it" {
   tab = open_pasture()
-  expect text_of(tab, ".calls.cow-greta") == "G3 | G4 | G4"
+  expect text_of(tab, ".calls.cow-greta") == "G3 | G4 | G1 | G4"
   hold(tab, "e")
   expect text_of(tab, ".is-trotting .wish") == "♥" and tab.count(css(".calls.cow-greta")) == 0
   wait(5s)

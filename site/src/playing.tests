@@ -51,7 +51,7 @@ test "moving up the chart jumps from note to note, and letting go stops" {
   expect tab.count(css(".playing")) == 0
   tab.pointer_down()
   expect text_of(tab, ".playing") == "G3" and text_of(tab, ".sounding .note-name") == "G3"
-  expect text_of(tab, ".detail") == "197.7 Hz 15 cents sharp"
+  expect text_of(tab, ".detail") == "197.9 Hz 17 cents sharp"
   point_at_note(tab, 0, 5)
   expect text_of(tab, ".playing") == "E4"
   tab.point_at(css(".pad"), 20.0, -40.0)

@@ -19,7 +19,6 @@ pub fn width_at(flare: Flare, along: F64) -> F64 {
 expect width_at(0, 0.0) == 12.0 and width_at(0, 1.0) == 12.0
 expect width_at(usual_flare, 0.0) == 6.0 and width_at(usual_flare, 1.0).is_near(120.0, 0.5)
 
-// The resonances are only estimated for such a tube.
 test "a horn never narrows, or widens by half from one hundredth to the next" (flare: Flare) {
   for i in 0..100 {
     growth = width_at(flare, F64(i + 1) / 100.0) / width_at(flare, F64(i) / 100.0)

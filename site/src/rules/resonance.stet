@@ -23,25 +23,51 @@ const half_turn = 2 * quarter_turn
 // At 343 meters a second, a frequency times a length, divided by this, is a phase.
 const speed_of_sound = 8575
 
-const full_pull = 10_000
-type Pull = Int where 0 <= it <= full_pull
+const full_strength = 10_000
+type Strength = Int where 0 <= it <= 8000
 
-// How hard the step into a section pulls on the phase. A horn never narrows, or widens by half at
-// one step, and the model doesn't cover a tube that does.
+// How hard a step in the width pulls on the phase, where the pressure is at a peak and where it's
+// at a node. The phase is at one of these at each end of a quarter turn.
+data Pull { at_peak: Strength, at_node: Strength }
+
+// A hump is this much lower than the sine that it stands for, so a pull is this much stronger.
+const hump_scale = 15_500
+
+// A horn never narrows, or widens by more than 23% at one step, and the model doesn't cover a tube
+// that does.
 fn pull_into(bore: [Section], index: Int) -> Pull {
   require 0 <= index < bore.size
 
-  if index == 0 { return 0 }
-  (before, after) = (bore[index - 1].width, bore[index].width)
-  (49_300 * (after - before) / (after + before)).clamp(0, full_pull)
+  (before, after) = (bore[max(0, index - 1)].width, bore[index].width)
+  gained = hump_scale * (after * after - before * before)
+  Pull {
+    at_peak: (gained / (after * after)).clamp(0, 8000),
+    at_node: (gained / (before * before)).clamp(0, 8000),
+  }
 }
 
-// A parabola stands in for the equation's sine, which costs a note a few cents at most.
-fn arch(phase: Int, pull: Pull) -> Int {
+fn parabola(phase: Int) -> Int {
+  require 0 <= phase < quarter_turn
+  claim 0 <= result <= min(phase, quarter_turn - phase - 1) and result <= quarter_turn / 4
+
+  phase * (quarter_turn - phase) / quarter_turn
+}
+
+// A parabola that's drawn up in the middle has the shape of the equation's sine, to a part in 500.
+fn hump(phase: Int) -> Int {
+  require 0 <= phase < quarter_turn
+  claim 0 <= result <= min(phase, quarter_turn - phase - 1) and result <= 210_000
+
+  height = parabola(phase)
+  height * (900_000 + height) / 1_400_000
+}
+
+// The pull's strength goes evenly from `first` to `last` across a quarter turn.
+fn arch(phase: Int, first: Strength, last: Strength) -> Int {
   require 0 <= phase < quarter_turn
   claim 0 <= result <= phase and phase + result < quarter_turn
 
-  phase * (quarter_turn - phase) * pull / (quarter_turn * full_pull)
+  hump(phase) * (first * (quarter_turn - phase) + last * phase) / (quarter_turn * full_strength)
 }
 
 // A widening pulls the phase toward the nearest half turn.
@@ -50,16 +76,18 @@ fn shift(phase: Int, pull: Pull) -> Int {
   claim if phase < quarter_turn { 0 <= phase + result <= phase }
   claim if phase >= quarter_turn { phase <= phase + result < half_turn }
 
-  if phase < quarter_turn { -arch(phase, pull) } else { arch(phase - quarter_turn, pull) }
+  if phase < quarter_turn { return -arch(phase, pull.at_peak, pull.at_node) }
+  arch(phase - quarter_turn, pull.at_node, pull.at_peak)
 }
 
-fn phase_at_end(bore: [Section], frequency: Millihertz) -> Int {
-  require bore.size <= most_sections
+fn phase_at_end(bore: [Section], pulls: [Pull], frequency: Millihertz) -> Int {
+  require bore.size <= most_sections, pulls.size == bore.size
+  proved require every i in 0..bore.size { pulls[i] == pull_into(bore, i) }
   claim result == phase_after(bore, frequency, bore.size)
 
   var phase = 0
   for i, section in bore {
-    phase += shift(phase % half_turn, pull_into(bore, i))
+    phase += shift(phase % half_turn, pulls[i])
     phase += frequency * section.length / speed_of_sound
   }
 
@@ -75,6 +103,8 @@ pub fn resonance(bore: [Section], partial: Partial) -> Millihertz {
   claim phase_after(bore, result - 1, bore.size) < phase_of(partial)
   claim phase_after(bore, result, bore.size) >= phase_of(partial)
 
+  pulls = List.filled_by(bore.size, i => pull_into(bore, i))
+
   // At the higher bound, the partial fits into the first section alone.
   var low: Millihertz = 0
   var high: Millihertz = phase_of(partial) * speed_of_sound / bore[0].length + 1
@@ -86,7 +116,7 @@ pub fn resonance(bore: [Section], partial: Partial) -> Millihertz {
     decreases high - low
 
     middle = (low + high) / 2
-    if phase_at_end(bore, middle) < phase_of(partial) { low = middle } else { high = middle }
+    if phase_at_end(bore, pulls, middle) < phase_of(partial) { low = middle } else { high = middle }
   }
 
   high

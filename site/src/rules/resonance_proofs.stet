@@ -71,14 +71,47 @@ proof fn quarters_are_kept(bore: [Section], frequency: Int, count: Int) {
   if count > 1 { quarters_are_kept(bore, frequency, count - 1) }
 }
 
-proof fn arch_is_gentle(a: Int, b: Int, pull: Pull) {
-  require 0 <= a <= b < quarter_turn
-  claim a - b <= arch(b, pull) - arch(a, pull) <= b - a
+proof fn product_is_bounded(a: Int, most_a: Int, b: Int, most_b: Int) {
+  require -most_a <= a <= most_a, 0 <= b <= most_b
+  claim -most_a * most_b <= a * b <= most_a * most_b
+}
 
-  // Before it's divided and rounded, the arch rises by this slope between the two phases.
-  slope = (quarter_turn - a - b) * pull
-  prove b * (quarter_turn - b) * pull - a * (quarter_turn - a) * pull == (b - a) * slope
-  prove (a - b) * quarter_turn * full_pull <= (b - a) * slope <= (b - a) * quarter_turn * full_pull
+proof fn parabola_is_gentle(a: Int, b: Int) {
+  require 0 <= a <= b < quarter_turn
+  claim a - b <= parabola(b) - parabola(a) <= b - a
+
+  // Before it's divided and rounded, the parabola rises by this slope between the two phases.
+  slope = quarter_turn - a - b
+  prove b * (quarter_turn - b) - a * (quarter_turn - a) == (b - a) * slope
+  prove (a - b) * quarter_turn <= (b - a) * slope <= (b - a) * quarter_turn
+}
+
+proof fn hump_is_gentle(a: Int, b: Int) {
+  require 0 <= a <= b < quarter_turn
+  claim a - b <= hump(b) - hump(a) <= b - a
+
+  parabola_is_gentle(a, b)
+  (from, to) = (parabola(a), parabola(b))
+  slope = 900_000 + from + to
+  prove to * (900_000 + to) - from * (900_000 + from) == (to - from) * slope
+  prove (a - b) * 1_400_000 <= (to - from) * slope <= (b - a) * 1_400_000
+}
+
+proof fn arch_is_gentle(a: Int, b: Int, first: Strength, last: Strength) {
+  require 0 <= a <= b < quarter_turn
+  claim a - b <= arch(b, first, last) - arch(a, first, last) <= b - a
+
+  // The arch changes partly because the hump does, and partly because the strength does.
+  hump_is_gentle(a, b)
+  from = first * (quarter_turn - a) + last * a
+  to = first * (quarter_turn - b) + last * b
+  prove 0 <= to <= 8000 * quarter_turn
+  prove (a - b) * 8000 <= to - from <= (b - a) * 8000
+  by_hump = (hump(b) - hump(a)) * to
+  by_strength = hump(a) * (to - from)
+  prove hump(b) * to - hump(a) * from == by_hump + by_strength
+  product_is_bounded(hump(b) - hump(a), b - a, to, 8000 * quarter_turn)
+  prove (a - b) * 8000 * 210_000 <= by_strength <= (b - a) * 8000 * 210_000
 }
 
 proof fn widening_keeps_order(a: Int, b: Int, pull: Pull) {
@@ -86,7 +119,8 @@ proof fn widening_keeps_order(a: Int, b: Int, pull: Pull) {
   claim widened(a, pull) <= widened(b, pull)
 
   if a / quarter_turn == b / quarter_turn {
-    arch_is_gentle(a % quarter_turn, b % quarter_turn, pull)
+    arch_is_gentle(a % quarter_turn, b % quarter_turn, pull.at_peak, pull.at_node)
+    arch_is_gentle(a % quarter_turn, b % quarter_turn, pull.at_node, pull.at_peak)
   }
 }
 

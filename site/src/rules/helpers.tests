@@ -1,0 +1,36 @@
+// Horns for generated tests, which reach every length, flare and place for a valve or a slide.
+import ./flare { Flare }
+import ./horn { Fingering, Horn, Valve }
+import ./pipe { Pipe }
+import ./point { Point }
+
+pub type TubeSteps = Int where 80 <= it <= 2400
+pub type DetourSteps = Int where 19 <= it <= 1000
+pub type Percent = Int where 0 <= it < 84
+pub type Loops = List<(Percent, DetourSteps)> where it.size <= 3
+
+// `hairpin` and the first of each of `loops` are places along the tube.
+pub data Plan { steps: TubeSteps, flare: Flare, hairpin: Percent?, loops: Loops }
+
+pub fn straight(steps: Int) -> Pipe { Pipe(0).then(steps - 1) }
+pub fn ring(steps: Int) -> Pipe { Pipe(0).then(steps - 1, 360) }
+
+pub fn Plan.horn(self) -> Horn {
+  var tube = straight(@steps)
+  if @hairpin is some(place) {
+    before = 14 + (@steps - 40) * place / 100
+    tube = straight(before).then(10, 180).then(@steps - before - 10)
+  }
+
+  var horn = Horn.of(Point {}, tube, flare: @flare) else panic("the tube doesn't fit")
+  for (place, steps) in @loops {
+    valve = Valve { at: @steps * place / 100, detour: ring(steps) }
+    if not horn.add_valve(valve) { panic("the valve doesn't fit") }
+  }
+
+  horn
+}
+
+pub fn every_fingering(slide: Size) -> List<Fingering> {
+  List.filled_by(8, i => Fingering { valves: [i % 2 == 1, i / 2 % 2 == 1, i >= 4], slide })
+}
