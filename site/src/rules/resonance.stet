@@ -99,6 +99,7 @@ fn phase_of(partial: Partial) -> Int { (2 * partial - 1) * quarter_turn }
 // The frequency at which the wave first fits this partial into the tube.
 pub fn resonance(bore: [Section], partial: Partial) -> Millihertz {
   require 0 < bore.size <= most_sections
+  claim never panics
   claim result > 0
   claim phase_after(bore, result - 1, bore.size) < phase_of(partial)
   claim phase_after(bore, result, bore.size) >= phase_of(partial)
@@ -109,14 +110,28 @@ pub fn resonance(bore: [Section], partial: Partial) -> Millihertz {
   var low: Millihertz = 0
   var high: Millihertz = phase_of(partial) * speed_of_sound / bore[0].length + 1
   proof quarters_are_kept(bore, high, bore.size)
+
+  // These only steer the guesses, so a plain pipe's phase will do to begin with.
+  var low_phase = 0
+  var high_phase = phase_of(partial) * bore.sum(section => Int(section.length)) / bore[0].length
   while high - low > 1 {
     // The resonance stays between the bounds.
     invariant phase_after(bore, low, bore.size) < phase_of(partial)
     invariant phase_after(bore, high, bore.size) >= phase_of(partial)
+    invariant 0 <= low_phase < phase_of(partial) <= high_phase
     decreases high - low
 
-    middle = (low + high) / 2
-    if phase_at_end(bore, pulls, middle) < phase_of(partial) { low = middle } else { high = middle }
+    // The phase grows almost evenly, so a straight line makes a good guess. Keeping that a little
+    // way from the bounds makes sure that they close in.
+    guess = low + (high - low) * (phase_of(partial) - low_phase) / (high_phase - low_phase)
+    margin = max(1, (high - low) / 64)
+    next = guess.clamp(low + margin, high - margin)
+    phase = phase_at_end(bore, pulls, next)
+    if phase < phase_of(partial) {
+      (low, low_phase) = (next, phase)
+    } else {
+      (high, high_phase) = (next, phase)
+    }
   }
 
   high
