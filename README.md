@@ -29,7 +29,13 @@ It's written in Stet, whose pages are experimental. It has only been tried in Ch
 
 **Tubing that merely crosses stays unconnected.** It's proved that the air's way is as long as the whole tube, the pressed detours and twice the slide's pull, and that a tangle has the same open notes as a straight horn of its length and flare.
 
-**A slide is offered only where two stretches run parallel into a bend.** It's proved that any horn's slide has two legs of at least 70 mm, with at most 320 mm of bend between them, that each stays within 10° of one direction or its opposite, and that on average they're within 8° of parallel. That the legs lie side by side, and that a hairpin does get a slide, are only tested.
+**A slide is offered only where two stretches run parallel into a bend.** Each candidate is checked against this rule when the tube is made, and it's proved that no horn has a slide that breaks it:
+- It has two legs of 70 to 250 mm, with at most 320 mm of bend between them, and is clear of the last 15% of the tube.
+- Each leg stays within 10° of one direction or its opposite, and on average they're within 8° of parallel.
+- The legs meet the bend within 15 mm of abreast, and are at least 18 mm apart all the way along.
+- The bend is one U. It bulges or turns back by 60° at most, and never touches or crosses itself.
+
+The distances come from a table of cosines, and that it agrees with the picture is only tested. So is that a hairpin does get a slide, and that the longest is chosen.
 
 **Cattle come closer as the horn plays.** It's proved that while a cow hears a note she never moves away, that she comes closer until she's as near as she dares, and that only her own note calls her past there. Passing her the right note, and her walk home, are only tested.
 

@@ -47,3 +47,20 @@ pub fn Pipe.points(self, start: Point) -> List<Point> {
 }
 
 pub fn Pipe.end(self, start: Point) -> Point { @points(start)[@steps()] }
+
+// How far a step goes in some direction, in micrometers. The rules that are proved use these whole
+// numbers, since the prover can't follow a sine.
+type Advance = Int where -5000 <= it <= 5000
+
+const advances: List<Advance> = List.filled_by(360, degrees => {
+  (stride(degrees).x * 1000.0).round().to_int_clamped(-5000, 5000)
+})
+
+pub fn advance(heading: Heading, direction: Heading) -> Advance {
+  advances[(heading - direction).floor_mod(360)]
+}
+
+// How far some steps go in a direction, in micrometers.
+pub fn reach(headings: [Heading], direction: Heading) -> Int {
+  headings.sum(heading => Int(advance(heading, direction)))
+}

@@ -1,5 +1,6 @@
 import ./bender { Bender }
 import ./pipe { Heading }
+import ./point { Point }
 
 // Two straight legs with a bend between, and a curl at the end for the bell.
 fn hairpin(leg: Int, bend: Int, degrees: Int, heading: Heading = 0) -> Pipe {
@@ -63,6 +64,22 @@ test "a hairpin from a shaky hand is a slide" {
   expect find_slide(bender.open_pipe() else panic("there's no pipe")) is not none
 }
 
+// A rule that refused everything would be proved too.
+test "a hairpin that's drawn square or pointed, narrow or wide, is a slide" {
+  for gap in 40..=120 by 10 {
+    for point in [0.0, 0.25, 0.5] {
+      var bender = Bender(Point {}, 1000)
+      for x in 10..=300 by 10 { bender.follow(Point { x: F64(x), y: (F64(x) / 17.0).sin() }) }
+      bender.follow(Point { x: 300.0 + F64(gap) * point, y: F64(gap) / 2.0 })
+      for x in reverse -100..=300 by 10 {
+        bender.follow(Point { x: F64(x), y: F64(gap) + (F64(x) / 23.0).sin() })
+      }
+
+      expect find_slide(bender.open_pipe() else panic("there's no pipe"))?.travel() == 250
+    }
+  }
+}
+
 type Steps = Int where 9 <= it <= 60
 
 table Piece   | degrees: Int {
@@ -95,4 +112,37 @@ test "stretches that spread apart aren't legs, even if they close in again furth
   expect legs_keep_their_distance([
     (9, :drift, 9), (26, :open_bend, 9), (25, :drift, 9), (9, :open_bend, 15),
   ])
+}
+
+// A straight tube follows, so that the hairpin isn't in the bell.
+fn with_bend(pieces: [(Int, Int)]) -> Pipe {
+  var tube = Pipe(0).then(13)
+  for (steps, degrees) in pieces { tube = tube.then(steps, degrees) }
+  tube.then(14).then(9, -90).then(40, -200)
+}
+
+test "a bend may be square or bulge like a keyhole" {
+  expect find_slide(with_bend([(5, 90), (20, 0), (5, 90)])) is not none
+  expect find_slide(with_bend([(3, -45), (27, 270), (3, -45)])) is not none
+}
+
+test "a bend that loops round and back isn't a slide's" {
+  expect find_slide(with_bend([(18, 360), (2, 0), (9, -180)]))?.swing != 180
+  expect find_slide(with_bend([(27, 540), (18, -360)]))?.swing != 180
+}
+
+test "a bend that zigzags isn't a slide's" {
+  expect find_slide(with_bend([(9, 180), (9, -180), (9, 180)])) is none
+}
+
+test "a bend that crosses itself isn't a slide's, however little it turns back" {
+  way_in = [(3, 45), (4, 0), (3, -60), (12, 0)]
+  way_out = [(12, 0), (3, -60), (4, 0), (3, 45)]
+  expect find_slide(with_bend(way_in + [(11, 210)] + way_out)) is none
+}
+
+test "legs that are apart at both ends, but touch in the middle, are only a slide up to there" {
+  out = Pipe(8).then(21).then(1, -16).then(13).then(1, 8).then(13)
+  tube = out.then(9, 180).then(13).then(1, 8).then(13).then(1, -16).then(21).then(60, -400)
+  expect 70 <= (find_slide(tube)?.travel() else 0) <= 110
 }
