@@ -155,3 +155,36 @@ test "the unrolled horn grows by a valve's loop, where the valve is" {
   expect (added.width / per_millimeter).is_near(480.0, 20.0)
   expect ((added.x - after.x) / per_millimeter).is_near(1100.0, 25.0)
 }
+
+// Where each note's dot is along the keyboard.
+fn dots(tab: BrowserTab) -> List<F64> {
+  tab.bounding_boxes(css(".keyboard circle")).map(it => it.x)
+}
+
+// The trumpet's bell is at (924, 109). The stroke has a tighter hairpin than the slide's.
+test "no note rises as the bell is pulled, with valves down and the slide out" {
+  tab = open_tab("/")
+  tab.click("Trumpet")
+  tab.click("Valve 1")
+  tab.click("Valve 2")
+  tab.type("Slide", "250")
+  first = dots(tab)
+  var last = first
+  start_stroke(tab, [(920, 109)])
+  for (x, y) in [
+    (925, 109), (930, 109), (965, 109), (965, 600), (915, 600), (915, 200), (300, 200),
+  ] {
+    tab.point_at(easel(), F64(x), F64(y))
+    now = dots(tab)
+    expect now.size == 80 and every i in 0..80 { now[i] <= last[i] }
+    last = now
+  }
+
+  tab.pointer_up()
+  expect every i in 0..80 { last[i] < first[i] }
+  expect text_of(tab, ".casing.down") == "1 | 2" and text_of(tab, ".slide-adds") == "+500 mm"
+  notes = text_of(tab, ".note")
+  tab.reload()
+  tab.type("Slide", "250")
+  expect text_of(tab, ".note") == notes
+}

@@ -2,7 +2,7 @@
 import math { pi }
 import ./flare { Flare }
 import ./helpers { Plan, every_fingering, ring, straight }
-import ./horn { Fingering, Horn, Valve }
+import ./horn { Fingering, Horn }
 import ./point { Point }
 import ./resonance { Section }
 import ./samples { Sample }
@@ -46,7 +46,7 @@ fn partials_off_by(cents: F64, horn: Horn, fingering: Fingering) -> List<Int> {
 fn with_loops(millimeters: Int, flare: Flare, loops: [(Int, Int)]) -> Horn {
   var horn = Horn.of(Point {}, straight(millimeters / 5), flare: flare) else panic("no horn")
   for (at, length) in loops {
-    if not horn.add_valve(Valve { at: at / 5, detour: ring(length / 5) }) { panic("no valve") }
+    if not horn.add_valve(at / 5, ring(length / 5)) { panic("no valve") }
   }
 
   horn

@@ -1,10 +1,9 @@
 // Horns for generated tests, which reach every length, flare and place for a valve or a slide.
 import ./flare { Flare }
-import ./horn { Fingering, Horn, Valve }
+import ./horn { Fingering, Horn, TubeSteps }
 import ./pipe { Pipe }
 import ./point { Point }
 
-pub type TubeSteps = Int where 80 <= it <= 2400
 pub type DetourSteps = Int where 19 <= it <= 1000
 pub type Percent = Int where 0 <= it < 84
 pub type Loops = List<(Percent, DetourSteps)> where it.size <= 3
@@ -24,8 +23,7 @@ pub fn Plan.horn(self) -> Horn {
 
   var horn = Horn.of(Point {}, tube, flare: @flare) else panic("the tube doesn't fit")
   for (place, steps) in @loops {
-    valve = Valve { at: @steps * place / 100, detour: ring(steps) }
-    if not horn.add_valve(valve) { panic("the valve doesn't fit") }
+    if not horn.add_valve(@steps * place / 100, ring(steps)) { panic("the valve doesn't fit") }
   }
 
   horn

@@ -13,6 +13,7 @@ pub const shortest_tube = 80
 pub const longest_tube = 2400
 pub const shortest_detour = 16
 pub const longest_detour = 1000
+pub type TubeSteps = Int where shortest_tube <= it <= longest_tube
 
 // Three valves have eight fingerings, which is as many as the chart has room for.
 pub const most_valves = 3
@@ -21,8 +22,8 @@ pub const most_valves = 3
 const section_count = 100
 
 // A detour leaves the tube at the start of step `at` and comes back to the same place. It bypasses
-// nothing, so all of its length is added.
-pub data Valve { at: Size, detour: Pipe }
+// nothing, so all of its length is added. `tube_steps` is how long the tube was when it was fitted.
+pub data Valve { at: Size, detour: Pipe, tube_steps: TubeSteps }
 
 // Which valves are down, and how many millimeters the slide is out. Whatever a horn lacks is
 // ignored.
@@ -38,7 +39,7 @@ pub type Horn {
   claim shortest_tube <= @tube.steps() <= longest_tube
   claim @valves.size <= most_valves
   claim every valve in @valves {
-    valve.at < @tube.steps() and valve.detour.steps() <= longest_detour
+    valve.at < valve.tube_steps <= @tube.steps() and valve.detour.steps() <= longest_detour
   }
   claim if @slide is some(slide) { is_slide(@tube, slide) }
 
@@ -50,19 +51,29 @@ pub fn Horn.of(mouthpiece: Point, tube: Pipe, flare: Flare = usual_flare) -> Hor
 
 pub fn Horn.set_flare(edit self, flare: Flare) { @flare = flare }
 
-// The valves stay where they are. A tube that's shorter than this one, or too long, is ignored.
-pub fn Horn.lengthen_to(edit self, tube: Pipe) {
-  if not (@tube.steps() <= tube.steps() <= longest_tube) { return }
-  @slide = find_slide(tube)
+// Pulls the bell while the slide is out by `pull`. A tube that doesn't begin with this one, or is
+// too long, is ignored.
+pub fn Horn.lengthen_to(edit self, tube: Pipe, pull: Size) {
+  if not tube.headings.starts_with(@tube.headings) or tube.steps() > longest_tube { return }
+
+  // A slide that's out would close if another took its place, and the notes would jump up.
+  if @pull(Fingering { slide: pull }) == 0 { @slide = find_slide(tube) }
   @tube = tube
 }
 
 // The bell is too wide for a valve.
-pub fn Horn.bell_start(self) -> Int { @tube.steps() * 85 / 100 }
+fn bell_start_in(tube_steps: TubeSteps) -> Int { tube_steps * 85 / 100 }
+pub fn Horn.bell_start(self) -> Int { bell_start_in(@tube.steps()) }
 
 // Returns false if there's no room for it, or its detour is too short or too long.
-pub fn Horn.add_valve(edit self, valve: Valve) -> Bool {
-  has_room = @valves.size < most_valves and valve.at < @bell_start()
+pub fn Horn.add_valve(edit self, at: Size, detour: Pipe) -> Bool {
+  @restore_valve(Valve { at, detour, tube_steps: @tube.steps() })
+}
+
+// The same, for a valve that may have been fitted before the bell was pulled.
+pub fn Horn.restore_valve(edit self, valve: Valve) -> Bool {
+  is_placed = valve.tube_steps <= @tube.steps() and valve.at < bell_start_in(valve.tube_steps)
+  has_room = is_placed and @valves.size < most_valves
   if not (has_room and shortest_detour <= valve.detour.steps() <= longest_detour) { return false }
   @valves.push(valve)
   true
@@ -79,7 +90,10 @@ pub fn Horn.pull(self, fingering: Fingering) -> Int {
   min(fingering.slide, @slide?.travel() else 0)
 }
 
-fn Horn.section_at(self, step: Int) -> Int { step * section_count / @tube.steps() }
+// A valve or a slide stays in the section where it was fitted. So pulling the bell stretches the
+// air's way without changing its shape. If one moved to a narrower section instead, a note could
+// rise.
+fn section_at(step: Int, tube_steps: Int) -> Int { step * section_count / tube_steps }
 
 fn section_width(flare: Flare, section: Int) -> Extent {
   along = (F64(section) + 0.5) / F64(section_count)
@@ -92,7 +106,8 @@ fn Horn.detour_in(self, section: Int, valve: Int, fingering: Fingering) -> Int {
   claim 0 <= result <= 5000
 
   if valve >= @valves.size or not fingering.valves[valve] { return 0 }
-  if @section_at(@valves[valve].at) == section { @valves[valve].detour.length() } else { 0 }
+  Valve { at, detour, tube_steps } = @valves[valve]
+  if section_at(at, tube_steps) == section { detour.length() } else { 0 }
 }
 
 // The slide adds the same length where each of its legs begins.
@@ -100,8 +115,8 @@ fn Horn.slide_in(self, section: Int, fingering: Fingering) -> Int {
   claim 0 <= result <= 500
 
   slide = @slide else return 0
-  out = if @section_at(slide.start()) == section { @pull(fingering) } else { 0 }
-  back = if @section_at(slide.end() - 1) == section { @pull(fingering) } else { 0 }
+  out = if section_at(slide.start(), slide.tube_steps) == section { @pull(fingering) } else { 0 }
+  back = if section_at(slide.end() - 1, slide.tube_steps) == section { @pull(fingering) } else { 0 }
   out + back
 }
 

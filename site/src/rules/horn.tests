@@ -1,10 +1,10 @@
+import ./helpers { DetourSteps, Percent, every_fingering, ring, straight }
 import ./pitch { Pitch }
+import ./samples { Sample }
 
 fn horn_of(tube: Pipe, flare: Flare = usual_flare) -> Horn {
   Horn.of(Point {}, tube, flare: flare) else panic("the tube is too short or too long")
 }
-
-fn ring(steps: Int) -> Pipe { Pipe(0).then(steps - 1, 360) }
 
 fn open_names(horn: Horn) -> Text {
   horn.notes(Fingering {}).map(note => Pitch.of(note).name()).join(" ")
@@ -27,10 +27,10 @@ test "a tube is from 0.4 to 12 meters long" {
 
 test "a horn takes three valves, and none in its bell" {
   var horn = horn_of(Pipe(0).then(199))
-  expect not horn.add_valve(Valve { at: 170, detour: ring(40) })
-  expect not horn.add_valve(Valve { at: 20, detour: Pipe(0).then(14) })
-  for at in [0, 50, 169] { expect horn.add_valve(Valve { at, detour: ring(20 + at) }) }
-  expect not horn.add_valve(Valve { at: 20, detour: ring(40) })
+  expect not horn.add_valve(170, ring(40))
+  expect not horn.add_valve(20, Pipe(0).then(14))
+  for at in [0, 50, 169] { expect horn.add_valve(at, ring(20 + at)) }
+  expect not horn.add_valve(20, ring(40))
   expect horn.length(Fingering { valves: [true, false, true] }) == 1000 + 100 + 945
 
   horn.remove_valve(0)
@@ -46,14 +46,10 @@ test "a slide adds twice its pull, as far as it goes" {
 
 test "a lengthened horn keeps its valves, and may gain a slide" {
   var horn = horn_of(Pipe(0).then(99))
-  expect horn.add_valve(Valve { at: 20, detour: ring(40) }) and horn.slide is none
-  horn.lengthen_to(horn.tube.then(20, 180).then(100))
+  expect horn.add_valve(20, ring(40)) and horn.slide is none
+  horn.lengthen_to(horn.tube.then(20, 180).then(100), 0)
   expect horn.length(Fingering { valves: [true, false, false] }) == 1300 and horn.slide is not none
 }
-
-type TubeSteps = Int where shortest_tube <= it <= longest_tube
-type DetourSteps = Int where 19 <= it <= longest_detour
-type Percent = Int where 0 <= it < 84
 
 test "the notes rise from partial to partial, and a valve lowers each of them" (
   steps: TubeSteps,
@@ -62,10 +58,48 @@ test "the notes rise from partial to partial, and a valve lowers each of them" (
   detour: DetourSteps,
 ) {
   var horn = horn_of(Pipe(0).then(steps - 1), flare: flare)
-  expect horn.add_valve(Valve { at: steps * place / 100, detour: ring(detour) })
+  expect horn.add_valve(steps * place / 100, ring(detour))
   open = horn.notes(Fingering {})
   pressed = horn.notes(Fingering { valves: [true, false, false] })
   for i in 0..partial_count {
     expect pressed[i] < open[i] and (i == 0 or open[i - 1] < open[i])
   }
+}
+
+// Pulls the bell a step at a time, and returns how many times any note failed to fall.
+fn notes_that_stay(edit horn: Horn, steps: Int, pull: Size) -> Int {
+  var count = 0
+  for _ in 0..steps {
+    before = copy horn
+    horn.lengthen_to(horn.tube.then(1), pull)
+    for fingering in every_fingering(pull) {
+      (was, now) = (before.notes(fingering), horn.notes(fingering))
+      for i in 0..partial_count {
+        if now[i] >= was[i] { count += 1 }
+      }
+    }
+  }
+
+  count
+}
+
+// Notes once rose at 2,295 mm and at 1,075 mm, where a valve moved to a narrower section.
+test "each step that the bell is pulled lowers every note, with any valves down" {
+  var trumpet = Sample.trumpet.horn(), short = horn_of(straight(200))
+  expect short.add_valve(30, ring(60))
+  expect notes_that_stay(edit trumpet, 20, 0) == 0 and notes_that_stay(edit short, 20, 0) == 0
+}
+
+test "it lowers every note with the slide out, too" {
+  var trombone = Sample.trombone.horn()
+  expect notes_that_stay(edit trombone, 20, 250) == 0
+}
+
+test "a longer hairpin takes over from a slide that's in, but not from one that's out" {
+  first = horn_of(straight(20).then(20, 180).then(20).then(30, -90))
+  tube = first.tube.then(50).then(20, 180).then(50).then(60, 200)
+  var closed = copy first, pulled = copy first
+  closed.lengthen_to(tube, 0)
+  pulled.lengthen_to(tube, 1)
+  expect closed.slide?.travel() == 250 and pulled.slide?.travel() == 90 and pulled.tube == tube
 }

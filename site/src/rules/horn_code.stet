@@ -2,8 +2,12 @@
 //
 // It's `x.y.flare.PIPE`, and then `~at.PIPE` for each valve. A PIPE is its first heading, a dot,
 // and a character for each turn. The slide isn't written, since it's found from the tube.
+//
+// If the bell was pulled while the slide was out, a dot among the tube's turns marks where the tube
+// ended when the slide was found. If it was pulled after a valve was fitted, `.steps` after that
+// valve is how long the tube was.
 import ./flare { Flare }
-import ./horn { Horn, Valve, longest_tube }
+import ./horn { Horn, TubeSteps, Valve, longest_tube }
 import ./layout { picture_height, picture_width }
 import ./pipe { Pipe, Turn, sharpest_turn }
 import ./point { Point }
@@ -15,13 +19,19 @@ const widest_gap = 15.0
 
 pub fn encode(horn: Horn) -> Text {
   Point { x, y } = horn.mouthpiece
-  valves = horn.valves.map(valve => "~{valve.at}.{encode_pipe(valve.detour)}")
-  "{x.to_fixed(0)}.{y.to_fixed(0)}.{horn.flare}.{encode_pipe(horn.tube)}{valves.join("")}"
+  valves = horn.valves.map(valve => {
+    fitted = if valve.tube_steps < horn.tube.steps() { ".{valve.tube_steps}" } else { "" }
+    "~{valve.at}.{encode_pipe(valve.detour, none)}{fitted}"
+  })
+
+  tube = encode_pipe(horn.tube, horn.slide?.tube_steps)
+  "{x.to_fixed(0)}.{y.to_fixed(0)}.{horn.flare}.{tube}{valves.join("")}"
 }
 
-fn encode_pipe(pipe: Pipe) -> Text {
+fn encode_pipe(pipe: Pipe, dot_at: Size?) -> Text {
   var text = "{pipe.headings[0]}."
   for i in 1..pipe.steps() {
+    if dot_at == i { text.push('.') }
     text.push(turn_letters[pipe.headings[i] - pipe.headings[i - 1] + sharpest_turn])
   }
 
@@ -31,12 +41,18 @@ fn encode_pipe(pipe: Pipe) -> Text {
 // The text may come from anyone, so the horn is built by the same rules as one that's drawn.
 pub fn decode(text: Str) -> Horn? {
   parts = text.split('~').list()
-  [x, y, flare, heading, turns] = (try parts.first()).split('.').list() else return none
+  fields = (try parts.first()).split('.').list()
+  [x, y, flare, heading, turns, ..] = fields else return none
   mouthpiece = Point { x: try coordinate(x, picture_width), y: try coordinate(y, picture_height) }
   tube = try decode_pipe(heading, turns)
   var horn = try Horn.of(mouthpiece, tube, flare: try Flare.of(try flare.to_int()))
+  if fields.size > 5 {
+    if fields.size > 6 or horn.slide is none { return none }
+    horn.lengthen_to(try decode_pipe(heading, turns + fields[5]), 1)
+  }
+
   for part in parts[1..] {
-    if not horn.add_valve(try decode_valve(part)) { return none }
+    if not horn.restore_valve(try decode_valve(part, horn.tube.steps())) { return none }
   }
 
   horn
@@ -47,11 +63,18 @@ fn coordinate(text: Str, limit: F64) -> F64? {
   if 0.0 <= number <= limit { number } else { none }
 }
 
-fn decode_valve(text: Str) -> Valve? {
-  [at, heading, turns] = text.split('.').list() else return none
+fn decode_valve(text: Str, whole_tube: TubeSteps) -> Valve? {
+  fields = text.split('.').list()
+  [at, heading, turns, ..] = fields else return none
+  tube_steps = match fields[3..] {
+    [] => whole_tube
+    [steps] => try TubeSteps.of(try steps.to_int())
+    else => return none
+  }
+
   detour = try decode_pipe(heading, turns)
   if detour.end(Point {}).length() > widest_gap { return none }
-  Valve { at: try Size.of(try at.to_int()), detour }
+  Valve { at: try Size.of(try at.to_int()), detour, tube_steps }
 }
 
 fn decode_pipe(heading: Str, turns: Str) -> Pipe? {

@@ -19,15 +19,27 @@ test "whatever is drawn reads back the same" (tube: Stroke, detour: Stroke, more
   var horn =
     followed(Sketch.new_horn(Sample.curly.horn(), Point { x: 400.4, y: 299.7 }), tube) else return
   horn = followed(Sketch.detour(horn, Layout.of(horn, 0), Int(at) / 4), detour) else horn
-  horn = followed(Sketch.longer(horn, Point {}), more) else horn
+  horn = followed(Sketch.longer(horn, Point {}, 0), more) else horn
+  expect decode(encode(horn)) == horn
+}
+
+test "a horn whose bell was pulled reads back the same" (sample: Sample, pulls: List<(u8, Bool)>) {
+  var horn = sample.horn()
+  for (steps, is_slide_out) in pulls {
+    horn.lengthen_to(horn.tube.then(Int(steps), Int(steps)), if is_slide_out { 40 } else { 0 })
+    _ = horn.add_valve(Size(steps), Pipe(0).then(17, 340))
+  }
+
   expect decode(encode(horn)) == horn
 }
 
 const straight = "100.50.80.0." + "0".repeat(99)
 const ring = "~10.0." + "t".repeat(17)
+const with_slide = straight + "t".repeat(9) + "0".repeat(90)
 
 test "text that isn't a horn that could be drawn is refused" {
   expect decode(straight + ring.repeat(3))?.valves.size == 3
+  expect decode(with_slide + ".000" + ring + ".80")?.tube.steps() == 202
   for text in [
     "",
     straight[..60],
@@ -40,6 +52,13 @@ test "text that isn't a horn that could be drawn is refused" {
     straight + ring.replace("~10", "~95"),
     straight + ring.replace("~10", "~-1"),
     straight + ring.replace("t", "0"),
+    straight + ".000",
+    with_slide + ".0.0",
+    with_slide + "." + "0".repeat(2301),
+    straight + ring + ".79",
+    straight + ring + ".101",
+    straight + ring + ".90.90",
+    straight + ring.replace("~10", "~70") + ".80",
   ] {
     expect decode(text) is none
   }

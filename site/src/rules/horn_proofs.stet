@@ -36,23 +36,25 @@ pub proof fn length_is_its_parts(horn: Horn, fingering: Fingering) {
   first_sections_add_up(horn, fingering, section_count)
 }
 
-spec fn passed(horn: Horn, step: Int, count: Int, length: Int) -> Int {
-  require 0 <= step < horn.tube.steps()
+spec fn passed(step: Int, tube_steps: Int, count: Int, length: Int) -> Int {
+  require 0 <= step < tube_steps <= longest_tube
 
-  if horn.section_at(step) < count { length } else { 0 }
+  if section_at(step, tube_steps) < count { length } else { 0 }
 }
 
 spec fn detour_before(horn: Horn, valve: Int, fingering: Fingering, count: Int) -> Int {
   require 0 <= valve < most_valves
 
   if valve >= horn.valves.size { return 0 }
-  passed(horn, horn.valves[valve].at, count, detour_length(horn, valve, fingering))
+  fitted = horn.valves[valve]
+  passed(fitted.at, fitted.tube_steps, count, detour_length(horn, valve, fingering))
 }
 
 spec fn slide_before(horn: Horn, fingering: Fingering, count: Int) -> Int {
   slide = horn.slide else return 0
   pull = horn.pull(fingering)
-  passed(horn, slide.start(), count, pull) + passed(horn, slide.end() - 1, count, pull)
+  passed(slide.start(), slide.tube_steps, count, pull)
+    + passed(slide.end() - 1, slide.tube_steps, count, pull)
 }
 
 proof fn first_sections_add_up(horn: Horn, fingering: Fingering, count: Int) {

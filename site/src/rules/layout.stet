@@ -33,7 +33,8 @@ pub fn Layout.of(horn: Horn, pulled_by: Int) -> Layout {
   }
 
   detours = horn.valves.map(valve => {
-    stations(valve.detour, tube[valve.at].at, _ => width_at(horn.flare, F64(valve.at) / steps))
+    width = width_at(horn.flare, F64(valve.at) / F64(valve.tube_steps))
+    stations(valve.detour, tube[valve.at].at, _ => width)
   })
 
   Layout { tube, detours, slide: horn.slide, pull, bell_start: horn.bell_start() }

@@ -1,6 +1,6 @@
 // What a stroke does to a horn, which depends on where it starts.
 import ./bender { Bender }
-import ./horn { Horn, Valve, longest_tube }
+import ./horn { Horn, longest_tube }
 import ./layout { Layout, picture_height, picture_width }
 import ./point { Point }
 
@@ -10,8 +10,9 @@ const longest_detour_stroke = 600
 // Tubing keeps this far inside the picture.
 const margin = 28.0
 
-// For the bell, `offset` goes from the pen to the tube's end, so it can be pulled by any part.
-pub type Purpose = new_horn | detour(at: Size) | longer(offset: Point)
+// For the bell, `offset` goes from the pen to the tube's end, so it can be pulled by any part, and
+// `pull` is how far out the slide is.
+pub type Purpose = new_horn | detour(at: Size) | longer(offset: Point, pull: Size)
 
 pub type Sketch { pub readonly purpose: Purpose, base: Horn, start: Point, bender: Bender }
 
@@ -26,14 +27,14 @@ pub fn Sketch.detour(base: Horn, layout: Layout, at: Size) -> Sketch {
   Sketch { purpose: :detour(at), base, start, bender: Bender(start, longest_detour_stroke) }
 }
 
-pub fn Sketch.longer(base: Horn, pen: Point) -> Sketch {
+pub fn Sketch.longer(base: Horn, pen: Point, pull: Size) -> Sketch {
   offset = base.tube.end(base.mouthpiece) - pen
   bender = Bender.continuing(base.tube, base.mouthpiece, longest_tube)
-  Sketch { purpose: :longer(offset), base, start: base.mouthpiece, bender }
+  Sketch { purpose: :longer(offset, pull), base, start: base.mouthpiece, bender }
 }
 
 pub fn Sketch.follow(edit self, pen: Point) {
-  offset = if @purpose is :longer(held_at) { held_at } else { Point {} }
+  offset = if @purpose is :longer(held_at, _) { held_at } else { Point {} }
   @bender.follow(in_picture(pen + offset))
 }
 
@@ -44,10 +45,8 @@ pub fn Sketch.horn(self) -> Horn? {
   var horn = @base
   match @purpose {
     :new_horn => return Horn.of(@start, try @bender.open_pipe(), flare: horn.flare)
-    :longer(_) => horn.lengthen_to(try @bender.open_pipe())
-    :detour(at) => if not horn.add_valve(Valve { at, detour: try @bender.closed_pipe() }) {
-      return none
-    }
+    :longer(_, pull) => horn.lengthen_to(try @bender.open_pipe(), pull)
+    :detour(at) => if not horn.add_valve(at, try @bender.closed_pipe()) { return none }
   }
 
   horn

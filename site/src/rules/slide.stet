@@ -6,8 +6,16 @@ import ./pipe { Pipe, step_length }
 const leg_sizes: List<Leg> = [50, 42, 34, 28, 22, 18, 14]
 
 // The bend is the tube's steps from `bend_start` up to `bend_end`, and has a leg of `leg` steps on
-// each side. The first leg runs along `axis`.
-pub data Slide { bend_start: Int, bend_end: Int, leg: Leg, axis: Axis, swing: Swing }
+// each side. The first leg runs along `axis`. `tube_steps` is how long the tube was when it was
+// found.
+pub data Slide {
+  bend_start: Int,
+  bend_end: Int,
+  leg: Leg,
+  axis: Axis,
+  swing: Swing,
+  tube_steps: Size,
+}
 
 pub fn Slide.start(self) -> Int { @bend_start - @leg }
 pub fn Slide.end(self) -> Int { @bend_end + @leg }
@@ -15,10 +23,11 @@ pub fn Slide.end(self) -> Int { @bend_end + @leg }
 // It can come out as far as its legs are long, in millimeters.
 pub fn Slide.travel(self) -> Int { @leg * step_length }
 
-// A slide is a hairpin, and isn't in the last 15% of the tube.
+// A slide is a hairpin, and isn't in the last 15% of the tube that it was found in.
 pub spec fn is_slide(tube: Pipe, slide: Slide) -> Bool {
   (start, end) = (slide.bend_start - slide.leg, slide.bend_end + slide.leg)
-  0 <= start < end <= tube.steps() * 85 / 100
+  slide.tube_steps <= tube.steps()
+    and 0 <= start < end <= slide.tube_steps * 85 / 100
     and is_hairpin(tube.headings[start..end], slide.leg, slide.axis, slide.swing)
 }
 
@@ -46,8 +55,10 @@ fn find_with_leg(tube: Pipe, leg: Leg) -> Slide? {
       swing: Swing = if back > out { 180 } else { -180 }
       if (back - out - swing).abs() > most_splay { continue }
       axis = (out + back - swing) / 2
-      slide = Slide { bend_start: start + leg, bend_end: start + leg + bend, leg, axis, swing }
-      if fits(tube.headings[slide.start()..slide.end()], leg, axis, swing) { return slide }
+      (bend_start, bend_end) = (start + leg, start + leg + bend)
+      if fits(tube.headings[start..bend_end + leg], leg, axis, swing) {
+        return Slide { bend_start, bend_end, leg, axis, swing, tube_steps: tube.steps() }
+      }
     }
   }
 

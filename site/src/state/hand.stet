@@ -43,7 +43,7 @@ pub fn press(event: PointerEvent) {
   @grip = Grip { pointer: event.id, part: pressed, from, pull: player.pull }
   match pressed {
     :sky => workshop.begin_sketch(Sketch.new_horn(workshop.horn, from))
-    :bell => workshop.begin_sketch(Sketch.longer(workshop.horn, from))
+    :bell => workshop.begin_sketch(Sketch.longer(workshop.horn, from, player.pull))
     :tube(_) if workshop.horn.valves.size == most_valves =>
       toasts.show("A horn has room for three valves. Remove one to draw another.")
     :tube(at) => workshop.begin_sketch(Sketch.detour(workshop.horn, @layout, at))

@@ -85,7 +85,7 @@ fn hint() -> Text {
     :new_horn => "Loop it, cross it, tangle it. A straight hairpin becomes a slide."
     :detour(_) =>
       "The loop comes back to its valve by itself. A longer one drops the notes further."
-    :longer(_) => "The longer the tube, the lower its notes."
+    :longer(_, _) => "The longer the tube, the lower its notes."
   }
 }
 
