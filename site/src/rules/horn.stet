@@ -5,7 +5,7 @@ import ./flare { Flare, usual_flare, width_at }
 import ./pipe { Pipe, step_length }
 import ./point { Point }
 import ./resonance { Extent, Millihertz, Partial, Section, partial_count, resonance }
-import ./resonance { longer_is_never_higher, stretched_is_lower }
+import ./resonance { longer_is_never_higher, partials_keep_order, stretched_is_lower }
 import ./slide { Slide, find_slide, is_slide }
 
 // These count steps, so a tube is from 0.4 to 12 meters long.
@@ -45,20 +45,47 @@ pub type Horn {
 
 // This is none if the tube is too short or too long.
 pub fn Horn.of(mouthpiece: Point, tube: Pipe, flare: Flare = usual_flare) -> Horn? {
+  claim (result is not none) == (400 <= tube.length() <= 12_000)
+
+  // However the tube crosses itself, it's kept whole, and gets no valve.
+  claim if result is some(horn) {
+    horn.tube == tube
+      and horn.flare == flare
+      and horn.valves.is_empty()
+      and identical(horn.mouthpiece, mouthpiece)
+  }
+
   if not (shortest_tube <= tube.steps() <= longest_tube) { return none }
   Horn { mouthpiece, tube, flare, valves: [], slide: find_slide(tube) }
 }
 
-pub fn Horn.set_flare(edit self, flare: Flare) { @flare = flare }
+pub fn Horn.set_flare(edit self, flare: Flare) {
+  claim identical(self, Horn { ..old self, flare })
+
+  @flare = flare
+}
 
 // Pulls the bell while the slide is out by `pull`. A tube that doesn't begin with this one, or is
 // too long, is ignored.
 pub fn Horn.lengthen_to(edit self, tube: Pipe, pull: Size) {
+  spec is_longer = tube.headings.starts_with(old @tube.headings) and tube.length() <= 12_000
+  claim if is_longer { @tube == tube } else { identical(self, old self) }
+  claim is_lengthened(old self, self, pull)
+
   if not tube.headings.starts_with(@tube.headings) or tube.steps() > longest_tube { return }
 
   // A slide that's out would close if another took its place, and the notes would jump up.
   if @pull(Fingering { slide: pull }) == 0 { @slide = find_slide(tube) }
   @tube = tube
+}
+
+// The tube goes on from where it ended, and the rest is as it was, apart from a slide that's in.
+pub spec fn is_lengthened(short: Horn, long: Horn, pull: Size) -> Bool {
+  long.tube.headings.starts_with(short.tube.headings)
+    and identical(long.mouthpiece, short.mouthpiece)
+    and long.flare == short.flare
+    and long.valves == short.valves
+    and (long.slide == short.slide or pull == 0 or short.slide is none)
 }
 
 // The bell is too wide for a valve.
@@ -67,11 +94,23 @@ pub fn Horn.bell_start(self) -> Int { bell_start_in(@tube.steps()) }
 
 // Returns false if there's no room for it, or its detour is too short or too long.
 pub fn Horn.add_valve(edit self, at: Size, detour: Pipe) -> Bool {
+  spec has_room = old @valves.size < 3 and at < old @tube.steps() * 85 / 100
+  claim result == (has_room and 80 <= detour.length() <= 5000)
+  claim if result { has_one_more_valve(old self, self, old @valves.size) }
+  claim if result {
+    @valves.last() == Valve { at, detour, tube_steps: @tube.steps() }
+  }
+
+  claim if not result { identical(self, old self) }
+
   @restore_valve(Valve { at, detour, tube_steps: @tube.steps() })
 }
 
 // The same, for a valve that may have been fitted before the bell was pulled.
 pub fn Horn.restore_valve(edit self, valve: Valve) -> Bool {
+  claim if result { has_one_more_valve(old self, self, old @valves.size) }
+  claim if result { @valves.last() == valve } else { identical(self, old self) }
+
   is_placed = valve.tube_steps <= @tube.steps() and valve.at < bell_start_in(valve.tube_steps)
   has_room = is_placed and @valves.size < most_valves
   if not (has_room and shortest_detour <= valve.detour.steps() <= longest_detour) { return false }
@@ -80,12 +119,26 @@ pub fn Horn.restore_valve(edit self, valve: Valve) -> Bool {
 }
 
 pub fn Horn.remove_valve(edit self, index: Size) {
+  claim if index < old @valves.size { has_one_more_valve(self, old self, index) }
+  claim if index >= old @valves.size { identical(self, old self) }
+
   if index < @valves.size { _ = @valves.remove(index) }
+}
+
+// The two are the same, but for the valve at `index`.
+pub spec fn has_one_more_valve(fewer: Horn, more: Horn, index: Size) -> Bool {
+  index < more.valves.size
+    and fewer.valves == more.valves.without(index)
+    and identical(fewer.mouthpiece, more.mouthpiece)
+    and fewer.tube == more.tube
+    and fewer.flare == more.flare
+    and fewer.slide == more.slide
 }
 
 // How far out the slide really is, in millimeters.
 pub fn Horn.pull(self, fingering: Fingering) -> Int {
   claim 0 <= result <= 250
+  claim result == if @slide is some(slide) { min(fingering.slide, 5 * slide.leg) } else { 0 }
 
   min(fingering.slide, @slide?.travel() else 0)
 }

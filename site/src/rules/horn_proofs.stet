@@ -78,6 +78,59 @@ pub proof fn longer_horn_is_lower(short: Horn, long: Horn, partial: Partial) {
   stretched_is_lower(short.bore(Fingering {}), long.bore(Fingering {}), partial)
 }
 
+// Pulling the bell never raises a note, whichever valves are down and wherever the slide is. It
+// lowers every one once the tube has grown by 4 mm and a thirtieth of the valves' and slide's
+// tubing. Less than that may be lost in rounding to a millihertz.
+pub proof fn pulling_the_bell_lowers(short: Horn, long: Horn, held: Fingering, partial: Partial) {
+  require is_lengthened(short, long, held.slide)
+
+  spec added = short.length(held) - short.tube.length()
+  spec growth = long.tube.length() - short.tube.length()
+  claim long.note(held, partial) <= short.note(held, partial)
+  claim if 30 * (growth - 4) >= added { long.note(held, partial) < short.note(held, partial) }
+
+  (before, after) = (short.bore(held), long.bore(held))
+  prove every i in 0..section_count { before[i].length + growth <= after[i].length }
+  longer_is_never_higher(before, after, partial)
+  if 30 * (growth - 4) >= added {
+    length_is_its_parts(short, held)
+    first_sections_add_up(short, held, section_count)
+    prove every i in 0..section_count { before[i].length <= 12_000 + 100 * added }
+    stretched_is_lower(before, after, partial)
+  }
+}
+
+// Adding or removing a valve changes no length or note that's played without it. The valves after
+// it are renumbered, so each has the finger that the next one had.
+pub proof fn other_valves_are_unchanged(
+  fewer: Horn,
+  more: Horn,
+  index: Size,
+  without: Fingering,
+  with_it_up: Fingering,
+  partial: Partial,
+) {
+  require has_one_more_valve(fewer, more, index), not with_it_up.valves[index]
+  require without.slide == with_it_up.slide
+  require every i in 0..fewer.valves.size {
+    without.valves[i] == with_it_up.valves[if i < index { i } else { i + 1 }]
+  }
+
+  claim fewer.length(without) == more.length(with_it_up)
+  claim fewer.note(without, partial) == more.note(with_it_up, partial)
+
+  prove every i in 0..section_count { fewer.section(i, without) == more.section(i, with_it_up) }
+  prove fewer.bore(without) == more.bore(with_it_up)
+}
+
+// Blowing harder never gives a lower note.
+pub proof fn harder_is_never_lower(horn: Horn, held: Fingering, soft: Partial, hard: Partial) {
+  require soft <= hard
+  claim horn.note(held, soft) <= horn.note(held, hard)
+
+  partials_keep_order(horn.bore(held), soft, hard)
+}
+
 // Pressing more valves, or pulling the slide further, never raises a note.
 pub proof fn more_tubing_is_never_higher(
   horn: Horn,

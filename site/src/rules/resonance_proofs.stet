@@ -37,21 +37,28 @@ pub proof fn longer_is_never_higher(short: [Section], long: [Section], partial: 
   )
 }
 
-// A tube of up to 15 meters, with every section longer by a part in 5,000 or more, has every note
+// A tube of up to 28 meters, with every section longer by a part in 3,000 or more, has every note
 // lower.
 pub proof fn stretched_is_lower(short: [Section], long: [Section], partial: Partial) {
   require 0 < short.size <= most_sections, have_same_widths(short, long)
-  require short.sum(section => section.length) <= 1_500_000
-  require every i in 0..short.size { 5001 * short[i].length <= 5000 * long[i].length }
+  require short.sum(section => section.length) <= 2_800_000
+  require every i in 0..short.size { 3001 * short[i].length <= 3000 * long[i].length }
   claim resonance(long, partial) < resonance(short, partial)
 
   note = resonance(short, partial)
   first_quarter_takes_time(short, note, short.size)
-  prove note > 5000
+  prove note > 3000
 
   // So the long tube gains as much phase at a millihertz less, and its note is at least that low.
   prove every i in 0..short.size { note * short[i].length <= (note - 1) * long[i].length }
   phases_keep_order(short, note, long, resonance(long, partial) - 1, short.size)
+}
+
+pub proof fn partials_keep_order(bore: [Section], low: Partial, high: Partial) {
+  require 0 < bore.size <= most_sections, low <= high
+  claim resonance(bore, low) <= resonance(bore, high)
+
+  phases_keep_order(bore, resonance(bore, high), bore, resonance(bore, low) - 1, bore.size)
 }
 
 // Widening only holds the phase back at first, so a horn's notes are no lower than a plain pipe's.
