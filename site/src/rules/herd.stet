@@ -41,6 +41,9 @@ pub type Cow {
   claim 0 <= @heard_for <= time_to_recognize and 0 <= @quiet_for <= time_to_lose_interest
   claim @distance <= @name.grazes_at
 
+// Every cow grazes well beyond where she dares to come, so there's room for her to come closer.
+claim every name: Name { name.grazes_at >= shy_distance + 10_000 }
+
 pub fn Cow.new(name: Name) -> Cow {
   Cow {
     name,
@@ -63,6 +66,11 @@ pub fn Cow.advance(edit self, time: Milliseconds, heard: Int?) {
   claim if old @is_called { @is_called } else if @is_called { heard == @name.degree }
   claim @is_called or @distance >= min(old @distance, shy_distance)
   claim @name == old @name
+
+  // Her note, held for 450 ms on end, calls her. Then she comes closer until she's home, and stays.
+  claim @heard_for == if heard == @name.degree { min(old @heard_for + time, 450) } else { 0 }
+  claim @is_called == (old @is_called or @heard_for == 450)
+  claim if @is_called { @distance <= max(0, old @distance - time) }
 
   @quiet_for = if heard is none { min(@quiet_for + time, time_to_lose_interest) } else { 0 }
   @heard_for = if heard == @name.degree { min(@heard_for + time, time_to_recognize) } else { 0 }

@@ -1,4 +1,4 @@
-import ./helpers { DetourSteps, Percent, every_fingering, ring, straight }
+import ./helpers { DetourSteps, Percent, Plan, every_fingering, ring, straight }
 import ./pitch { Pitch }
 import ./samples { Sample }
 
@@ -64,6 +64,51 @@ test "the notes rise from partial to partial, and a valve lowers each of them" (
   for i in 0..partial_count {
     expect pressed[i] < open[i] and (i == 0 or open[i - 1] < open[i])
   }
+}
+
+fn is_all_lower(horn: Horn, more: Fingering, less: Fingering) -> Bool {
+  (low, high) = (horn.notes(more), horn.notes(less))
+  every i in 0..partial_count { low[i] < high[i] }
+}
+
+// The proofs only say that a note is never higher, and that a harder one is never lower.
+test "whatever else is held, the notes rise, and a valve or the slide lowers each of them" (
+  plan: Plan,
+  valves: [Bool; 3],
+  slide: u8,
+) {
+  (horn, held) = (plan.horn(), Fingering { valves, slide })
+  notes = horn.notes(held)
+  expect every i in 1..partial_count { notes[i - 1] < notes[i] }
+  if horn.pull(held) >= 50 { expect is_all_lower(horn, held, Fingering { valves }) }
+  for i in 0..horn.valves.size {
+    var lifted = copy held
+    lifted.valves[i] = false
+    if valves[i] { expect is_all_lower(horn, held, lifted) }
+  }
+}
+
+// Added tubing makes its section longer than the rest.
+fn longer_sections(horn: Horn, fingering: Fingering) -> List<(Int, Int)> {
+  var found = List<(Int, Int)>()
+  for i, section in horn.bore(fingering) {
+    added = (section.length - horn.tube.length()) / 100
+    if added != 0 { found.push((i, added)) }
+  }
+
+  found
+}
+
+// The slide's legs begin at steps 2 and 111 of 200.
+test "tubing is added as far along as it was fitted, even once the bell is pulled" {
+  var horn = horn_of(Pipe(40).then(1, -20).then(1, -20).then(49).then(10, 180).then(138))
+  expect horn.add_valve(150, ring(40))
+  held = Fingering { valves: [true, false, false], slide: 30 }
+  expect longer_sections(horn, held) == [(1, 30), (55, 30), (75, 200)]
+  horn.lengthen_to(horn.tube.then(200), 30)
+  expect horn.add_valve(150, ring(60))
+  expect longer_sections(horn, Fingering { ..held, valves: [true, true, false] })
+    == [(1, 30), (37, 300), (55, 30), (75, 200)]
 }
 
 // Pulls the bell a step at a time, and returns how many times any note failed to fall.

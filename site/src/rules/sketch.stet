@@ -1,6 +1,6 @@
 // What a stroke does to a horn, which depends on where it starts.
 import ./bender { Bender }
-import ./horn { Horn, longest_tube }
+import ./horn { Horn, has_one_more_valve, is_lengthened, longest_tube }
 import ./layout { Layout, picture_height, picture_width }
 import ./point { Point }
 
@@ -34,6 +34,8 @@ pub fn Sketch.longer(base: Horn, pen: Point, pull: Size) -> Sketch {
 }
 
 pub fn Sketch.follow(edit self, pen: Point) {
+  claim identical(self, Sketch { ..old self, bender: @bender })
+
   offset = if @purpose is :longer(held_at, _) { held_at } else { Point {} }
   @bender.follow(in_picture(pen + offset))
 }
@@ -42,6 +44,16 @@ pub fn Sketch.is_out_of_brass(self) -> Bool { @bender.is_full() }
 
 // The horn that there'd be if the pen were lifted now, or none if the stroke is too short.
 pub fn Sketch.horn(self) -> Horn? {
+  // A stroke does the one thing that it began as, whatever tubing it crosses on the way.
+  claim if result is some(next) {
+    match @purpose {
+      :new_horn => next.valves.is_empty() and next.flare == @base.flare
+      :longer(_, pull) => is_lengthened(@base, next, pull)
+      :detour(at) =>
+        has_one_more_valve(@base, next, @base.valves.size) and next.valves.last()?.at == at
+    }
+  }
+
   var horn = @base
   match @purpose {
     :new_horn => return Horn.of(@start, try @bender.open_pipe(), flare: horn.flare)
