@@ -62,3 +62,17 @@ test "each note of a flaring tube is within 15 cents of one that the matrices fi
   margin = (15.0 / 1200.0).exp2()
   expect pressure_at_mouth(bore, hertz / margin) * pressure_at_mouth(bore, hertz * margin) < 0.0
 }
+
+// Pressure and flow are the same on both sides of a step, so it scales the phase's tangent by the
+// ratio of the areas. The errors are those of blending the strengths evenly, and only a bell's rim
+// has a step as wide as the last.
+test "a step in the width shifts the phase as the equation does" {
+  for (after, error) in [(1020, 0.01), (1050, 0.016), (1100, 0.031), (1220, 0.078)] {
+    pull = pull_into([Section { length: 1, width: 1000 }, Section { length: 1, width: after }], 1)
+    for phase in 50_000..half_turn by 100_000 {
+      angle = F64(phase) / F64(half_turn) * pi
+      exact = (angle.sin() * (1000.0 / F64(after)).powi(2)).atan2(angle.cos()) - angle
+      expect (F64(shift(phase, pull)) / F64(half_turn) * pi / exact).is_near(1.0, error)
+    }
+  }
+}

@@ -50,6 +50,13 @@ test "of two hairpins, the longer is the slide" {
   expect find_slide(tube)?.travel() == 250
 }
 
+test "a slide has the longest legs that its hairpin has room for" {
+  for leg in 14..=60 {
+    expected = [14, 18, 22, 28, 34, 42, 50].filter(size => size <= leg).max()
+    expect find_slide(hairpin(leg, 9, 180))?.travel() == expected.map(size => 5 * size)
+  }
+}
+
 test "a hairpin from a shaky hand is a slide" {
   var bender = Bender(Point { x: 100.0, y: 100.0 }, 1000)
   for x in 110..400 by 12 {
