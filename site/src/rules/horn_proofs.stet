@@ -74,7 +74,6 @@ pub proof fn longer_horn_is_lower(short: Horn, long: Horn, partial: Partial) {
   require short.flare == long.flare, short.tube.length() < long.tube.length()
   claim long.note(Fingering {}, partial) < short.note(Fingering {}, partial)
 
-  first_sections_add_up(short, Fingering {}, section_count)
   stretched_is_lower(short.bore(Fingering {}), long.bore(Fingering {}), partial)
 }
 
@@ -94,7 +93,6 @@ pub proof fn pulling_the_bell_lowers(short: Horn, long: Horn, held: Fingering, p
   longer_is_never_higher(before, after, partial)
   if 30 * (growth - 4) >= added {
     length_is_its_parts(short, held)
-    first_sections_add_up(short, held, section_count)
     prove every i in 0..section_count { before[i].length <= 12_000 + 100 * added }
     stretched_is_lower(before, after, partial)
   }
@@ -120,7 +118,6 @@ pub proof fn other_valves_are_unchanged(
   claim fewer.note(without, partial) == more.note(with_it_up, partial)
 
   prove every i in 0..section_count { fewer.section(i, without) == more.section(i, with_it_up) }
-  prove fewer.bore(without) == more.bore(with_it_up)
 }
 
 // Blowing harder never gives a lower note.

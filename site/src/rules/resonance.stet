@@ -115,8 +115,10 @@ pub fn resonance(bore: [Section], partial: Partial) -> Millihertz {
   var low_phase = 0
   var high_phase = phase_of(partial) * bore.sum(section => Int(section.length)) / bore[0].length
   while high - low > 1 {
-    // The resonance stays between the bounds.
+    // The partial doesn't yet fit at the lower bound.
     invariant phase_after(bore, low, bore.size) < phase_of(partial)
+
+    // The partial fits at the higher bound.
     invariant phase_after(bore, high, bore.size) >= phase_of(partial)
     invariant 0 <= low_phase < phase_of(partial) <= high_phase
     decreases high - low

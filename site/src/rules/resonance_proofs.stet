@@ -47,6 +47,8 @@ pub proof fn stretched_is_lower(short: [Section], long: [Section], partial: Part
 
   note = resonance(short, partial)
   first_quarter_takes_time(short, note, short.size)
+
+  // A millihertz is less than a part in 3,000 of the note.
   prove note > 3000
 
   // So the long tube gains as much phase at a millihertz less, and its note is at least that low.
@@ -83,14 +85,10 @@ proof fn product_is_bounded(a: Int, most_a: Int, b: Int, most_b: Int) {
   claim -most_a * most_b <= a * b <= most_a * most_b
 }
 
+// Each of these curves has a slope of 1 at most, so no phase can be pulled past another.
 proof fn parabola_is_gentle(a: Int, b: Int) {
   require 0 <= a <= b < quarter_turn
   claim a - b <= parabola(b) - parabola(a) <= b - a
-
-  // Before it's divided and rounded, the parabola rises by this slope between the two phases.
-  slope = quarter_turn - a - b
-  prove b * (quarter_turn - b) - a * (quarter_turn - a) == (b - a) * slope
-  prove (a - b) * quarter_turn <= (b - a) * slope <= (b - a) * quarter_turn
 }
 
 proof fn hump_is_gentle(a: Int, b: Int) {
@@ -100,7 +98,6 @@ proof fn hump_is_gentle(a: Int, b: Int) {
   parabola_is_gentle(a, b)
   (from, to) = (parabola(a), parabola(b))
   slope = 900_000 + from + to
-  prove to * (900_000 + to) - from * (900_000 + from) == (to - from) * slope
   prove (a - b) * 1_400_000 <= (to - from) * slope <= (b - a) * 1_400_000
 }
 
@@ -112,11 +109,7 @@ proof fn arch_is_gentle(a: Int, b: Int, first: Strength, last: Strength) {
   hump_is_gentle(a, b)
   from = first * (quarter_turn - a) + last * a
   to = first * (quarter_turn - b) + last * b
-  prove 0 <= to <= 8000 * quarter_turn
-  prove (a - b) * 8000 <= to - from <= (b - a) * 8000
-  by_hump = (hump(b) - hump(a)) * to
   by_strength = hump(a) * (to - from)
-  prove hump(b) * to - hump(a) * from == by_hump + by_strength
   product_is_bounded(hump(b) - hump(a), b - a, to, 8000 * quarter_turn)
   prove (a - b) * 8000 * 210_000 <= by_strength <= (b - a) * 8000 * 210_000
 }
