@@ -17,17 +17,23 @@ pub type Purpose = new_horn | detour(at: Size) | longer(offset: Point, pull: Siz
 pub type Sketch { pub readonly purpose: Purpose, base: Horn, start: Point, bender: Bender }
 
 pub fn Sketch.new_horn(base: Horn, pen: Point) -> Sketch {
+  claim result.purpose is :new_horn and identical(result.base, base)
+
   inside = in_picture(pen)
   start = Point { x: inside.x.round(), y: inside.y.round() }
   Sketch { purpose: :new_horn, base, start, bender: Bender(start, longest_tube) }
 }
 
 pub fn Sketch.detour(base: Horn, layout: Layout, at: Size) -> Sketch {
+  claim result.purpose == :detour(at) and identical(result.base, base)
+
   start = layout.tube[at].at
   Sketch { purpose: :detour(at), base, start, bender: Bender(start, longest_detour_stroke) }
 }
 
 pub fn Sketch.longer(base: Horn, pen: Point, pull: Size) -> Sketch {
+  claim result.purpose is :longer(_, held) and held == pull and identical(result.base, base)
+
   offset = base.tube.end(base.mouthpiece) - pen
   bender = Bender.continuing(base.tube, base.mouthpiece, longest_tube)
   Sketch { purpose: :longer(offset, pull), base, start: base.mouthpiece, bender }
