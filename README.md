@@ -21,25 +21,38 @@ It's written in Stet, whose pages are experimental. It has only been tried in Ch
     stet test --thorough --scripts
     stet release                      # writes the site to site/dist
 
+## A question for the owner
+
+Should a valve sound where it's drawn, even after the bell is pulled? It used to, and could then raise a note as it moved to a narrower section. The rule that a longer tube is lower was put first. A valve that was fitted halfway along still sounds halfway along, and keeps its width, as the unrolled picture shows. So does a slide that's out. The cost is that a horn whose bell was pulled after a valve was fitted can sound different, with that valve down, from one that was drawn at full length. A finer model might give both, but the rule would then only be tested.
+
 ## The rules, and how they're kept
 
 **Pressing a valve adds exactly its detour's length.** A detour comes back to the place that it left, even if you let go somewhere else, so it bypasses nothing. It's proved that the column of air that gives the notes grows by exactly that length, whatever else is held. That the loop in the picture ends under its valve is only tested.
 
-**Lengthening a tube of the same shape lowers its notes.** It's proved that of two horns with the same flare, the longer has every open note lower. It's also proved that pressing more valves or pulling the slide never raises a note. That a valve does lower each note is only tested.
+**Lengthening a tube of the same shape lowers its notes.** These are proved:
+- Of two horns with the same flare, the longer has every open note lower.
+- Pulling the bell never raises a note, whichever valves are down, with the slide where it is. It lowers every one once the tube has grown by 4 mm and a thirtieth of the tubing that the valves and slide add.
+- Pressing more valves or pulling the slide never raises a note, and blowing harder never lowers one.
 
-**Tubing that merely crosses stays unconnected.** It's proved that the air's way is as long as the whole tube, the pressed detours and twice the slide's pull, and that a tangle has the same open notes as a straight horn of its length and flare.
+That a shorter pull of the bell, a valve or the slide does lower each note, and that blowing harder does raise it, are only tested. So is the page's passing on how far out the slide is.
+
+**A change leaves the rest of the horn alone.** It's proved that adding or removing a valve changes nothing else, keeps the other valves in order, and changes no length or note that's played without it. A valve is accepted exactly when there's room and its loop is 80 to 5,000 mm long. Pulling the bell only adds to the end of the tube, and keeps the flare, the valves and a slide that's out. Setting the flare changes only the flare.
+
+**The chart shows the horn's own notes.** It's proved that its columns have each fingering exactly once, shortest first, with the length and the ten notes that these rules are about. Naming those notes, drawing the columns and sounding the right one are only tested.
+
+**Tubing that merely crosses stays unconnected.** It's proved that the air's way is as long as the whole tube, the pressed detours and twice the slide's pull, and that a tangle has the same open notes as a straight horn of its length and flare. It's also proved that a stroke makes a valve only if it began as a loop, and then just the one, where it began.
 
 **A slide is offered only where two stretches run parallel into a bend.** Each candidate is checked against this rule when the tube is made, and it's proved that no horn has a slide that breaks it:
 - It has two legs of 70 to 250 mm, with at most 320 mm of bend between them, and is clear of the last 15% of the tube.
 - Each leg stays within 10° of one direction or its opposite, and on average they're within 8° of parallel.
 - The legs meet the bend within 15 mm of abreast, and are at least 18 mm apart all the way along.
-- The bend is one U. It bulges or turns back by 60° at most, and never touches or crosses itself.
+- The bend is one U. It bulges or turns back by 60° at most, and never touches or crosses itself: places that are 25 mm apart along it are at least 18 mm apart.
 
-The distances come from a table of cosines, and that it agrees with the picture is only tested. So is that a hairpin does get a slide, and that the longest is chosen.
+These distances are between the middles of the tubing, at its 5 mm steps. They come from a table of cosines, and that it agrees with the picture is only tested. So is that a hairpin does get a slide, and that the longest is chosen.
 
-**Cattle come closer as the horn plays.** It's proved that while a cow hears a note she never moves away, that she comes closer until she's as near as she dares, and that only her own note calls her past there. Passing her the right note, and her walk home, are only tested.
+**Cattle come closer as the horn plays.** It's proved that while a cow hears a note she never moves away, that she comes closer until she's as near as she dares, and that only her own note calls her past there. It's also proved that holding her note for 450 ms calls her, and that she then keeps coming until she's home. Passing her the right note and the time, and her drifting back to graze, are only tested.
 
-The proofs are about site/src/rules, and not about what's drawn or heard. These are only tested too: bending a stroke into a tube, naming the notes, the chart and the other pictures, the gestures, links and saving, and the sound. test/sound.mjs listens to the built page in Chromium.
+The proofs are about site/src/rules, and not about what's drawn or heard. These are only tested too: bending a stroke into a tube, the widths that a flare gives, the pictures, the gestures, links and saving, and the sound. test/sound.mjs listens to the built page in Chromium.
 
 The notes are an estimate, from Webster's horn equation over 100 sections. Tests find them exact for a plain pipe, and within 10 cents of the formula for a cone. Against an exact calculation on the page's own sections, they find the open notes and the ready-made horns within 3 cents, and other horns within 10, with their valves down and their slides out. They leave out the mouthpiece's cup, friction, and the air just beyond the bell.
 
