@@ -1,5 +1,5 @@
 import test_tabs { open_blank_tab, open_tab }
-import ./helpers { text_of }
+import ./helpers { draw_straight_horn, text_of }
 
 with test_tabs
 
@@ -43,4 +43,14 @@ test "a damaged link or save leaves the first horn" {
   tab.visit(half_meter_link[..40])
   expect text_of(tab, ".length") == "2,530 mm"
   expect tab.is_visible("That link’s horn is damaged. It may have been cut short.")
+}
+
+test "Undo from a friend's horn goes to one's latest, though it was drawn in another tab" {
+  own = open_tab("/")
+  own.click("Trombone")
+  linked = open_tab(half_meter_link)
+  draw_straight_horn(own)
+  own.close()
+  linked.click("Undo")
+  expect text_of(linked, ".length") == "800 mm" and text_of(open_tab("/"), ".length") == "800 mm"
 }
