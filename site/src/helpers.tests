@@ -25,3 +25,24 @@ pub fn number_in(tab: BrowserTab, selector: Str) -> F64 {
   (number, _) = text_of(tab, selector).cut(' ')
   number.replace(",", "").to_float() else panic("{selector} doesn't begin with a number")
 }
+
+// Every way to change the horn, apart from Undo and Redo.
+pub type Change = sample | surprise | stroke | added_valve | removed_valve | bell | flare
+
+// A trumpet that each Change can be made to.
+pub fn choose_two_valves(tab: BrowserTab) {
+  tab.click("Trumpet")
+  tab.click("Remove valve 2")
+}
+
+pub fn make(tab: BrowserTab, change: Change) {
+  match change {
+    :sample => tab.click("Trombone")
+    :surprise => tab.click("Surprise me")
+    :stroke => draw_straight_horn(tab)
+    :added_valve => draw(tab, [(250, 185), (250, 40), (320, 40)])
+    :removed_valve => tab.click("Remove valve 1")
+    :bell => draw(tab, [(920, 109), (965, 109), (965, 300)])
+    :flare => tab.type("Flare", "30")
+  }
+}

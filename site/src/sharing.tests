@@ -1,5 +1,5 @@
-import test_tabs { open_blank_tab, open_tab }
-import ./helpers { draw_straight_horn, text_of }
+import test_tabs { BrowserTab, open_blank_tab, open_tab }
+import ./helpers { Change, choose_two_valves, draw_straight_horn, make, text_of }
 
 with test_tabs
 
@@ -53,4 +53,40 @@ test "Undo from a friend's horn goes to one's latest, though it was drawn in ano
   own.close()
   linked.click("Undo")
   expect text_of(linked, ".length") == "800 mm" and text_of(open_tab("/"), ".length") == "800 mm"
+}
+
+fn draw_in_another_tab() {
+  other = open_tab("/")
+  draw_straight_horn(other)
+  other.click("Hunting horn")
+  other.close()
+}
+
+// Whether the other tab's last horn is still kept, or is kept again after some presses of Undo.
+fn can_get_it_back(tab: BrowserTab) -> Bool {
+  while text_of(open_tab("/"), ".length") != "3,370 mm" {
+    if tab.is_disabled("Undo") { return false }
+    tab.click("Undo")
+  }
+
+  true
+}
+
+test "no change loses a horn that another tab has kept" (change: Change) {
+  set_time_limit(120s)
+  tab = open_tab("/")
+  choose_two_valves(tab)
+  draw_in_another_tab()
+  make(tab, change)
+  expect can_get_it_back(tab)
+}
+
+test "nor does Undo or Redo" {
+  set_time_limit(120s)
+  tab = open_tab("/")
+  choose_two_valves(tab)
+  tab.click("Undo")
+  draw_in_another_tab()
+  tab.press(each("ctrl+z", "ctrl+shift+z"))
+  expect can_get_it_back(tab)
 }
