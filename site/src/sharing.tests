@@ -55,16 +55,19 @@ test "Undo from a friend's horn goes to one's latest, though it was drawn in ano
   expect text_of(linked, ".length") == "800 mm" and text_of(open_tab("/"), ".length") == "800 mm"
 }
 
-fn draw_in_another_tab() {
+// Returns what that tab saved last.
+fn draw_in_another_tab() -> Text? {
   other = open_tab("/")
   draw_straight_horn(other)
   other.click("Hunting horn")
+  saved = other.stored(:local, "horn")
   other.close()
+  saved
 }
 
-// Whether the other tab's last horn is still kept, or is kept again after some presses of Undo.
-fn can_get_it_back(tab: BrowserTab) -> Bool {
-  while text_of(open_tab("/"), ".length") != "3,370 mm" {
+// Whether it's still saved, or is saved again after some presses of Undo.
+fn can_get_back(tab: BrowserTab, saved: Text?) -> Bool {
+  while tab.stored(:local, "horn") != saved {
     if tab.is_disabled("Undo") { return false }
     tab.click("Undo")
   }
@@ -72,13 +75,13 @@ fn can_get_it_back(tab: BrowserTab) -> Bool {
   true
 }
 
-test "no change loses a horn that another tab has kept" (change: Change) {
+test "no change loses a horn that another tab has kept" {
   set_time_limit(120s)
   tab = open_tab("/")
   choose_two_valves(tab)
-  draw_in_another_tab()
-  make(tab, change)
-  expect can_get_it_back(tab)
+  saved = draw_in_another_tab()
+  make(tab, each(Change.all))
+  expect can_get_back(tab, saved)
 }
 
 test "nor does Undo or Redo" {
@@ -86,7 +89,21 @@ test "nor does Undo or Redo" {
   tab = open_tab("/")
   choose_two_valves(tab)
   tab.click("Undo")
-  draw_in_another_tab()
+  saved = draw_in_another_tab()
   tab.press(each("ctrl+z", "ctrl+shift+z"))
-  expect can_get_it_back(tab)
+  expect can_get_back(tab, saved)
+}
+
+test "a tab keeps showing its own horn, and Undo takes that back before another tab's" {
+  tab = open_tab("/")
+  tab.click("Trumpet")
+  _ = draw_in_another_tab()
+  expect text_of(tab, ".length") == "2,255 mm"
+  tab.click("Trombone")
+  for length in ["2,255 mm", "3,370 mm", "2,530 mm"] {
+    tab.click("Undo")
+    expect text_of(tab, ".length") == length
+  }
+
+  expect tab.is_disabled("Undo")
 }

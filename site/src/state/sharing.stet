@@ -9,13 +9,19 @@ import ./workshop
 
 const link_prefix = "horn="
 
-live saved = storage.slot("horn", "")
+var is_saved_by_another_tab = false
+
+live saved = storage.slot("horn", "", on.outside_change: @is_saved_by_another_tab = true)
 live linked_code = router.fragment().strip_prefix(link_prefix).map(code => Text(code))
 
 pub fn saved_horn() -> Horn? { horn_code.decode(@saved.value) }
 
+// What the next save would replace, if this tab has never had it.
+pub live other_tabs_horn = if @is_saved_by_another_tab { saved_horn() } else { none }
+
 pub fn save(horn: Horn) {
   @saved.set(horn_code.encode(horn))
+  @is_saved_by_another_tab = false
 
   // The address no longer describes the horn, and a reload mustn't go back to it.
   if @linked_code is not none { router.replace("/") }

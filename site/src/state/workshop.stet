@@ -20,8 +20,16 @@ var trial_flare: Flare? = none
 pub live sketched = @sketch?.horn()
 pub live horn = @sketched else with_flare(@finished, @trial_flare)
 pub live is_untouched = @sketch is none and @finished == first_horn
-pub live can_undo = @history.can_undo()
-pub live can_redo = @history.can_redo()
+
+// Each tab goes on showing its own horn. But only one is saved, so another tab's counts as a step
+// of this tab's history, where Undo can find it.
+live missed = if sharing.other_tabs_horn == @finished { none } else { sharing.other_tabs_horn }
+pub live can_undo = @history.can_undo() or @missed is not none
+pub live can_redo = @history.can_redo() and @missed is none
+
+fn record_missed() {
+  if @missed is some(other) { @history.record(other) }
+}
 
 fn with_flare(take base: Horn, flare: Flare?) -> Horn {
   var changed = base
@@ -31,6 +39,7 @@ fn with_flare(take base: Horn, flare: Flare?) -> Horn {
 
 pub fn keep(take next: Horn) {
   if next == @finished { return drop_unfinished() }
+  record_missed()
   show(next)
   sharing.save(@finished)
 }
@@ -50,12 +59,14 @@ pub fn drop_unfinished() {
 
 pub fn go_back() {
   drop_unfinished()
+  if @missed is not none { toasts.show("This is the horn that you made in another tab.") }
+  record_missed()
   if @history.undo(edit @finished) { sharing.save(@finished) }
 }
 
 pub fn go_forward() {
   drop_unfinished()
-  if @history.redo(edit @finished) { sharing.save(@finished) }
+  if @can_redo and @history.redo(edit @finished) { sharing.save(@finished) }
 }
 
 pub fn try_flare(flare: Flare) { @trial_flare = flare }
