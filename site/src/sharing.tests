@@ -107,3 +107,13 @@ test "a tab keeps showing its own horn, and Undo takes that back before another 
 
   expect tab.is_disabled("Undo")
 }
+
+test "a link that's cut short in its tube is refused, and isn't shown as a shorter horn" {
+  tab = open_tab("/")
+  tab.click("Trumpet")
+  tab.click("Copy link")
+  link = tab.copied() else panic("nothing was copied")
+  friend = open_tab("/#{(link.cut('#').1 else "")[..300]}", browser: "friend")
+  expect text_of(friend, ".length") == "2,530 mm"
+  expect friend.is_visible("That link’s horn is damaged. It may have been cut short.")
+}
