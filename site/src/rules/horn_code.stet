@@ -17,6 +17,9 @@ const turn_letters = "ABCDEFGHIJKLMNOPQRST0abcdefghijklmnopqrst"
 // A detour has to end under its valve's casing, in millimeters.
 const widest_gap = 15.0
 
+pub fn to_link(horn: Horn) -> Text { encode(horn) }
+pub fn from_link(text: Str) -> Horn? { decode(text) }
+
 pub fn encode(horn: Horn) -> Text {
   Point { x, y } = horn.mouthpiece
   valves = horn.valves.map(valve => {

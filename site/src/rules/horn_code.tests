@@ -1,3 +1,4 @@
+import ./helpers { Plan }
 import ./layout { Layout }
 import ./samples { Sample }
 import ./sketch { Sketch }
@@ -31,6 +32,20 @@ test "a horn whose bell was pulled reads back the same" (sample: Sample, pulls: 
   }
 
   expect decode(encode(horn)) == horn
+}
+
+test "a link gives its horn when it's whole, and none when any part is missing" (
+  plan: Plan,
+  pulled_by: u8,
+  gap: u16,
+) {
+  var horn = plan.horn()
+  horn.lengthen_to(horn.tube.then(Int(pulled_by)), 40)
+  link = to_link(horn)
+  expect from_link(link) == horn
+  for size in 0..link.size { expect from_link(link[..size]) is none }
+  lost = Int(gap) % link.size
+  expect from_link(link[..lost] + link[lost + 1..]) is none
 }
 
 const straight = "100.50.80.0." + "0".repeat(99)

@@ -32,7 +32,7 @@ task open_link {
   restart on @linked_code
 
   code = @linked_code else return
-  if horn_code.decode(code) is some(horn) {
+  if horn_code.from_link(code) is some(horn) {
     workshop.show(horn)
   } else {
     toasts.show("That link’s horn is damaged. It may have been cut short.", kind: :warning)
@@ -42,11 +42,11 @@ task open_link {
 pub action copy_link() {
   skip if running
 
-  fragment = "#{link_prefix}{horn_code.encode(workshop.horn)}"
+  fragment = "#{link_prefix}{horn_code.to_link(workshop.horn)}"
   if await Clipboard.write("{window.location.origin}/{fragment}") {
     toasts.show("A link to this horn is on your clipboard.", kind: :success)
   } else {
-    router.replace("/#horn={horn_code.encode(workshop.horn)}")
+    router.replace("/#horn={horn_code.to_link(workshop.horn)}")
     toasts.show("This browser wouldn’t copy the link, so it’s in the address bar.")
   }
 }
