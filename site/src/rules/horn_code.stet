@@ -17,8 +17,19 @@ const turn_letters = "ABCDEFGHIJKLMNOPQRST0abcdefghijklmnopqrst"
 // A detour has to end under its valve's casing, in millimeters.
 const widest_gap = 15.0
 
-pub fn to_link(horn: Horn) -> Text { encode(horn) }
-pub fn from_link(text: Str) -> Horn? { decode(text) }
+// The start of a horn's text is usually a shorter horn. A link may be cut short on its way, so it
+// begins with `nSIZE_`, which says how much follows.
+pub fn to_link(horn: Horn) -> Text {
+  code = encode(horn)
+  "n{code.size}_{code}"
+}
+
+pub fn from_link(text: Str) -> Horn? {
+  // Older links have no size.
+  sized = text.strip_prefix("n") else return decode(text)
+  (size, some(code)) = sized.cut('_') else return none
+  if size.to_int() == code.size { decode(code) } else { none }
+}
 
 pub fn encode(horn: Horn) -> Text {
   Point { x, y } = horn.mouthpiece

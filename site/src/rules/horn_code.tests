@@ -78,3 +78,8 @@ test "text that isn't a horn that could be drawn is refused" {
     expect decode(text) is none
   }
 }
+
+test "a link has its size, though an older one without it still opens" {
+  horn = decode(straight) else panic("there's no horn")
+  expect to_link(horn) == "n111_" + straight and from_link(straight) == horn
+}

@@ -42,11 +42,11 @@ task open_link {
 pub action copy_link() {
   skip if running
 
-  fragment = "#{link_prefix}{horn_code.to_link(workshop.horn)}"
-  if await Clipboard.write("{window.location.origin}/{fragment}") {
+  code = horn_code.to_link(workshop.horn)
+  if await Clipboard.write("{window.location.origin}/#{link_prefix}{code}") {
     toasts.show("A link to this horn is on your clipboard.", kind: :success)
   } else {
-    router.replace("/#horn={horn_code.to_link(workshop.horn)}")
+    router.replace("/#horn={code}")
     toasts.show("This browser wouldn’t copy the link, so it’s in the address bar.")
   }
 }
