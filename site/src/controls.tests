@@ -109,3 +109,17 @@ test "a valve whose key is held comes up when the tab is left" {
   tab.show()
   expect text_of(tab, ".length") == "2,530 mm"
 }
+
+test "Undo gets a drawing back after the flare is swept to and fro with the arrow keys" {
+  set_time_limit(120s)
+  tab = open_tab("/")
+  draw_straight_horn(tab)
+  tab.click("Trombone")
+  tab.focus("Flare")
+  for _ in 0..60 { tab.press("left") }
+  for _ in 0..45 { tab.press("right") }
+  expect tab.value("Flare") == "65"
+  tab.click("Undo")
+  tab.click("Undo")
+  expect text_of(tab, ".length") == "800 mm"
+}
