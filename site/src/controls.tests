@@ -1,4 +1,5 @@
 import test_tabs { css, open_tab }
+import ./helpers { Change, choose_two_valves, make }
 import ./helpers { draw, draw_straight_horn, easel, number_in, start_stroke, text_of }
 
 with test_tabs
@@ -122,4 +123,17 @@ test "Undo gets a drawing back after the flare is swept to and fro with the arro
   tab.click("Undo")
   tab.click("Undo")
   expect text_of(tab, ".length") == "800 mm"
+}
+
+test "each change is one step of Undo and of Redo" {
+  set_time_limit(120s)
+  tab = open_tab("/")
+  choose_two_valves(tab)
+  before = tab.stored(:local, "horn")
+  make(tab, each(Change.all))
+  after = tab.stored(:local, "horn")
+  tab.click("Undo")
+  expect after != before and tab.stored(:local, "horn") == before
+  tab.click("Redo")
+  expect tab.stored(:local, "horn") == after and tab.is_disabled("Redo")
 }

@@ -27,7 +27,7 @@ pub fn number_in(tab: BrowserTab, selector: Str) -> F64 {
 }
 
 // Every way to change the horn, apart from Undo and Redo.
-pub type Change = sample | surprise | stroke | added_valve | removed_valve | bell | flare
+pub type Change = sample | surprise | stroke | added_valve | removed_valve | bell | flare | flare_keys
 
 // A trumpet that each Change can be made to.
 pub fn choose_two_valves(tab: BrowserTab) {
@@ -44,5 +44,9 @@ pub fn make(tab: BrowserTab, change: Change) {
     :removed_valve => tab.click("Remove valve 1")
     :bell => draw(tab, [(920, 109), (965, 109), (965, 300)])
     :flare => tab.type("Flare", "30")
+    :flare_keys => {
+      tab.focus("Flare")
+      for key in ["left", "left", "left", "right"] { tab.press(key) }
+    }
   }
 }
