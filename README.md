@@ -12,7 +12,7 @@ Draw a looping line, and it becomes a brass horn. The page measures the tube, wo
 | Lengthen the tube | Pull the bell. |
 | Call the cattle | Any note brings them closer. Each comes home when her own note is held, in any octave. |
 
-Escape abandons a stroke, and Ctrl+Z undoes a change. The horn is kept in the browser, and "Copy link" shares it. A link that's cut short is refused, unless it's an older one that doesn't give its size. With several tabs open, the one that was changed last is kept, and Undo there brings back the horn that it replaced.
+Escape abandons a stroke, and Ctrl+Z undoes a change, up to a hundred back. Changes of flare in a row count as one. The horn is kept in the browser, and "Copy link" shares it. A link that's cut short is refused, unless it's an older one that doesn't give its size. With several tabs open, the one that was changed last is kept, and Undo there brings back the horn that it replaced.
 
 It's written in Stet, whose pages are experimental. It has only been tried in Chromium, and its sound needs https or localhost.
 

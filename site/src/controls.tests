@@ -137,3 +137,18 @@ test "each change is one step of Undo and of Redo" {
   tab.click("Redo")
   expect tab.stored(:local, "horn") == after and tab.is_disabled("Redo")
 }
+
+test "a change of flare takes back no other step, and one that ends where it began is no step" {
+  tab = open_tab("/")
+  tab.type("Flare", "70")
+  tab.click("Trombone")
+  for flare in ["20", "80"] { tab.type("Flare", flare) }
+  tab.click("Undo")
+  expect text_of(tab, ".length") == "2,530 mm" and tab.value("Flare") == "70"
+
+  tab.type("Flare", "10")
+  tab.click("Undo")
+  expect tab.value("Flare") == "70"
+  tab.click("Undo")
+  expect tab.value("Flare") == "80" and tab.is_disabled("Undo")
+}

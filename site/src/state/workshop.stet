@@ -12,6 +12,7 @@ const first_horn = Sample.curly.horn()
 
 var finished = sharing.saved_horn() else first_horn
 var history = undo.History<Horn>.new(max_steps: 100)
+var is_last_step_flare = false
 
 // These are changes that are still being made. They show at once, and are kept when they end.
 pub var sketch: Sketch? = none
@@ -50,6 +51,7 @@ pub fn show(take next: Horn) {
   if next == @finished { return }
   @history.record(@finished)
   @finished = next
+  @is_last_step_flare = false
 }
 
 pub fn drop_unfinished() {
@@ -59,6 +61,7 @@ pub fn drop_unfinished() {
 
 pub fn go_back() {
   drop_unfinished()
+  @is_last_step_flare = false
   if @missed is not none { toasts.show("This is the horn that you made in another tab.") }
   record_missed()
   if @history.undo(edit @finished) { sharing.save(@finished) }
@@ -70,7 +73,14 @@ pub fn go_forward() {
 }
 
 pub fn try_flare(flare: Flare) { @trial_flare = flare }
-pub fn keep_flare(flare: Flare) { keep(with_flare(@finished, flare)) }
+
+// Changes of flare in a row are one step, or a held arrow key would soon fill the history.
+pub fn keep_flare(flare: Flare) {
+  if @is_last_step_flare and @missed is none { go_back() }
+  is_changed = flare != @finished.flare
+  keep(with_flare(@finished, flare))
+  @is_last_step_flare = is_changed
+}
 
 pub fn remove_valve(index: Size) {
   var next = @finished
