@@ -152,3 +152,18 @@ test "a change of flare takes back no other step, and one that ends where it beg
   tab.click("Undo")
   expect tab.value("Flare") == "80" and tab.is_disabled("Undo")
 }
+
+test "a drag from the slide's steel tubes moves the slide, and doesn't start a new horn" {
+  tab = open_tab("/")
+  tab.click("Trombone")
+  tab.type("Slide", "250")
+  draw(tab, [(560, 380), (560, 600), (200, 600), (460, 400)])
+  expect text_of(tab, ".length") == "2,195 mm" and text_of(tab, ".slide-adds") == "+300 mm"
+}
+
+test "a drag from a valve's loop presses the valve, and doesn't start a new horn" {
+  tab = open_tab("/")
+  tab.click("Trumpet")
+  draw(tab, [(430, 400), (900, 600)])
+  expect text_of(tab, ".length") == "2,735 mm" and text_of(tab, ".casing.down") == "3"
+}
