@@ -7,7 +7,7 @@ Draw a looping line, and it becomes a brass horn. The page measures the tube, wo
 | Make a horn | Draw in the sky. A tube is from 0.4 to 12 meters long, and the picture is a meter wide. |
 | Blow | Hold a note on the chart, and move up to blow harder. Or hold the mouthpiece and drag away from it, or hold a key from Q to P. |
 | Add a valve | Pull a loop out of the tube. It closes by itself, and there's room for three. |
-| Press a valve | Click it, hold 1, 2 or 3, or move across the chart. |
+| Press a valve | Click it or its loop, hold 1, 2 or 3, or move across the chart. |
 | Get a slide | Draw a straight hairpin. The longest one turns silver, and can be dragged out. While it's out, no other takes its place. |
 | Lengthen the tube | Pull the bell. |
 | Call the cattle | Any note brings them closer. Each comes home when her own note is held, in any octave. |

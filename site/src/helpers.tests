@@ -27,7 +27,15 @@ pub fn number_in(tab: BrowserTab, selector: Str) -> F64 {
 }
 
 // Every way to change the horn, apart from Undo and Redo.
-pub type Change = sample | surprise | stroke | added_valve | removed_valve | bell | flare | flare_keys
+pub type Change =
+  | sample
+  | surprise
+  | stroke
+  | added_valve
+  | removed_valve
+  | bell
+  | flare
+  | flare_keys
 
 // A trumpet that each Change can be made to.
 pub fn choose_two_valves(tab: BrowserTab) {

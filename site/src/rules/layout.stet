@@ -10,6 +10,7 @@ pub const picture_width = 1000.0
 pub const picture_height = 680.0
 
 const wall = 2.0
+const brace_width = 7.0
 
 // A place on the middle of some tubing, with its direction and its outside width.
 pub data Station { at: Point, heading: F64, width: F64 }
@@ -67,7 +68,8 @@ pub fn Layout.brace(self) -> (Point, Point)? {
   (from, from + Point.toward(across) * (to - from).along(across))
 }
 
-// `tube` has the number of a station, and `valve` that of a valve, from 0.
+// `tube` has the number of a station, and `valve` that of a valve, from 0. A valve includes its
+// loop, and `slide` is the brace and the steel tubes that show when it's out.
 pub type Part = sky | mouthpiece | valve(Size) | slide | bell | tube(Size)
 
 // What's at a point, or within `reach` of it. Where tubing crosses, it's the run that's on top.
@@ -82,13 +84,31 @@ pub fn Layout.part_at(self, point: Point, reach: F64) -> Part {
     return :slide
   }
 
-  station = @station_under(point, 0.0) else @station_under(point, reach) else return :sky
-  if station >= @bell_start { :bell } else { :tube(station) }
+  if (@station_under(point, 0.0) else @station_under(point, reach)) is some(station) {
+    return if station >= @bell_start { :bell } else { :tube(station) }
+  }
+
+  if @is_on_slide_fittings(point, reach) { return :slide }
+  valve = @detours.find_last_where(detour => detour.any(it => it.covers(point, reach)))
+  :valve(valve else return :sky)
+}
+
+fn Station.covers(self, point: Point, reach: F64) -> Bool {
+  @at.distance_to(point) <= @width / 2.0 + reach
+}
+
+fn Layout.is_on_slide_fittings(self, point: Point, reach: F64) -> Bool {
+  (some(slide), some((from, to))) = (@slide, @brace()) else return false
+  is_on_steel = [@tube[slide.start()], @tube[slide.end()]].any(end => {
+    point.distance_to_line(end.at - @pull, end.at) <= end.width / 2.0 + reach
+  })
+
+  is_on_steel or point.distance_to_line(from, to) <= brace_width / 2.0 + reach
 }
 
 // The nearest station on the last run of tubing that covers a point.
 fn Layout.station_under(self, point: Point, reach: F64) -> Size? {
-  var i = try @tube.find_last_where(it => it.at.distance_to(point) <= it.width / 2.0 + reach)
+  var i = try @tube.find_last_where(it => it.covers(point, reach))
   while i > 0 and @tube[i - 1].at.distance_to(point) < @tube[i].at.distance_to(point) { i -= 1 }
   i
 }

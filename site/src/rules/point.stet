@@ -16,3 +16,13 @@ pub fn Point.along(self, degrees: F64) -> F64 {
   unit = Point.toward(degrees)
   @x * unit.x + @y * unit.y
 }
+
+// How far this is from the nearest place on a straight line between two points.
+pub fn Point.distance_to_line(self, from: Point, to: Point) -> F64 {
+  direction = (to - from).degrees()
+  nearest = (self - from).along(direction).clamp(0.0, from.distance_to(to))
+  @distance_to(from + Point.toward(direction) * nearest)
+}
+
+expect Point { x: 4.0, y: 3.0 }.distance_to_line(Point {}, Point { x: 9.0 }) == 3.0
+expect Point { x: -4.0, y: 3.0 }.distance_to_line(Point {}, Point { x: 9.0 }) == 5.0

@@ -62,7 +62,10 @@ pub fn drop_unfinished() {
 pub fn go_back() {
   drop_unfinished()
   @is_last_step_flare = false
-  if @missed is not none { toasts.show("This is the horn that you made in another tab.") }
+  if @missed is not none {
+    toasts.show("This is the horn that you made in another tab.")
+  }
+
   record_missed()
   if @history.undo(edit @finished) { sharing.save(@finished) }
 }
