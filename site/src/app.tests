@@ -131,3 +131,18 @@ test "nothing that's done at random makes the page panic" {
   tab.set_frame_rate(4)
   tab.run_random_steps(60)
 }
+
+test "a loop that has used all the brass is kept, wherever it's let go" {
+  tab = open_tab("/")
+  draw(tab, [(40, 40), (600, 40)])
+  start_stroke(tab, [
+    (80, 40), (80, 640), (200, 640), (200, 100), (130, 100), (130, 600), (50, 600), (50, 80),
+    (500, 80), (40, 60),
+  ])
+
+  expect text_of(tab, ".hint") == "That's all the brass there is. Let go to keep it."
+  detour = number_in(tab, ".adds")
+  tab.point_at(easel(), 970.0, 650.0)
+  tab.pointer_up()
+  expect tab.count(css(".casing")) == 1 and number_in(tab, ".adds") == detour
+}
