@@ -1,0 +1,32 @@
+import ./samples { Sample }
+
+type Place = Int where -100 <= it <= 1100
+type Stroke = List<(Place, Place)> where 1 <= it.size <= 5
+type Station = Int where 0 <= it < 320
+
+fn follow_all(edit sketch: Sketch, stroke: Stroke) {
+  for (x, y) in stroke { sketch.follow(Point { x: F64(x), y: F64(y) }) }
+}
+
+test "any stroke that's out of brass gives a horn, and the same one wherever the pen goes next" (
+  at: Station,
+  scribble: Stroke,
+  afterward: Stroke,
+) {
+  base = Sample.trombone.horn()
+  for begun in [
+    Sketch.new_horn(base, Point {}),
+    Sketch.longer(base, base.tube.end(base.mouthpiece), 0),
+    Sketch.detour(base, Layout.of(base, 250), at),
+  ] {
+    var sketch = copy begun
+    while not sketch.is_out_of_brass() {
+      follow_all(edit sketch, [(0, 0), (1000, 680)])
+      follow_all(edit sketch, scribble)
+    }
+
+    horn = sketch.horn()
+    follow_all(edit sketch, afterward)
+    expect horn is not none and sketch.horn() == horn
+  }
+}
