@@ -31,6 +31,8 @@ pub fn Bender.follow(edit self, to: Point) {
   from = @pen
   hops = (from.distance_to(to) / 2.0).ceil().to_int_clamped(1, 10_000)
   for hop in 1..=hops {
+    // The pen stays where the brass ran out, since a loop is closed by way of it.
+    if @is_full() { return }
     @pen = from + (to - from) * (F64(hop) / F64(hops))
     while @tip.distance_to(@pen) > lead and not @is_full() { @step(@turn_toward(@pen)) }
   }
