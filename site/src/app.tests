@@ -146,3 +146,18 @@ test "a loop that has used all the brass is kept, wherever it's let go" {
   tab.pointer_up()
   expect tab.count(css(".casing")) == 1 and number_in(tab, ".adds") == detour
 }
+
+// The pull draws a tighter hairpin than the slide's, which doesn't take over while that's out.
+test "a click on the bell changes nothing, even if it was last pulled with the slide out" {
+  tab = open_tab("/")
+  tab.click("Trumpet")
+  tab.type("Slide", "250")
+  draw(tab, [(920, 109), (965, 109), (965, 600), (915, 600), (915, 200), (300, 200)])
+  notes = text_of(tab, ".note")
+  tab.type("Slide", "0")
+  draw(tab, [(310, 200)])
+  tab.type("Slide", "250")
+  expect text_of(tab, ".note") == notes
+  tab.click("Undo")
+  expect text_of(tab, ".length") == "2,755 mm"
+}
