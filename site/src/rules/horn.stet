@@ -72,6 +72,9 @@ pub fn Horn.lengthen_to(edit self, tube: Pipe, pull: Size) {
   claim if is_longer { @tube == tube } else { identical(self, old self) }
   claim is_lengthened(old self, self, pull)
 
+  // If the tube hasn't grown, nothing has changed.
+  claim @tube.steps() > old @tube.steps() or identical(self, old self)
+
   if not tube.headings.starts_with(@tube.headings) or tube.steps() > longest_tube { return }
 
   // A slide that's out would close if another took its place, and the notes would jump up.
