@@ -65,7 +65,7 @@ pub fn Horn.set_flare(edit self, flare: Flare) {
   @flare = flare
 }
 
-// Pulls the bell while the slide is out by `pull`. A tube that doesn't begin with this one, or is
+// Pulls the bell while the slide is out by `pull`. A tube that doesn't go on from this one, or is
 // too long, is ignored.
 pub fn Horn.lengthen_to(edit self, tube: Pipe, pull: Size) {
   spec is_longer = tube.headings.starts_with(old @tube.headings) and tube.length() <= 12_000
@@ -75,7 +75,8 @@ pub fn Horn.lengthen_to(edit self, tube: Pipe, pull: Size) {
   // If the tube hasn't grown, nothing has changed.
   claim @tube.steps() > old @tube.steps() or identical(self, old self)
 
-  if not tube.headings.starts_with(@tube.headings) or tube.steps() > longest_tube { return }
+  is_grown = @tube.steps() < tube.steps() <= longest_tube
+  if not (is_grown and tube.headings.starts_with(@tube.headings)) { return }
 
   // A slide that's out would close if another took its place, and the notes would jump up.
   if @pull(Fingering { slide: pull }) == 0 { @slide = find_slide(tube) }
