@@ -167,3 +167,11 @@ test "a drag from a valve's loop presses the valve, and doesn't start a new horn
   draw(tab, [(430, 400), (900, 600)])
   expect text_of(tab, ".length") == "2,735 mm" and text_of(tab, ".casing.down") == "3"
 }
+
+test "a slide that begins at the mouthpiece leaves the mouthpiece behind" {
+  tab = open_tab("/")
+  draw(tab, [(300, 100), (493, 100), (493, 170), (60, 170)])
+  tab.type("Slide", "170")
+  expect text_of(tab, ".slide-adds") == "+340 mm"
+  expect tab.attribute(css(".mouthpiece"), "transform") == "translate(300 100) rotate(0)"
+}
