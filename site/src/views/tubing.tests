@@ -1,4 +1,4 @@
-// Compares what's drawn with what the pointer finds there.
+// Compares what's drawn with the horn that's played, and with what the pointer finds there.
 import ../rules/helpers { Plan }
 import ../rules/horn { Fingering }
 
@@ -26,4 +26,22 @@ test "nothing that's drawn as part of the horn is taken for sky" (
     point = line[i] + (line[i + 1] - line[i]) * (F64(share) / 100.0)
     expect layout.part_at(point, 0.0) != :sky
   }
+}
+
+// A path's points are rounded to a tenth of a millimeter.
+test "the tube is drawn unbroken from the mouthpiece to the bell, as long as the air's way" (
+  plan: Plan,
+  slide: u8,
+) {
+  (horn, held) = (plan.horn(), Fingering { slide })
+  layout = Layout.of(horn, horn.pull(held))
+  var end = layout.mouthpiece().at, length = 0.0
+  for it in tube_pieces(layout) {
+    line = points_of(it.middle)
+    expect line[0].distance_to(end) < 0.1
+    for i in 1..line.size { length += line[i - 1].distance_to(line[i]) }
+    end = line[line.size - 1]
+  }
+
+  expect layout.bell().at.distance_to(end) < 0.1 and length.is_near(F64(horn.length(held)), 0.5)
 }
