@@ -17,6 +17,7 @@ pub data Station { at: Point, heading: F64, width: F64 }
 
 // `tube` has a station for each end of each step, and `detours` has such a list for each valve.
 pub data Layout {
+  mouthpiece: Station,
   tube: List<Station>,
   detours: List<List<Station>>,
   slide: Slide?,
@@ -27,6 +28,9 @@ pub data Layout {
 pub fn Layout.of(horn: Horn, pulled_by: Int) -> Layout {
   steps = F64(horn.tube.steps())
   var tube = stations(horn.tube, horn.mouthpiece, i => width_at(horn.flare, F64(i) / steps))
+
+  // A slide may begin at the first station, and the mouthpiece doesn't go with it.
+  mouthpiece = tube[0]
   var pull = Point {}
   if horn.slide is some(slide) {
     pull = Point.toward(F64(slide.axis)) * F64(pulled_by)
@@ -38,7 +42,7 @@ pub fn Layout.of(horn: Horn, pulled_by: Int) -> Layout {
     stations(valve.detour, tube[valve.at].at, _ => width)
   })
 
-  Layout { tube, detours, slide: horn.slide, pull, bell_start: horn.bell_start() }
+  Layout { mouthpiece, tube, detours, slide: horn.slide, pull, bell_start: horn.bell_start() }
 }
 
 fn stations(pipe: Pipe, start: Point, bore_at: fn(Int) -> F64) -> List<Station> {
@@ -56,8 +60,7 @@ fn heading_around(pipe: Pipe, point: Int, width: F64) -> F64 {
   F64(nearby.sum(heading => Int(heading))) / F64(nearby.size)
 }
 
-pub fn Layout.mouthpiece(self) -> Station { @tube[0] }
-pub fn Layout.cup(self) -> Point { @tube[0].at - Point.toward(@tube[0].heading) * 28.0 }
+pub fn Layout.cup(self) -> Point { @mouthpiece.at - Point.toward(@mouthpiece.heading) * 28.0 }
 pub fn Layout.bell(self) -> Station { @tube[@tube.size - 1] }
 
 // The two ends of the bar that the slide is pulled by.

@@ -17,7 +17,7 @@ pub view Instrument(layout: Layout, fingering: Fingering, partial: Partial?) {
   }
   if layout.brace() is some(ends) { <Brace from={ends.0} to={ends.1}/> }
   <g class="tube" class.has-air={partial is not none}><Tubing pieces={@tube}/></g>
-  <Mouthpiece station={layout.mouthpiece()}/>
+  <Mouthpiece station={layout.mouthpiece}/>
   <Bell station={layout.bell()}/>
   if partial is some(strength) {
     <Waves station={layout.bell()} count={2 + strength / 2}/>

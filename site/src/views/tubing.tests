@@ -35,7 +35,7 @@ test "the tube is drawn unbroken from the mouthpiece to the bell, as long as the
 ) {
   (horn, held) = (plan.horn(), Fingering { slide })
   layout = Layout.of(horn, horn.pull(held))
-  var end = layout.mouthpiece().at, length = 0.0
+  var end = layout.mouthpiece.at, length = 0.0
   for it in tube_pieces(layout) {
     line = points_of(it.middle)
     expect line[0].distance_to(end) < 0.1
