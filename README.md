@@ -8,11 +8,13 @@ Draw a looping line, and it becomes a brass horn. The page measures the tube, wo
 | Blow | Hold a note on the chart, and move up to blow harder. Or hold the mouthpiece and drag away from it, or hold a key from Q to P. |
 | Add a valve | Pull a loop out of the tube. It closes by itself, and there's room for three. |
 | Press a valve | Click it or its loop, hold 1, 2 or 3, or move across the chart. |
-| Get a slide | Draw a straight hairpin. The longest one turns silver, and can be dragged out. While it's out, no other takes its place. |
+| Get a slide | Draw a straight hairpin. The one that can come out furthest, up to 250 mm, turns silver and can be dragged. While it's out, no other takes its place. |
 | Lengthen the tube | Pull the bell. |
 | Call the cattle | Any note brings them closer. Each comes home when her own note is held, in any octave. |
 
-Escape abandons a stroke, and Ctrl+Z undoes a change, up to a hundred back. Changes of flare in a row count as one. The horn is kept in the browser, and "Copy link" shares it. A link that's cut short is refused, unless it's an older one that doesn't give its size. With several tabs open, the one that was changed last is kept, and Undo there brings back the horn that it replaced.
+Escape abandons a stroke, and Ctrl+Z undoes a change, up to a hundred back. Changes of flare in a row count as one. Adding or removing a valve lifts those that were clicked down. Drawing a new horn does too, and closes the slide, even if you then abandon the stroke.
+
+The horn is kept in the browser, and "Copy link" shares it. A link that's cut short is refused, unless it's an older one that doesn't give its size. With several tabs open, the one that was changed last is kept, and Undo there brings back the horn that it replaced.
 
 It's written in Stet, whose pages are experimental. It has only been tried in Chromium, and its sound needs https or localhost.
 
@@ -21,9 +23,15 @@ It's written in Stet, whose pages are experimental. It has only been tried in Ch
     stet test --thorough --scripts
     stet release                      # writes the site to site/dist
 
-## A question for the owner
+## Questions for the owner
 
-Should a valve sound where it's drawn, even after the bell is pulled? It used to, and could then raise a note as it moved to a narrower section. The rule that a longer tube is lower was put first. A valve that was fitted halfway along still sounds halfway along, and keeps its width, as the unrolled picture shows. So does a slide that's out. The cost is that a horn whose bell was pulled after a valve was fitted can sound different, with that valve down, from one that was drawn at full length. A finer model might give both, but the rule would then only be tested.
+**Should a valve sound where it's drawn, even after the bell is pulled?** Today a valve that was fitted halfway along still sounds halfway along, and keeps its width, as the unrolled picture shows. So does a slide that's out. That's what keeps any note from rising as the tube grows, which it could if the valve moved to a narrower section. The cost is that two horns of the same shape can sound different with a valve down. Fit a 300 mm loop 650 mm along an 800 mm tube and pull the bell to 2,800 mm, and its notes are up to 93 cents from those of a horn that was drawn at full length.
+
+**Should a slide that's in stay put too?** Today it's found afresh as the bell is pulled, so it sounds where it's drawn, and a better hairpin can take over. The cost is that its notes, once it's pulled out again, can be higher than before. On the Trombone, going from 1,960 to 1,965 mm raises one by 6 cents.
+
+**Should more than one horn be kept?** Undo doesn't outlast a reload. So a drawing is gone for good after a click on a ready-made horn, or a change to a friend's, and then a reload. Only a copied link keeps it.
+
+**Should the keyboard be able to build a horn?** It can choose one, set its flare, remove a valve and play every note. Drawing a tube, adding a valve and pulling the bell need a pointer.
 
 ## The rules, and how they're kept
 
@@ -31,12 +39,12 @@ Should a valve sound where it's drawn, even after the bell is pulled? It used to
 
 **Lengthening a tube of the same shape lowers its notes.** These are proved:
 - Of two horns with the same flare, the longer has every open note lower.
-- Pulling the bell never raises a note, whichever valves are down, with the slide where it is. It lowers every one once the tube has grown by 4 mm and a thirtieth of the tubing that the valves and slide add.
+- Pulling the bell never raises a note, whichever valves are down, so long as the slide isn't moved. It lowers every one once the tube has grown by 4 mm and a thirtieth of the tubing that the valves and slide add.
 - Pressing more valves or pulling the slide never raises a note, and blowing harder never lowers one.
 
 That a shorter pull of the bell, a valve or the slide does lower each note, and that blowing harder does raise it, are only tested. So is the page's passing on how far out the slide is.
 
-**A change leaves the rest of the horn alone.** It's proved that adding or removing a valve changes nothing else, keeps the other valves in order, and changes no length or note that's played without it. A valve is accepted exactly when there's room and its loop is 80 to 5,000 mm long. Pulling the bell only adds to the end of the tube, and keeps the flare, the valves and a slide that's out. Setting the flare changes only the flare.
+**A change leaves the rest of the horn alone.** It's proved that adding or removing a valve changes nothing else, keeps the other valves in order, and changes no length or note that's played without it. A valve is accepted exactly when there's room and its loop is 80 to 5,000 mm long. Pulling the bell only adds to the end of the tube, and keeps the flare, the valves and a slide that's out. If it adds nothing, it changes nothing. Setting the flare changes only the flare.
 
 **The chart shows the horn's own notes.** It's proved that its columns have each fingering exactly once, shortest first, with the length and the ten notes that these rules are about. Naming those notes, drawing the columns and sounding the right one are only tested.
 
@@ -45,14 +53,14 @@ That a shorter pull of the bell, a valve or the slide does lower each note, and 
 **A slide is offered only where two stretches run parallel into a bend.** Each candidate is checked against this rule when the tube is made, and it's proved that no horn has a slide that breaks it:
 - It has two legs of 70 to 250 mm, with at most 320 mm of bend between them, and is clear of the last 15% of the tube.
 - Each leg stays within 10° of one direction or its opposite, and on average they're within 8° of parallel.
-- The legs meet the bend within 15 mm of abreast, and are at least 18 mm apart all the way along.
+- The legs meet the bend within 15 mm of abreast, and are at least 18 mm apart at each distance from it.
 - The bend is one U. It bulges or turns back by 60° at most, and never touches or crosses itself: places that are 25 mm apart along it are at least 18 mm apart.
 
-These distances are between the middles of the tubing, at its 5 mm steps. They come from a table of cosines, and that it agrees with the picture is only tested. So is that a hairpin does get a slide, and that the longest is chosen.
+These distances are between the middles of the tubing, at its 5 mm steps. They come from a table of cosines, and that it agrees with the picture is only tested. So is that a hairpin does get a slide, and which one is chosen.
 
 **Cattle come closer as the horn plays.** It's proved that while a cow hears a note she never moves away, that she comes closer until she's as near as she dares, and that only her own note calls her past there. It's also proved that holding her note for 450 ms calls her, and that she then keeps coming until she's home. Passing her the right note and the time, and her drifting back to graze, are only tested.
 
-The proofs are about site/src/rules, and not about what's drawn or heard. These are only tested too: bending a stroke into a tube, the widths that a flare gives, the pictures, the gestures, links and saving, and the sound. test/sound.mjs listens to the built page in Chromium.
+The proofs are about site/src/rules, and not about what's drawn or heard. These are only tested too: bending a stroke into a tube, the widths that a flare gives, the pictures, the gestures, links, saving and Undo, and the sound. test/sound.mjs listens to the built page in Chromium.
 
 The notes are an estimate, from Webster's horn equation over 100 sections. Tests find them exact for a plain pipe, and within 10 cents of the formula for a cone. Against an exact calculation on the page's own sections, they find the open notes and the ready-made horns within 3 cents, and other horns within 10, with their valves down and their slides out. They leave out the mouthpiece's cup, friction, and the air just beyond the bell.
 
