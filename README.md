@@ -14,7 +14,9 @@ Draw a looping line, and it becomes a brass horn. The page measures the tube, wo
 
 Escape abandons a stroke, and Ctrl+Z undoes a change, up to a hundred back. Changes of flare in a row count as one. Adding or removing a valve lifts those that were clicked down. Drawing a new horn does too, and closes the slide, even if you then abandon the stroke.
 
-The horn is kept in the browser, and "Copy link" shares it. A link that's cut short is refused, unless it's an older one that doesn't give its size. With several tabs open, the one that was changed last is kept, and Undo there brings back the horn that it replaced.
+The horn is kept in the browser with its steps of Undo, so they outlast a reload, though Redo doesn't. A damaged step is dropped. If room is short, the horn is saved first, and then each step that still fits, from the latest back. With several tabs open, the horn and the steps that are kept are those of the tab that was changed last, and Undo there brings back the horn that it replaced.
+
+"Copy link" shares the horn. Opening a link saves nothing until the next change, so a friend's horn that's only been looked at is kept by its link alone. A link that's cut short is refused, unless it's an older one that doesn't give its size.
 
 It's written in Stet, whose pages are experimental. It has only been tried in Chromium, and its sound needs https or localhost.
 
@@ -28,8 +30,6 @@ It's written in Stet, whose pages are experimental. It has only been tried in Ch
 **Should a valve sound where it's drawn, even after the bell is pulled?** Today a valve that was fitted halfway along still sounds halfway along, and keeps its width, as the unrolled picture shows. So does a slide that's out. That's what keeps any note from rising as the tube grows, which it could if the valve moved to a narrower section. The cost is that two horns of the same shape can sound different with a valve down. Fit a 300 mm loop 650 mm along an 800 mm tube and pull the bell to 2,800 mm, and its notes are up to 93 cents from those of a horn that was drawn at full length.
 
 **Should a slide that's in stay put too?** Today it's found afresh as the bell is pulled, so it sounds where it's drawn, and a better hairpin can take over. The cost is that its notes, once it's pulled out again, can be higher than before. On the Trombone, going from 1,960 to 1,965 mm raises one by 6 cents.
-
-**Should more than one horn be kept?** Undo doesn't outlast a reload. So a drawing is gone for good after a click on a ready-made horn, or a change to a friend's, and then a reload. Only a copied link keeps it.
 
 **Should the keyboard be able to build a horn?** It can choose one, set its flare, remove a valve and play every note. Drawing a tube, adding a valve and pulling the bell need a pointer.
 
@@ -59,6 +59,8 @@ That a shorter pull of the bell, a valve or the slide does lower each note, and 
 These distances are between the middles of the tubing, at its 5 mm steps. They come from a table of cosines, and that it agrees with the picture is only tested. So is that a hairpin does get a slide, and which one is chosen.
 
 **Cattle come closer as the horn plays.** It's proved that while a cow hears a note she never moves away, that she comes closer until she's as near as she dares, and that only her own note calls her past there. It's also proved that holding her note for 450 ms calls her, and that she then keeps coming until she's home. Passing her the right note and the time, and her drifting back to graze, are only tested.
+
+**A reload takes away no horn that Undo could have brought back,** while there's room to keep it, in the tab that was changed last. That's only tested, on mixed sessions and against Chromium's own limit on storage.
 
 The proofs are about site/src/rules, and not about what's drawn or heard. These are only tested too: bending a stroke into a tube, the widths that a flare gives, the pictures, the gestures, links, saving and Undo, and the sound. test/sound.mjs listens to the built page in Chromium.
 

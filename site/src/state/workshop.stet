@@ -1,5 +1,4 @@
 // The horn that's on the page, and the changes that are made to it.
-import extra/undo
 import widgets/toasts
 import ../rules/flare { Flare }
 import ../rules/horn { Horn }
@@ -11,7 +10,7 @@ import ./sharing
 const first_horn = Sample.curly.horn()
 
 var finished = sharing.saved_horn() else first_horn
-var history = undo.History<Horn>.new(max_steps: 100)
+var history = sharing.saved_steps()
 var is_last_step_flare = false
 
 // These are changes that are still being made. They show at once, and are kept when they end.
@@ -42,7 +41,7 @@ pub fn keep(take next: Horn) {
   if next == @finished { return drop_unfinished() }
   record_missed()
   show(next)
-  sharing.save(@finished)
+  sharing.save(@finished, @history)
 }
 
 // Changes the horn without saving it.
@@ -67,12 +66,15 @@ pub fn go_back() {
   }
 
   record_missed()
-  if @history.undo(edit @finished) { sharing.save(@finished) }
+  @finished = @history.undo(@finished) else return
+  sharing.save(@finished, @history)
 }
 
 pub fn go_forward() {
   drop_unfinished()
-  if @can_redo and @history.redo(edit @finished) { sharing.save(@finished) }
+  if not @can_redo { return }
+  @finished = @history.redo(@finished) else return
+  sharing.save(@finished, @history)
 }
 
 pub fn try_flare(flare: Flare) { @trial_flare = flare }
