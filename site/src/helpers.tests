@@ -26,6 +26,11 @@ pub fn number_in(tab: BrowserTab, selector: Str) -> F64 {
   number.replace(",", "").to_float() else panic("{selector} doesn't begin with a number")
 }
 
+// Where each note's dot is along the keyboard.
+pub fn dots(tab: BrowserTab) -> List<F64> {
+  tab.bounding_boxes(css(".keyboard circle")).map(it => it.x)
+}
+
 // Every way to change the horn, apart from Undo and Redo.
 pub type Change =
   | sample

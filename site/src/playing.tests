@@ -1,5 +1,5 @@
 import test_tabs { BrowserTab, css, open_tab, role, wait }
-import ./helpers { draw, draw_straight_horn, easel, number_in, start_stroke, text_of }
+import ./helpers { dots, draw, draw_straight_horn, easel, number_in, start_stroke, text_of }
 
 with test_tabs
 
@@ -154,11 +154,6 @@ test "the unrolled horn grows by a valve's loop, where the valve is" {
   expect (after.width / per_millimeter).is_near(2735.0, 5.0)
   expect (added.width / per_millimeter).is_near(480.0, 20.0)
   expect ((added.x - after.x) / per_millimeter).is_near(1100.0, 25.0)
-}
-
-// Where each note's dot is along the keyboard.
-fn dots(tab: BrowserTab) -> List<F64> {
-  tab.bounding_boxes(css(".keyboard circle")).map(it => it.x)
 }
 
 // The trumpet's bell is at (924, 109). The stroke has a tighter hairpin than the slide's.
