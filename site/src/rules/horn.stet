@@ -83,13 +83,18 @@ pub fn Horn.lengthen_to(edit self, tube: Pipe, pull: Size) {
   @tube = tube
 }
 
-// The tube goes on from where it ended, and the rest is as it was, apart from a slide that's in.
+// The tube goes on from where it ended, and the rest is as it was. But a horn may gain a slide, and
+// one that's in may give way to one with more travel.
 pub spec fn is_lengthened(short: Horn, long: Horn, pull: Size) -> Bool {
   long.tube.headings.starts_with(short.tube.headings)
     and identical(long.mouthpiece, short.mouthpiece)
     and long.flare == short.flare
     and long.valves == short.valves
-    and (long.slide == short.slide or pull == 0 or short.slide is none)
+    and (long.slide == short.slide or short.slide is none or (pull == 0 and travels_further(short, long)))
+}
+
+spec fn travels_further(short: Horn, long: Horn) -> Bool {
+  (long.slide?.leg else 0) > (short.slide?.leg else 0)
 }
 
 // The bell is too wide for a valve.

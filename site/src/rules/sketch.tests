@@ -30,3 +30,21 @@ test "any stroke that's out of brass gives a horn, and the same one wherever the
     expect horn is not none and sketch.horn() == horn
   }
 }
+
+// Each horn that's shown on the way counts, since it can be played.
+test "all through a pull of the bell, a slide only gives way to one with more travel" (
+  sample: Sample,
+  stroke: Stroke,
+) {
+  var last = sample.horn()
+  var sketch = Sketch.longer(last, last.tube.end(last.mouthpiece), 0)
+  for place in stroke {
+    follow_all(edit sketch, [place])
+    next = sketch.horn() else panic("the horn was lost")
+    if next.tube.steps() >= last.tube.steps() and last.slide is some(slide) {
+      expect next.slide == slide or (next.slide?.travel() else 0) > slide.travel()
+    }
+
+    last = next
+  }
+}
