@@ -8,9 +8,11 @@ Draw a looping line, and it becomes a brass horn. The page measures the tube, wo
 | Blow | Hold a note on the chart, and move up to blow harder. Or hold the mouthpiece and drag away from it, or hold a key from Q to P. |
 | Add a valve | Pull a loop out of the tube. It closes by itself, and there's room for three. |
 | Press a valve | Click it or its loop, hold 1, 2 or 3, or move across the chart. |
-| Get a slide | Draw a straight hairpin. The one that can come out furthest, up to 250 mm, turns silver and can be dragged. While it's out, no other takes its place. |
+| Get a slide | Draw a straight hairpin. The one that can come out furthest, up to 250 mm, turns silver and can be dragged. |
 | Lengthen the tube | Pull the bell. |
 | Call the cattle | Any note brings them closer. Each comes home when her own note is held, in any octave. |
+
+Drawing a tube or a loop, and pulling the bell, need a pointer. The keyboard can choose a horn, set its flare, remove a valve and play every note.
 
 Escape abandons a stroke, and Ctrl+Z undoes a change, up to a hundred back. Changes of flare in a row count as one. Adding or removing a valve lifts those that were clicked down. Drawing a new horn does too, and closes the slide, even if you then abandon the stroke.
 
@@ -25,26 +27,22 @@ It's written in Stet, whose pages are experimental. It has only been tried in Ch
     stet test --thorough --scripts
     stet release                      # writes the site to site/dist
 
-## Questions for the owner
-
-**Should a valve sound where it's drawn, even after the bell is pulled?** Today a valve that was fitted halfway along still sounds halfway along, and keeps its width, as the unrolled picture shows. So does a slide that's out. That's what keeps any note from rising as the tube grows, which it could if the valve moved to a narrower section. The cost is that two horns of the same shape can sound different with a valve down. Fit a 300 mm loop 650 mm along an 800 mm tube and pull the bell to 2,800 mm, and its notes are up to 93 cents from those of a horn that was drawn at full length.
-
-**Should a slide that's in stay put too?** Today it's found afresh as the bell is pulled, so it sounds where it's drawn, and a better hairpin can take over. The cost is that its notes, once it's pulled out again, can be higher than before. On the Trombone, going from 1,960 to 1,965 mm raises one by 6 cents.
-
-**Should the keyboard be able to build a horn?** It can choose one, set its flare, remove a valve and play every note. Drawing a tube, adding a valve and pulling the bell need a pointer.
-
 ## The rules, and how they're kept
 
 **Pressing a valve adds exactly its detour's length.** A detour comes back to the place that it left, even if you let go somewhere else, so it bypasses nothing. It's proved that the column of air that gives the notes grows by exactly that length, whatever else is held. That the loop in the picture ends under its valve is only tested.
 
 **Lengthening a tube of the same shape lowers its notes.** These are proved:
 - Of two horns with the same flare, the longer has every open note lower.
-- Pulling the bell never raises a note, whichever valves are down, so long as the slide isn't moved. It lowers every one once the tube has grown by 4 mm and a thirtieth of the tubing that the valves and slide add.
+- While a horn keeps its slide, pulling the bell never raises a note, for any valves and any position of the slide, wherever the slide was during the pull. If another slide takes over, that holds with the slide in. It lowers every one once the tube has grown by 4 mm and a thirtieth of the tubing that the valves and slide add.
 - Pressing more valves or pulling the slide never raises a note, and blowing harder never lowers one.
 
 That a shorter pull of the bell, a valve or the slide does lower each note, and that blowing harder does raise it, are only tested. So is the page's passing on how far out the slide is.
 
-**A change leaves the rest of the horn alone.** It's proved that adding or removing a valve changes nothing else, keeps the other valves in order, and changes no length or note that's played without it. A valve is accepted exactly when there's room and its loop is 80 to 5,000 mm long. Pulling the bell only adds to the end of the tube, and keeps the flare, the valves and a slide that's out. If it adds nothing, it changes nothing. Setting the flare changes only the flare.
+**A valve or a slide goes on sounding where it was fitted,** as a share of the tube, after the bell is pulled. That a longer tube is lower comes first, and a note could rise if either moved to a narrower section. So a valve that was fitted halfway along still sounds halfway along, and keeps its width, as the unrolled picture shows. Two horns of the same shape can therefore sound different with a valve down or the slide out.
+
+**A horn keeps its slide while the bell is pulled.** It's proved that it's the same hairpin with the same travel, unless the slide is in and one with more travel takes over. Such a slide, or a horn's first, is fitted as soon as the growing tube offers it, even in the middle of a stroke. That it does take over, and when, are only tested.
+
+**A change leaves the rest of the horn alone.** It's proved that adding or removing a valve changes nothing else, keeps the other valves in order, and changes no length or note that's played without it. A valve is accepted exactly when there's room and its loop is 80 to 5,000 mm long. Pulling the bell only adds to the end of the tube, and keeps the flare and the valves. If it adds nothing, it changes nothing. Setting the flare changes only the flare.
 
 **The chart shows the horn's own notes.** It's proved that its columns have each fingering exactly once, shortest first, with the length and the ten notes that these rules are about. Naming those notes, drawing the columns and sounding the right one are only tested.
 

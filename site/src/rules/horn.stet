@@ -6,7 +6,7 @@ import ./pipe { Pipe, step_length }
 import ./point { Point }
 import ./resonance { Extent, Millihertz, Partial, Section, partial_count, resonance }
 import ./resonance { longer_is_never_higher, partials_keep_order, stretched_is_lower }
-import ./slide { Slide, find_slide, is_slide }
+import ./slide { Slide, find_better_slide, find_slide, is_slide }
 
 // These count steps, so a tube is from 0.4 to 12 meters long.
 pub const shortest_tube = 80
@@ -79,7 +79,11 @@ pub fn Horn.lengthen_to(edit self, tube: Pipe, pull: Size) {
   if not (is_grown and tube.headings.starts_with(@tube.headings)) { return }
 
   // A slide that's out would close if another took its place, and the notes would jump up.
-  if @pull(Fingering { slide: pull }) == 0 { @slide = find_slide(tube) }
+  is_in = @pull(Fingering { slide: pull }) == 0
+  if is_in and find_better_slide(tube, @tube.steps(), @slide?.leg else 0) is some(better) {
+    @slide = better
+  }
+
   @tube = tube
 }
 
@@ -90,7 +94,9 @@ pub spec fn is_lengthened(short: Horn, long: Horn, pull: Size) -> Bool {
     and identical(long.mouthpiece, short.mouthpiece)
     and long.flare == short.flare
     and long.valves == short.valves
-    and (long.slide == short.slide or short.slide is none or (pull == 0 and travels_further(short, long)))
+    and (long.slide == short.slide
+      or short.slide is none
+      or (pull == 0 and travels_further(short, long)))
 }
 
 spec fn travels_further(short: Horn, long: Horn) -> Bool {

@@ -148,3 +148,32 @@ test "a longer hairpin takes over from a slide that's in, but not from one that'
   pulled.lengthen_to(tube, 1)
   expect closed.slide?.travel() == 250 and pulled.slide?.travel() == 90 and pulled.tube == tube
 }
+
+test "a hairpin with the same travel doesn't take over, though its bend is tighter" {
+  first = horn_of(straight(60).then(30, 180).then(100))
+  var horn = copy first
+  horn.lengthen_to(first.tube.then(10, -180).then(160), 0)
+  expect horn.slide == first.slide and find_slide(horn.tube)?.bend_start != first.slide?.bend_start
+}
+
+type LegSteps = Int where 10 <= it <= 60
+type Zigzag = List<(LegSteps, LegSteps)> where it.size <= 3
+
+// The model looks at every length of the tube in turn.
+test "a horn gets a slide, or one with more travel, as soon as its tube offers it" (turns: Zigzag) {
+  var horn = horn_of(straight(80)), tube = straight(80), expected: Slide? = none
+  for i, (bend, leg) in turns {
+    tube = tube.then(bend, if i % 2 == 0 { 180 } else { -180 }).then(leg)
+  }
+
+  tube = tube.then(40, 300)
+  var growing = straight(80)
+  for i in 80..tube.steps() {
+    growing.add_step(tube.headings[i] - tube.headings[i - 1])
+    offered = find_slide(growing)
+    if (offered?.travel() else 0) > (expected?.travel() else 0) { expected = offered }
+  }
+
+  horn.lengthen_to(tube, 0)
+  expect horn.slide == expected
+}

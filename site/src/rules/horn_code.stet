@@ -3,9 +3,9 @@
 // It's `x.y.flare.PIPE`, and then `~at.PIPE` for each valve. A PIPE is its first heading, a dot,
 // and a character for each turn. The slide isn't written, since it's found from the tube.
 //
-// If the bell was pulled while the slide was out, a dot among the tube's turns marks where the tube
-// ended when the slide was found. If it was pulled after a valve was fitted, `.steps` after that
-// valve is how long the tube was.
+// If the bell was pulled after the slide was found, a dot among the tube's turns marks where the
+// tube ended then. If it was pulled after a valve was fitted, `.steps` after that valve is how long
+// the tube was.
 import ./flare { Flare }
 import ./horn { Horn, TubeSteps, Valve, longest_tube }
 import ./layout { picture_height, picture_width }

@@ -83,3 +83,9 @@ test "a link has its size, though an older one without it still opens" {
   horn = decode(straight) else panic("there's no horn")
   expect to_link(horn) == "n111_" + straight and from_link(straight) == horn
 }
+
+test "a horn that got its slide from a pull of the bell reads back the same" (leg: u8, more: u8) {
+  var horn = decode(straight) else panic("there's no horn")
+  horn.lengthen_to(horn.tube.then(20, 180).then(Int(leg)).then(12, -180).then(Int(more)), 0)
+  expect decode(encode(horn)) == horn
+}

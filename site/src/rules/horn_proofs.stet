@@ -81,10 +81,17 @@ pub proof fn longer_horn_is_lower(short: Horn, long: Horn, partial: Partial) {
 // wherever it was during the pull. If another slide took over, that's so while it's in. It lowers
 // every note once the tube has grown by 4 mm and a thirtieth of the valves' and slide's tubing.
 // Less than that may be lost in rounding to a millihertz.
-pub proof fn pulling_the_bell_lowers(short: Horn, long: Horn, pull: Size, held: Fingering, partial: Partial) {
+pub proof fn pulling_the_bell_lowers(
+  short: Horn,
+  long: Horn,
+  pull: Size,
+  held: Fingering,
+  partial: Partial,
+) {
   require is_lengthened(short, long, pull)
 
   spec is_taken_over = pull == 0 and short.slide is not none and travels_further(short, long)
+
   require held.slide == 0 or not is_taken_over
 
   spec added = short.length(held) - short.tube.length()

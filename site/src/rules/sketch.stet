@@ -46,6 +46,16 @@ pub fn Sketch.follow(edit self, pen: Point) {
   @bender.follow(in_picture(pen + offset))
 }
 
+// Says how far out the slide is now. If it has gone in or out during a pull of the bell, the pull
+// starts afresh from the horn that's shown.
+pub fn Sketch.set_pull(edit self, pull: Size) {
+  :longer(offset, held) = @purpose else return
+  if (pull == 0) == (held == 0) { return }
+  @base = @horn() else return
+  @purpose = :longer(offset, pull)
+  @bender = Bender.continuing(@base.tube, @start, longest_tube)
+}
+
 pub fn Sketch.is_out_of_brass(self) -> Bool { @bender.is_full() }
 
 // The horn that there'd be if the pen were lifted now, or none if the stroke is too short.

@@ -32,17 +32,20 @@ test "any stroke that's out of brass gives a horn, and the same one wherever the
 }
 
 // Each horn that's shown on the way counts, since it can be played.
-test "all through a pull of the bell, a slide only gives way to one with more travel" (
+test "all through a pull of the bell, a slide only gives way when it's in, to one with more travel" (
   sample: Sample,
   stroke: Stroke,
+  pulls: [Bool; 5],
 ) {
   var last = sample.horn()
   var sketch = Sketch.longer(last, last.tube.end(last.mouthpiece), 0)
-  for place in stroke {
+  for i, place in stroke {
+    sketch.set_pull(if pulls[i] { 30 } else { 0 })
     follow_all(edit sketch, [place])
     next = sketch.horn() else panic("the horn was lost")
     if next.tube.steps() >= last.tube.steps() and last.slide is some(slide) {
-      expect next.slide == slide or (next.slide?.travel() else 0) > slide.travel()
+      expect next.slide == slide
+        or (not pulls[i] and (next.slide?.travel() else 0) > slide.travel())
     }
 
     last = next

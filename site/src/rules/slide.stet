@@ -35,19 +35,43 @@ pub spec fn is_slide(tube: Pipe, slide: Slide) -> Bool {
 pub fn find_slide(tube: Pipe) -> Slide? {
   claim if result is some(slide) { is_slide(tube, slide) }
 
+  find_better_slide(tube, tube.steps() - 1, 0)
+}
+
+// The same for a tube that has grown from `old_steps`, if its legs are longer than `old_leg`. It's
+// the slide as the tube first offered it, so it stays the same as the tube goes on growing.
+pub fn find_better_slide(tube: Pipe, old_steps: Size, old_leg: Int) -> Slide? {
+  claim if result is some(slide) { is_slide(tube, slide) and slide.leg > old_leg }
+
   for leg in leg_sizes {
-    if find_with_leg(tube, leg) is some(slide) { return slide }
+    if leg <= old_leg { continue }
+    stretches = straight_stretches(tube, leg)
+    var first = find_with_leg(tube, tube.steps(), leg, stretches) else continue
+    var too_short = old_steps
+    while too_short + 1 < first.tube_steps {
+      invariant is_slide(tube, first) and first.leg == leg
+
+      middle = (too_short + first.tube_steps) / 2
+      if find_with_leg(tube, middle, leg, stretches) is some(slide) {
+        first = slide
+      } else {
+        too_short = middle
+      }
+    }
+
+    return first
   }
 
   none
 }
 
-fn find_with_leg(tube: Pipe, leg: Leg) -> Slide? {
-  claim if result is some(slide) { is_slide(tube, slide) }
+// Looks at the tube as it was when it had `tube_steps`.
+fn find_with_leg(tube: Pipe, tube_steps: Size, leg: Leg, stretches: [Int?]) -> Slide? {
+  require tube_steps <= tube.steps()
+  claim if result is some(slide) { is_slide(tube, slide) and slide.leg == leg }
 
   // The last part of a tube is its bell, which is too wide to slide.
-  room = tube.steps() * 85 / 100
-  stretches = straight_stretches(tube, leg)
+  room = tube_steps * 85 / 100
   for bend in 1..=longest_bend {
     for start in 0..=room - 2 * leg - bend {
       out = stretches[start] else continue
@@ -57,7 +81,7 @@ fn find_with_leg(tube: Pipe, leg: Leg) -> Slide? {
       axis = (out + back - swing) / 2
       (bend_start, bend_end) = (start + leg, start + leg + bend)
       if fits(tube.headings[start..bend_end + leg], leg, axis, swing) {
-        return Slide { bend_start, bend_end, leg, axis, swing, tube_steps: tube.steps() }
+        return Slide { bend_start, bend_end, leg, axis, swing, tube_steps }
       }
     }
   }

@@ -63,7 +63,7 @@ pub fn move(event: PointerEvent) {
   match held.part {
     :mouthpiece => blow_from(point_of(event))
     :slide => drag_slide(held, point_of(event))
-    else => workshop.follow(point_of(event))
+    else => workshop.follow(point_of(event), player.pull)
   }
 }
 

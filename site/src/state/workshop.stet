@@ -95,8 +95,11 @@ pub fn remove_valve(index: Size) {
 
 pub fn begin_sketch(take begun: Sketch) { @sketch = begun }
 
-pub fn follow(pen: Point) {
-  if edit @sketch is some(current) { current.follow(pen) }
+pub fn follow(pen: Point, pull: Size) {
+  if edit @sketch is some(current) {
+    current.set_pull(pull)
+    current.follow(pen)
+  }
 }
 
 pub fn finish_sketch() {
