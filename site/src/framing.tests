@@ -1,0 +1,66 @@
+import test_tabs { BrowserTab, css, open_tab }
+import ./helpers { draw, easel, number_in, text_of }
+import ./rules/point { Point }
+
+with test_tabs
+
+// The top left and bottom right corners of what's shown, in the picture's millimeters.
+fn corners(tab: BrowserTab, selector: Str) -> List<Point> {
+  picture = tab.bounding_box(easel())
+  tab.bounding_boxes(css(selector)).flat_map(box => {
+    corner = Point { x: box.x - picture.x, y: box.y - picture.y }
+    [corner, corner + Point { x: box.width, y: box.height }].map(
+      it => it * (1000.0 / picture.width)
+    )
+  })
+}
+
+fn is_in_picture(tab: BrowserTab, selector: Str) -> Bool {
+  found = corners(tab, selector)
+  not found.is_empty() and found.all(it => 0.0 <= it.x <= 1000.0 and 0.0 <= it.y <= 680.0)
+}
+
+fn middle(tab: BrowserTab, selector: Str) -> Point {
+  found = corners(tab, selector)
+  (found[0] + found[1]) / 2.0
+}
+
+fn place(point: Point) -> (Int, Int) {
+  (point.x.round().to_int_clamped(-2000, 2000), point.y.round().to_int_clamped(-2000, 2000))
+}
+
+fn drag_from(tab: BrowserTab, selector: Str, offset: Point) {
+  from = middle(tab, selector)
+  draw(tab, [place(from), place(from + offset)])
+}
+
+const handle = ".brace circle"
+
+// Each hairpin's first leg goes from `start` toward an edge, and ends 100 mm short of it.
+table Edge | degrees: F64 | start: Point                 | leg: F64 {
+  right    | 0.0          | Point { x: 300.0, y: 100.0 } | 600.0
+  bottom   | 90.0         | Point { x: 500.0, y: 200.0 } | 380.0
+  left     | 180.0        | Point { x: 700.0, y: 400.0 } | 600.0
+  top      | 270.0        | Point { x: 300.0, y: 480.0 } | 380.0
+}
+
+fn draw_hairpin(tab: BrowserTab, edge: Edge) {
+  (along, across) = (Point.toward(edge.degrees), Point.toward(edge.degrees + 90.0))
+  center = edge.start + along * edge.leg + across * 40.0
+  bend = List.filled_by(13, i => center + Point.toward(edge.degrees + 15.0 * F64(i - 6)) * 40.0)
+  draw(tab, ([edge.start] + bend + [edge.start + across * 80.0 - along * 100.0]).map(place))
+}
+
+test "a slide that's pulled toward an edge stays in the picture, and can be dragged back" {
+  set_time_limit(120s)
+  edge = each(Edge.all)
+  tab = open_tab("/")
+  draw_hairpin(tab, edge)
+  (length, drawn) = (number_in(tab, ".length"), corners(tab, ".mouthpiece, .bell, {handle}"))
+  drag_from(tab, handle, Point.toward(edge.degrees) * 255.0)
+  expect number_in(tab, ".length") == length + 500.0
+  expect is_in_picture(tab, ".metal-silver, {handle}, .mouthpiece, .bell")
+  drag_from(tab, handle, Point.toward(edge.degrees) * -255.0)
+  expect text_of(tab, ".slide-adds") == "+0 mm"
+  expect corners(tab, ".mouthpiece, .bell, {handle}") == drawn
+}
