@@ -1,5 +1,5 @@
 import test_tabs { BrowserTab, css, open_tab }
-import ./helpers { draw, easel, number_in, text_of }
+import ./helpers { draw, easel, number_in, start_stroke, text_of }
 import ./rules/point { Point }
 
 with test_tabs
@@ -63,4 +63,34 @@ test "a slide that's pulled toward an edge stays in the picture, and can be drag
   drag_from(tab, handle, Point.toward(edge.degrees) * -255.0)
   expect text_of(tab, ".slide-adds") == "+0 mm"
   expect corners(tab, ".mouthpiece, .bell, {handle}") == drawn
+}
+
+// A link to a hairpin from the middle of the picture, with a valve on its way out.
+fn hairpin_link(degrees: Int, steps: Int) -> Text {
+  tube = "0".repeat(steps) + "j".repeat(18) + "0".repeat(steps + 30)
+  "/#horn=500.340.80.{degrees}.{tube}~6.{degrees - 90}.{"K".repeat(35)}"
+}
+
+// The longest of these is out of the picture even with its slide in.
+test "wherever a slide points, it's in the picture, and each part answers where it's shown" {
+  set_time_limit(120s)
+  (width, height) = each((1280, 800), (360, 740))
+  tab = open_tab("/")
+  tab.resize(width, height)
+  for degrees in -180..180 by 45 {
+    tab.visit(hairpin_link(degrees, if degrees % 180 == 0 { 150 } else { 60 }))
+    for pull in ["0", "250"] {
+      tab.type("Slide", pull)
+      expect is_in_picture(tab, ".metal-silver, {handle}")
+    }
+
+    drag_from(tab, ".casing", Point {})
+    expect tab.count(css(".casing.down")) == 1
+    drag_from(tab, ".casing", Point {})
+    start_stroke(tab, [place(middle(tab, ".mouthpiece"))])
+    expect text_of(tab, ".sounding") == tab.texts(css(".note"))[0]
+    tab.pointer_up()
+    drag_from(tab, handle, Point.toward(F64(degrees)) * -255.0)
+    expect text_of(tab, ".slide-adds") == "+0 mm"
+  }
 }
