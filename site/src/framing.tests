@@ -1,5 +1,5 @@
 import test_tabs { BrowserTab, css, open_tab }
-import ./helpers { draw, easel, number_in, start_stroke, text_of }
+import ./helpers { draw, draw_straight_horn, easel, number_in, start_stroke, text_of }
 import ./rules/point { Point }
 
 with test_tabs
@@ -15,9 +15,10 @@ fn corners(tab: BrowserTab, selector: Str) -> List<Point> {
   })
 }
 
+// The browser rounds its boxes a little.
 fn is_in_picture(tab: BrowserTab, selector: Str) -> Bool {
   found = corners(tab, selector)
-  not found.is_empty() and found.all(it => 0.0 <= it.x <= 1000.0 and 0.0 <= it.y <= 680.0)
+  not found.is_empty() and found.all(it => -0.1 < it.x < 1000.1 and -0.1 < it.y < 680.1)
 }
 
 fn middle(tab: BrowserTab, selector: Str) -> Point {
@@ -55,9 +56,12 @@ test "a slide that's pulled toward an edge stays in the picture, and can be drag
   set_time_limit(120s)
   edge = each(Edge.all)
   tab = open_tab("/")
+  draw_straight_horn(tab)
   draw_hairpin(tab, edge)
   (length, drawn) = (number_in(tab, ".length"), corners(tab, ".mouthpiece, .bell, {handle}"))
-  drag_from(tab, handle, Point.toward(edge.degrees) * 255.0)
+
+  // The window ends too soon on the left for this to be one drag.
+  for _ in 0..2 { drag_from(tab, handle, Point.toward(edge.degrees) * 130.0) }
   expect number_in(tab, ".length") == length + 500.0
   expect is_in_picture(tab, ".metal-silver, {handle}, .mouthpiece, .bell")
   drag_from(tab, handle, Point.toward(edge.degrees) * -255.0)
@@ -77,6 +81,7 @@ test "wherever a slide points, it's in the picture, and each part answers where 
   (width, height) = each((1280, 800), (360, 740))
   tab = open_tab("/")
   tab.resize(width, height)
+  tab.set_frame_rate(4)
   for degrees in -180..180 by 45 {
     tab.visit(hairpin_link(degrees, if degrees % 180 == 0 { 150 } else { 60 }))
     for pull in ["0", "250"] {
@@ -93,4 +98,34 @@ test "wherever a slide points, it's in the picture, and each part answers where 
     drag_from(tab, handle, Point.toward(F64(degrees)) * -255.0)
     expect text_of(tab, ".slide-adds") == "+0 mm"
   }
+}
+
+test "a loop and the bell follow the pen while the horn is shrunk, and stay in the picture after" {
+  set_time_limit(120s)
+  tab = open_tab("/")
+  draw_hairpin(tab, :right)
+  tab.type("Slide", "250")
+  (x, y) = place(middle(tab, ".mouthpiece"))
+  start_stroke(tab, [(x + 150, y), (x + 150, 400), (x + 400, 400)])
+  expect middle(tab, ".casing").distance_to(Point { x: F64(x + 150), y: F64(y) }) < 4.0
+
+  // The loop is about 16 mm wide.
+  expect (corners(tab, ".detour .band-edge").map(it => it.y).max() else 0.0).is_near(408.0, 4.0)
+  tab.pointer_up()
+
+  start_stroke(tab, [place(middle(tab, ".bell")), (40, 600), (960, 600)])
+  expect middle(tab, ".bell").distance_to(Point { x: 960.0, y: 600.0 }) < 4.0
+  tab.pointer_up()
+  tab.type("Slide", "0")
+  expect is_in_picture(tab, ".mouthpiece, .bell")
+}
+
+test "a new horn is where the pen drew it, though the old one had moved over" {
+  tab = open_tab("/")
+  draw_hairpin(tab, :right)
+  tab.type("Slide", "250")
+  start_stroke(tab, [(100, 500), (900, 500)])
+  expect place(middle(tab, ".bell")) == (900, 500)
+  tab.pointer_up()
+  expect place(middle(tab, ".bell")) == (900, 500)
 }

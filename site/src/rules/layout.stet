@@ -1,4 +1,5 @@
-// Where the parts of a horn are in the picture, with its slide pulled out some way.
+// Where the parts of a horn are, with its slide pulled out some way. A Frame then fits them into
+// the picture.
 import ./flare { width_at }
 import ./horn { Horn }
 import ./pipe { Pipe, step_length }
@@ -11,9 +12,13 @@ pub const picture_height = 680.0
 
 const wall = 2.0
 const brace_width = 7.0
+pub const handle_radius = 13.0
 
 // A place on the middle of some tubing, with its direction and its outside width.
 pub data Station { at: Point, heading: F64, width: F64 }
+
+// For a valve that's fitted here.
+pub fn Station.casing_radius(self) -> F64 { max(19.0, @width / 2.0 + 5.0) }
 
 // `tube` has a station for each end of each step, and `detours` has such a list for each valve.
 pub data Layout {
@@ -71,6 +76,8 @@ pub fn Layout.brace(self) -> (Point, Point)? {
   (from, from + Point.toward(across) * (to - from).along(across))
 }
 
+pub fn Layout.handle(self) -> Point? { @brace().map(((from, to)) => (from + to) / 2.0) }
+
 // `tube` has the number of a station, and `valve` that of a valve, from 0. A valve includes its
 // loop, and `slide` is the brace and the steel tubes that show when it's out.
 pub type Part = sky | mouthpiece | valve(Size) | slide | bell | tube(Size)
@@ -83,7 +90,7 @@ pub fn Layout.part_at(self, point: Point, reach: F64) -> Part {
   }
 
   if @cup().distance_to(point) <= 22.0 + reach { return :mouthpiece }
-  if @brace() is some(ends) and ((ends.0 + ends.1) / 2.0).distance_to(point) <= 13.0 + reach {
+  if @handle() is some(handle) and handle.distance_to(point) <= handle_radius + reach {
     return :slide
   }
 

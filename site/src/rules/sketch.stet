@@ -1,6 +1,7 @@
 // What a stroke does to a horn, which depends on where it starts.
 import ./bender { Bender }
-import ./horn { Horn, has_one_more_valve, is_lengthened, longest_tube }
+import ./frame { Frame }
+import ./horn { Fingering, Horn, has_one_more_valve, is_lengthened, longest_tube }
 import ./layout { Layout, picture_height, picture_width }
 import ./point { Point }
 
@@ -14,36 +15,45 @@ const margin = 28.0
 // `pull` is how far out the slide is.
 pub type Purpose = new_horn | detour(at: Size) | longer(offset: Point, pull: Size)
 
-pub type Sketch { pub readonly purpose: Purpose, base: Horn, start: Point, bender: Bender }
+// The pen is in the picture. `frame` holds still all through a stroke, so the tubing stays under
+// it.
+pub type Sketch {
+  pub readonly purpose: Purpose,
+  pub readonly frame: Frame,
+  base: Horn,
+  start: Point,
+  bender: Bender,
+}
 
 pub fn Sketch.new_horn(base: Horn, pen: Point) -> Sketch {
   claim result.purpose is :new_horn and identical(result.base, base)
 
   inside = in_picture(pen)
   start = Point { x: inside.x.round(), y: inside.y.round() }
-  Sketch { purpose: :new_horn, base, start, bender: Bender(start, longest_tube) }
+  Sketch { purpose: :new_horn, frame: Frame {}, base, start, bender: Bender(start, longest_tube) }
 }
 
 pub fn Sketch.detour(base: Horn, layout: Layout, at: Size) -> Sketch {
   claim result.purpose == :detour(at) and identical(result.base, base)
 
-  start = layout.tube[at].at
-  Sketch { purpose: :detour(at), base, start, bender: Bender(start, longest_detour_stroke) }
+  (frame, start) = (Frame.around(layout), layout.tube[at].at)
+  Sketch { purpose: :detour(at), frame, base, start, bender: Bender(start, longest_detour_stroke) }
 }
 
 pub fn Sketch.longer(base: Horn, pen: Point, pull: Size) -> Sketch {
   claim result.purpose is :longer(_, held) and held == pull and identical(result.base, base)
 
-  offset = base.tube.end(base.mouthpiece) - pen
+  frame = Frame.around(Layout.of(base, base.pull(Fingering { slide: pull })))
+  offset = frame.to_picture(base.tube.end(base.mouthpiece)) - pen
   bender = Bender.continuing(base.tube, base.mouthpiece, longest_tube)
-  Sketch { purpose: :longer(offset, pull), base, start: base.mouthpiece, bender }
+  Sketch { purpose: :longer(offset, pull), frame, base, start: base.mouthpiece, bender }
 }
 
 pub fn Sketch.follow(edit self, pen: Point) {
   claim identical(self, Sketch { ..old self, bender: @bender })
 
   offset = if @purpose is :longer(held_at, _) { held_at } else { Point {} }
-  @bender.follow(in_picture(pen + offset))
+  @bender.follow(@frame.to_horn(in_picture(pen + offset)))
 }
 
 // Says how far out the slide is now. If it has gone in or out during a pull of the bell, the pull

@@ -1,5 +1,6 @@
 // What the pointer is doing in the picture.
 import widgets/toasts
+import ../rules/frame { Frame }
 import ../rules/horn { most_valves }
 import ../rules/layout { Layout, Part, picture_width }
 import ../rules/point { Point }
@@ -17,13 +18,18 @@ const finger_reach = 10.0
 pub const breath_step = 36.0
 
 // Only one pointer works the picture at a time, so a second finger can't spoil a stroke.
-// `from` and `pull` are where the pointer and the slide were at the press.
-data Grip { pointer: Int, part: Part, from: Point, pull: Int }
+// `from`, `pull` and `scale` are from the press: the pointer, the slide and the size of the horn.
+data Grip { pointer: Int, part: Part, from: Point, pull: Int, scale: F64 }
 
 var grip: Grip? = none
 var hovered = Part.sky
 
 pub live layout = Layout.of(workshop.horn, player.pull)
+
+// The old horn stays where it is until a stroke has made a new one.
+live stroke_frame = if workshop.sketched is none { none } else { workshop.sketch?.frame }
+pub live frame = @stroke_frame else Frame.around(@layout)
+pub live cup = @frame.to_picture(@layout.cup())
 
 // The part that's held, or else the one that the pointer is over.
 pub live part = @grip?.part else @hovered
@@ -34,13 +40,14 @@ fn point_of(event: PointerEvent) -> Point {
 
 fn part_under(event: PointerEvent) -> Part {
   pixels = if event.touch { finger_reach } else { mouse_reach }
-  @layout.part_at(point_of(event), pixels * picture_width / event.width)
+  reach = pixels * picture_width / event.width / @frame.scale
+  @layout.part_at(@frame.to_horn(point_of(event)), reach)
 }
 
 pub fn press(event: PointerEvent) {
   if event.button != 0 or @grip is not none { return }
   (pressed, from) = (part_under(event), point_of(event))
-  @grip = Grip { pointer: event.id, part: pressed, from, pull: player.pull }
+  @grip = Grip { pointer: event.id, part: pressed, from, pull: player.pull, scale: @frame.scale }
   match pressed {
     :sky => workshop.begin_sketch(Sketch.new_horn(workshop.horn, from))
     :bell => workshop.begin_sketch(Sketch.longer(workshop.horn, from, player.pull))
@@ -68,13 +75,13 @@ pub fn move(event: PointerEvent) {
 }
 
 fn blow_from(point: Point) {
-  steps = @layout.cup().distance_to(point) / breath_step
+  steps = @cup.distance_to(point) / breath_step
   breath.blow(:mouthpiece, 1 + steps.to_int_clamped(0, partial_count - 1))
 }
 
 fn drag_slide(held: Grip, to: Point) {
   slide = workshop.horn.slide else return
-  moved = (to - held.from).along(F64(slide.axis)).round().to_int_clamped(-1000, 1000)
+  moved = ((to - held.from) / held.scale).along(F64(slide.axis)).round().to_int_clamped(-1000, 1000)
   player.pull_slide(held.pull + moved)
 }
 

@@ -1,6 +1,6 @@
 // The picture of a horn.
 import ../rules/horn { Fingering }
-import ../rules/layout { Layout, Station }
+import ../rules/layout { Layout, Station, handle_radius }
 import ../rules/point { Point }
 import ../rules/resonance { Partial }
 import ./tubing { Band, Piece, placement }
@@ -92,14 +92,14 @@ view Brace(from: Point, to: Point) {
   <g class="brace">
     <path d={tubing.path_through([from, to])}/>
     <g transform={placement(Station { at: @middle, heading: (to - from).degrees(), width: 0.0 })}>
-      <circle r="13"/>
+      <circle r={handle_radius}/>
       <path class="arrows" d="M-4.5 -3L0 -8L4.5 -3M-4.5 3L0 8L4.5 3"/>
     </g>
   </g>
 }
 
 view Casing(station: Station, number: Int, is_down: Bool) {
-  live radius = max(19.0, station.width / 2.0 + 5.0)
+  live radius = station.casing_radius()
 
   <g
     class="casing valve-{number}"

@@ -19,6 +19,8 @@ live is_starting_over = workshop.sketch?.purpose == :new_horn and workshop.sketc
 live is_inviting = workshop.is_untouched and player.pull == 0 and not pasture.is_all_home
 
 pub view Stage() {
+  live framing = "translate({hand.frame.offset.x} {hand.frame.offset.y}) scale({hand.frame.scale})"
+
   <div class="stage">
     <Scenery/>
     <Cattle/>
@@ -35,7 +37,7 @@ pub view Stage() {
       on.pointerleave={hand.leave()}
     >
       if @is_inviting { <Invitation/> }
-      <g class="horn" class.faded={@is_starting_over}>
+      <g class="horn" class.faded={@is_starting_over} transform={@framing}>
         <Instrument layout={hand.layout} fingering={player.fingering} partial={breath.partial}/>
       </g>
       if breath.is_blowing(:mouthpiece) { <svg aria-hidden="true"><BreathRings/></svg> }
@@ -58,14 +60,12 @@ view Invitation() {
 
 // Each ring that the pointer crosses is the next note up.
 view BreathRings() {
-  live cup = hand.layout.cup()
-
   for partial in 1..=partial_count {
     <circle
       class="breath-ring"
       class.reached={breath.partial == partial}
-      cx={@cup.x}
-      cy={@cup.y}
+      cx={hand.cup.x}
+      cy={hand.cup.y}
       r={(F64(partial) - 0.5) * hand.breath_step}
       stroke-width={hand.breath_step - 2.0}
     />

@@ -1,4 +1,4 @@
-/* A bell or a slide may stick out of the picture, and mustn't cover the buttons. */
+/* A bell may stick out of the picture, and mustn't cover the buttons. */
 header { z-index: 1; grid-column: 1 / -1; display: flex; flex-wrap: wrap; align-items: center; gap: 0 20px; padding-block: 8px }
 h1 { margin: 0; color: var(--brass); font-size: 1.8rem; font-style: italic; white-space: nowrap }
 .samples, .tools { display: flex; align-items: center; gap: 2px }
