@@ -32,3 +32,11 @@ pub fn Plan.horn(self) -> Horn {
 pub fn every_fingering(slide: Size) -> List<Fingering> {
   List.filled_by(8, i => Fingering { valves: [i % 2 == 1, i / 2 % 2 == 1, i >= 4], slide })
 }
+
+// The corners of an SVG path that's made of straight lines.
+pub fn points_of(path: Str) -> List<Point> {
+  path[1..].split('L').list().map(place => {
+    (x, y) = place.cut(' ')
+    Point { x: x.to_float() else panic("no x"), y: y?.to_float() else panic("no y") }
+  })
+}

@@ -1,13 +1,6 @@
 // Compares what's drawn with the horn that's played, and with what the pointer finds there.
-import ../rules/helpers { Plan }
+import ../rules/helpers { Plan, points_of }
 import ../rules/horn { Fingering }
-
-fn points_of(path: Str) -> List<Point> {
-  path[1..].split('L').list().map(place => {
-    (x, y) = place.cut(' ')
-    Point { x: x.to_float() else panic("no x"), y: y?.to_float() else panic("no y") }
-  })
-}
 
 type Hundredths = Int where 0 <= it < 100
 

@@ -1,0 +1,46 @@
+// What's in front, where parts of the picture overlap.
+import test_tabs { BrowserTab, css, open_tab }
+import ./helpers { draw, easel, number_in, text_of }
+import ./rules/helpers as horns { points_of }
+import ./rules/point { Point }
+
+with test_tabs
+
+// Points at a place in the picture, and fails unless what's on top there is within `selector`.
+fn point_on(tab: BrowserTab, selector: Str, x: F64, y: F64) {
+  (picture, box) = (tab.bounding_box(easel()), tab.bounding_box(css(selector)))
+  millimeter = picture.width / 1000.0
+  tab.point_at(
+    css(selector),
+    picture.x + x * millimeter - box.x,
+    picture.y + y * millimeter - box.y,
+  )
+}
+
+fn click_on(tab: BrowserTab, selector: Str, x: F64, y: F64) {
+  point_on(tab, selector, x, y)
+  tab.pointer_down()
+  tab.pointer_up()
+}
+
+// The places that the air goes through, in a loop or a tube that hasn't been moved.
+fn way_through(tab: BrowserTab, selector: Str) -> List<Point> {
+  pieces = tab.count(css("{selector} .air"))
+  List
+    .filled_by(pieces, i => tab.attribute(css("{selector} > :nth-child({i + 1}) .air"), "d"))
+    .flat_map(path => points_of(path else panic("a piece has no path")))
+}
+
+test "a loop's way back along the tube is in front of it, and presses the valve" {
+  tab = open_tab("/")
+  draw(tab, [(100, 50), (900, 50)])
+  draw(tab, [(100, 200), (900, 200)])
+  draw(tab, [(250, 200), (250, 80), (550, 80), (550, 200)])
+  click_on(tab, ".detour", 400.0, 200.0)
+  expect text_of(tab, ".casing.down") == "1" and text_of(tab, ".length") == "1,600 mm"
+
+  way = way_through(tab, ".detour")
+  var shown = 0.0
+  for i in 1..way.size { shown += way[i - 1].distance_to(way[i]) }
+  expect shown.is_near(800.0, 0.5) and number_in(tab, ".adds") == 800.0
+}
