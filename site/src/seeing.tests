@@ -44,3 +44,20 @@ test "a loop's way back along the tube is in front of it, and presses the valve"
   for i in 1..way.size { shown += way[i - 1].distance_to(way[i]) }
   expect shown.is_near(800.0, 0.5) and number_in(tab, ".adds") == 800.0
 }
+
+// The trombone's mouthpiece is at (162, 380), and its bell at (620, 164).
+test "a loop is in front all the way round, whichever part of the horn it's let go on" {
+  set_time_limit(120s)
+  end = each((150, 380), (800, 380), (620, 164), (53, 234))
+  tab = open_tab("/")
+  tab.click("Trombone")
+  tab.type("Slide", "200")
+  draw(tab, [(300, 380), (300, 500), (end.0, 500), end])
+  way = way_through(tab, ".detour")
+  for i in 0..way.size by 6 {
+    is_under_casing = way[i].distance_to(way[0]) < 21.0
+    if not is_under_casing { point_on(tab, ".detour", way[i].x, way[i].y) }
+  }
+
+  expect way.size > 100
+}

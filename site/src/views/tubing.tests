@@ -38,3 +38,16 @@ test "the tube is drawn unbroken from the mouthpiece to the bell, as long as the
 
   expect layout.bell().at.distance_to(end) < 0.1 and length.is_near(F64(horn.length(held)), 0.5)
 }
+
+// These loops set off along the tube, and the larger ones cross its other leg or its bell.
+test "a press anywhere on a loop is for a valve, unless it's on the slide's handle" (
+  plan: Plan,
+  slide: u8,
+) {
+  horn = plan.horn()
+  layout = Layout.of(horn, horn.pull(Fingering { slide }))
+  for station in layout.detours.flat_map(detour => detour) {
+    is_on_handle = layout.handle() is some(handle) and handle.distance_to(station.at) <= 13.0
+    expect is_on_handle or layout.part_at(station.at, 6.0) is :valve(_)
+  }
+}
