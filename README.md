@@ -29,7 +29,7 @@ It's written in Stet, whose pages are experimental. It has only been tried in Ch
 
 ## The rules, and how they're kept
 
-**Pressing a valve adds exactly its detour's length.** A detour comes back to the place that it left, even if you let go somewhere else, so it bypasses nothing. It's proved that the column of air that gives the notes grows by exactly that length, whatever else is held. That the loop in the picture ends under its valve is only tested.
+**Pressing a valve adds exactly its detour's length.** A detour comes back to the place that it left, even if you let go somewhere else, so it bypasses nothing. It's proved that the column of air that gives the notes grows by exactly that length, whatever else is held. That the loop in the picture ends under its valve, and is in front of the tube all the way round, is only tested. Where two loops share a stretch, the later one is in front.
 
 **Lengthening a tube of the same shape lowers its notes.** These are proved:
 - Of two horns with the same flare, the longer has every open note lower.

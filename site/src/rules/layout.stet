@@ -89,6 +89,7 @@ pub fn Layout.part_at(self, point: Point, reach: F64) -> Part {
     return :valve(valves.find(nearest) else 0)
   }
 
+  if @loop_under(point, 0.0) is some(valve) { return :valve(valve) }
   if @cup().distance_to(point) <= 22.0 + reach { return :mouthpiece }
   if @handle() is some(handle) and handle.distance_to(point) <= handle_radius + reach {
     return :slide
@@ -99,8 +100,11 @@ pub fn Layout.part_at(self, point: Point, reach: F64) -> Part {
   }
 
   if @is_on_slide_fittings(point, reach) { return :slide }
-  valve = @detours.find_last_where(detour => detour.any(it => it.covers(point, reach)))
-  :valve(valve else return :sky)
+  :valve(@loop_under(point, reach) else return :sky)
+}
+
+fn Layout.loop_under(self, point: Point, reach: F64) -> Size? {
+  @detours.find_last_where(detour => detour.any(it => it.covers(point, reach)))
 }
 
 fn Station.covers(self, point: Point, reach: F64) -> Bool {

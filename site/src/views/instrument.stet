@@ -10,15 +10,17 @@ pub view Instrument(layout: Layout, fingering: Fingering, partial: Partial?) {
   live tube = tubing.tube_pieces(layout)
 
   <Metals/>
+  if layout.brace() is some(ends) { <Brace from={ends.0} to={ends.1}/> }
+  <g class="tube" class.has-air={partial is not none}><Tubing pieces={@tube}/></g>
+  <Mouthpiece station={layout.mouthpiece}/>
+  <Bell station={layout.bell()}/>
+
+  // A loop that went behind the tube would seem to join it there.
   for i, detour in layout.detours key i {
     <g class="detour" class.has-air={fingering.valves[i] and partial is not none}>
       <Tubing pieces={tubing.pieces(detour, :copper)}/>
     </g>
   }
-  if layout.brace() is some(ends) { <Brace from={ends.0} to={ends.1}/> }
-  <g class="tube" class.has-air={partial is not none}><Tubing pieces={@tube}/></g>
-  <Mouthpiece station={layout.mouthpiece}/>
-  <Bell station={layout.bell()}/>
   if partial is some(strength) {
     <Waves station={layout.bell()} count={2 + strength / 2}/>
   }
