@@ -61,3 +61,35 @@ test "a loop is in front all the way round, whichever part of the horn it's let 
 
   expect way.size > 100
 }
+
+// It fails if anything else is on top there.
+fn drag_handle_by(tab: BrowserTab, millimeters: F64) {
+  (picture, box) = (tab.bounding_box(easel()), tab.bounding_box(css(".brace circle")))
+  x = (box.x + box.width / 2.0 - picture.x) * 1000.0 / picture.width
+  y = (box.y + box.height / 2.0 - picture.y) * 1000.0 / picture.width
+  point_on(tab, ".brace", x, y)
+  tab.pointer_down()
+  tab.point_at(easel(), x + millimeters, y)
+  tab.pointer_up()
+}
+
+// The handle is at (475, 68).
+test "a slide's handle is in front of a valve or a bell that's drawn over it" {
+  tab = open_tab("/")
+  draw(tab, [(100, 50), (600, 50), (600, 85), (100, 85)])
+  draw(tab, each([(440, 50), (440, 68), (700, 68)], [(100, 85), (100, 250), (475, 250), (475, 60)]))
+  drag_handle_by(tab, 100.0)
+  expect text_of(tab, ".slide-adds") == "+200 mm"
+}
+
+fn is_clear_of_tally(tab: BrowserTab) -> Bool {
+  (a, b) = (tab.bounding_box(css(".brace circle")), tab.bounding_box(css(".tally")))
+  a.x + a.width < b.x or b.x + b.width < a.x or a.y + a.height < b.y or b.y + b.height < a.y
+}
+
+test "the count of cows doesn't hide a slide's handle on a phone" {
+  tab = open_tab("/")
+  tab.resize(360, 740)
+  draw(tab, [(100, 33), (900, 33), (900, 75), (100, 75)])
+  expect is_clear_of_tally(tab)
+}
