@@ -93,3 +93,19 @@ test "the count of cows doesn't hide a slide's handle on a phone" {
   draw(tab, [(100, 33), (900, 33), (900, 75), (100, 75)])
   expect is_clear_of_tally(tab)
 }
+
+test "nor does it in any window, wherever the slide takes the handle" {
+  set_time_limit(120s)
+  tab = open_tab("/")
+  draw(tab, [(100, 33), (620, 33), (620, 70), (100, 70)])
+  for pull in 0..=250 by 125 {
+    tab.type("Slide", "{pull}")
+    for (width, height) in [(1280, 800), (320, 640), (620, 400)] {
+      tab.resize(width, height)
+      expect is_clear_of_tally(tab)
+    }
+  }
+
+  tab.click("Trombone")
+  expect tab.bounding_box(css(".tally")).y == tab.bounding_box(easel()).y + 10.0
+}

@@ -1,5 +1,5 @@
 // Compares what's drawn with the horn that's played, and with what the pointer finds there.
-import ../rules/helpers { Plan, points_of }
+import ../rules/helpers { Plan, points_of, ring }
 import ../rules/horn { Fingering }
 
 type Hundredths = Int where 0 <= it < 100
@@ -49,5 +49,21 @@ test "a press anywhere on a loop is for a valve, unless it's on the slide's hand
   for station in layout.detours.flat_map(detour => detour) {
     is_on_handle = layout.handle() is some(handle) and handle.distance_to(station.at) <= 13.0
     expect is_on_handle or layout.part_at(station.at, 6.0) is :valve(_)
+  }
+}
+
+test "a press anywhere on the slide's handle is for the slide, whatever is near it" (
+  plan: Plan,
+  slide: u8,
+  degrees: u16,
+  reach: u8,
+) {
+  var horn = plan.horn()
+  fitted = horn.slide else return
+  _ = horn.add_valve(fitted.start() + fitted.leg / 2, ring(20))
+  layout = Layout.of(horn, horn.pull(Fingering { slide }))
+  handle = layout.handle() else panic("the slide has no handle")
+  for distance in [0.0, 12.9] {
+    expect layout.part_at(handle + Point.toward(F64(degrees)) * distance, F64(reach)) == :slide
   }
 }
