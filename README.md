@@ -56,7 +56,7 @@ That a shorter pull of the bell, a valve or the slide does lower each note, and 
 
 These distances are between the middles of the tubing, at its 5 mm steps. They come from a table of cosines, and that it agrees with the picture is only tested. So is that a hairpin does get a slide, and which one is chosen.
 
-**A slide's handle can always be seen and reached.** As a slide comes out, the horn moves over just enough to keep it in the picture, and shrinks if moving would push its other end out. The same goes for tubing that would be outside, such as a bell that was pulled while the horn had moved over. The horn holds still during a stroke. All of this is only tested.
+**A slide's handle can always be seen and reached.** As a slide comes out, the horn moves over just enough to keep it in the picture, and shrinks if moving would push its other end out. The same goes for tubing that would be outside, such as a bell that was pulled while the horn had moved over. The horn holds still during a stroke. The handle is in front of every other part, and the count of cows moves to the bottom corner rather than cover it. All of this is only tested.
 
 **Cattle come closer as the horn plays.** It's proved that while a cow hears a note she never moves away, that she comes closer until she's as near as she dares, and that only her own note calls her past there. It's also proved that holding her note for 450 ms calls her, and that she then keeps coming until she's home. Passing her the right note and the time, and her drifting back to graze, are only tested.
 

@@ -84,6 +84,7 @@ pub type Part = sky | mouthpiece | valve(Size) | slide | bell | tube(Size)
 
 // What's at a point, or within `reach` of it. Where tubing crosses, it's the run that's on top.
 pub fn Layout.part_at(self, point: Point, reach: F64) -> Part {
+  if @is_on_handle(point, 0.0) { return :slide }
   valves = List.filled_by(@detours.size, i => @detours[i][0].at.distance_to(point))
   if valves.min() is some(nearest) and nearest <= 19.0 + reach {
     return :valve(valves.find(nearest) else 0)
@@ -91,16 +92,17 @@ pub fn Layout.part_at(self, point: Point, reach: F64) -> Part {
 
   if @loop_under(point, 0.0) is some(valve) { return :valve(valve) }
   if @cup().distance_to(point) <= 22.0 + reach { return :mouthpiece }
-  if @handle() is some(handle) and handle.distance_to(point) <= handle_radius + reach {
-    return :slide
-  }
-
+  if @is_on_handle(point, reach) { return :slide }
   if (@station_under(point, 0.0) else @station_under(point, reach)) is some(station) {
     return if station >= @bell_start { :bell } else { :tube(station) }
   }
 
   if @is_on_slide_fittings(point, reach) { return :slide }
   :valve(@loop_under(point, reach) else return :sky)
+}
+
+fn Layout.is_on_handle(self, point: Point, reach: F64) -> Bool {
+  @handle() is some(handle) and handle.distance_to(point) <= handle_radius + reach
 }
 
 fn Layout.loop_under(self, point: Point, reach: F64) -> Size? {

@@ -30,6 +30,7 @@ pub live layout = Layout.of(workshop.horn, player.pull)
 live stroke_frame = if workshop.sketched is none { none } else { workshop.sketch?.frame }
 pub live frame = @stroke_frame else Frame.around(@layout)
 pub live cup = @frame.to_picture(@layout.cup())
+pub live handle = @layout.handle().map(it => @frame.to_picture(it))
 
 // The part that's held, or else the one that the pointer is over.
 pub live part = @grip?.part else @hovered

@@ -57,6 +57,7 @@ text { font-weight: 700; text-anchor: middle }
   pointer-events: none;
 }
 
+.tally.is-aside { top: auto; bottom: 10px }
 .tally p { margin: 0 }
 .tally button { pointer-events: auto }
 .tally.is-all-home { padding: 8px 8px 8px 16px; background: rgb(14 19 36 / 0.85); color: var(--brass); font: italic 700 1.25rem var(--font-heading) }

@@ -1,5 +1,7 @@
 // The cows, and the count of those who are home.
+import page
 import ../rules/herd { Cow, Name, far_side }
+import ../state/hand
 import ../state/pasture
 
 pub view Cattle() {
@@ -14,8 +16,27 @@ pub view Cattle() {
   </svg>
 }
 
+// Whether the slide's handle is in the count's corner, whose size depends on its text and the window.
+fn is_corner_taken() -> Bool {
+  handle = page.rect(".brace") else return false
+  (some(stage), some(tally)) = (page.rect(".stage"), page.rect(".tally")) else return false
+  handle.x + handle.width >= tally.x and handle.y <= stage.y + 10.0 + tally.height
+}
+
 pub view Tally() {
-  <div class="tally" class.is-all-home={pasture.is_all_home}>
+  var is_aside = false
+
+  task make_way_for_handle {
+    restart on hand.handle, pasture.home_count
+
+    loop {
+      await next_draw()
+      @is_aside = is_corner_taken()
+      await Window.wait_for(["resize"])
+    }
+  }
+
+  <div class="tally" class.is-all-home={pasture.is_all_home} class.is-aside={@is_aside}>
     <p role="status">
       if pasture.is_all_home {
         "The whole herd is home. Well blown!"

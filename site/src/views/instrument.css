@@ -26,8 +26,8 @@
 .rim { fill: #ffe9a6; stroke: #5c360c; stroke-width: 1.2 }
 .throat { fill: url(#throat) }
 
-.brace { fill: url(#plating); stroke: #cfd8e2; stroke-width: 7 }
-.brace circle { stroke: #232b36; stroke-width: 1.2 }
+.bar { stroke: #cfd8e2; stroke-width: 7 }
+.brace circle { fill: url(#plating); stroke: #232b36; stroke-width: 1.2 }
 .brace .arrows { fill: none; stroke: #232b36; stroke-width: 2.2; stroke-linecap: round; stroke-linejoin: round }
 
 .case { fill: url(#plating); stroke: #232b36; stroke-width: 1.4 }

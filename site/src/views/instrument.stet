@@ -10,7 +10,7 @@ pub view Instrument(layout: Layout, fingering: Fingering, partial: Partial?) {
   live tube = tubing.tube_pieces(layout)
 
   <Metals/>
-  if layout.brace() is some(ends) { <Brace from={ends.0} to={ends.1}/> }
+  if layout.brace() is some((from, to)) { <path class="bar" d={tubing.path_through([from, to])}/> }
   <g class="tube" class.has-air={partial is not none}><Tubing pieces={@tube}/></g>
   <Mouthpiece station={layout.mouthpiece}/>
   <Bell station={layout.bell()}/>
@@ -27,6 +27,9 @@ pub view Instrument(layout: Layout, fingering: Fingering, partial: Partial?) {
   for i, detour in layout.detours key i {
     <Casing station={detour[0]} number={i + 1} is_down={fingering.valves[i]}/>
   }
+
+  // It's last, so that nothing can hide it.
+  if layout.brace() is some((from, to)) { <Handle from={from} to={to}/> }
 }
 
 pub view Tubing(pieces: List<Piece>) {
@@ -88,15 +91,13 @@ view Waves(station: Station, count: Int) {
   </g>
 }
 
-view Brace(from: Point, to: Point) {
-  live middle = (from + to) / 2.0
+// The knob in the middle of the slide's brace.
+view Handle(from: Point, to: Point) {
+  live middle = Station { at: (from + to) / 2.0, heading: (to - from).degrees(), width: 0.0 }
 
-  <g class="brace">
-    <path d={tubing.path_through([from, to])}/>
-    <g transform={placement(Station { at: @middle, heading: (to - from).degrees(), width: 0.0 })}>
-      <circle r={handle_radius}/>
-      <path class="arrows" d="M-4.5 -3L0 -8L4.5 -3M-4.5 3L0 8L4.5 3"/>
-    </g>
+  <g class="brace" transform={placement(@middle)}>
+    <circle r={handle_radius}/>
+    <path class="arrows" d="M-4.5 -3L0 -8L4.5 -3M-4.5 3L0 8L4.5 3"/>
   </g>
 }
 
