@@ -59,6 +59,11 @@ pub fn Sketch.follow(edit self, pen: Point) {
 // Says how far out the slide is now. If it has gone in or out during a pull of the bell, the pull
 // starts afresh from the horn that's shown.
 pub fn Sketch.set_pull(edit self, pull: Size) {
+  claim match old @purpose {
+    :longer(_, was) => @purpose is :longer(_, _) and is_lengthened(old @base, @base, was)
+    else => identical(self, old self)
+  }
+
   :longer(offset, held) = @purpose else return
   if (pull == 0) == (held == 0) { return }
   @base = @horn() else return

@@ -16,7 +16,8 @@ pub view Cattle() {
   </svg>
 }
 
-// Whether the slide's handle is in the count's corner, whose size depends on its text and the window.
+// Whether the slide's handle is in the count's corner, whose size depends on its text and the
+// window.
 fn is_corner_taken() -> Bool {
   handle = page.rect(".brace") else return false
   (some(stage), some(tally)) = (page.rect(".stage"), page.rect(".tally")) else return false
