@@ -60,7 +60,7 @@ These distances are between the middles of the tubing, at its 5 mm steps. They c
 
 **Cattle come closer as the horn plays.** It's proved that while a cow hears a note she never moves away, that she comes closer until she's as near as she dares, and that only her own note calls her past there. It's also proved that holding her note for 450 ms calls her, and that she then keeps coming until she's home. Passing her the right note and the time, and her drifting back to graze, are only tested.
 
-**A reload takes away no horn that Undo could have brought back,** while there's room to keep it, in the tab that was changed last. That's only tested, on mixed sessions and against Chromium's own limit on storage.
+**A reload takes away no horn that Undo could have brought back,** while there's room to keep it, in the tab that was changed last. The exception is a friend's horn that was only looked at before another link was opened. That's only tested, on mixed sessions and against Chromium's own limit on storage.
 
 The proofs are about site/src/rules, and not about what's drawn or heard. These are only tested too: bending a stroke into a tube, the widths that a flare gives, the pictures, the gestures, links, saving and Undo, and the sound. test/sound.mjs listens to the built page in Chromium.
 
@@ -72,4 +72,4 @@ The notes are an estimate, from Webster's horn equation over 100 sections. Tests
 - site/src/sound is the synthesizer, which runs on the audio thread.
 - site/src/state has what the page knows, and its handlers. site/src/views draws it.
 
-The page uses Stet's look, icons, toasts, tooltips, shortcuts and undo. The chart isn't an extra/data_table, because it's a pad to play on, whose rows have to stay evenly spaced and in order. The keys that are held don't go through widgets/shortcuts, which doesn't report a key being let go.
+The page uses Stet's look, icons, toasts, tooltips, shortcuts and undo. The chart isn't an extra/data_table, because it's a pad to play on, whose rows have to stay evenly spaced and in order. The keys that are held don't go through widgets/shortcuts, which doesn't report a key being let go. The horn isn't fitted by extra/zoomable, where a drag pans the picture, since here a drag draws.
