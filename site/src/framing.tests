@@ -79,10 +79,11 @@ fn hairpin_link(degrees: Int, steps: Int) -> Text {
 test "wherever a slide points, it's in the picture, and each part answers where it's shown" {
   set_time_limit(120s)
   (width, height) = each((1280, 800), (360, 740))
+  first = each(-180, -135)
   tab = open_tab("/")
   tab.resize(width, height)
   tab.set_frame_rate(4)
-  for degrees in -180..180 by 45 {
+  for degrees in first..180 by 90 {
     tab.visit(hairpin_link(degrees, if degrees % 180 == 0 { 150 } else { 60 }))
     for pull in ["0", "250"] {
       tab.type("Slide", pull)
