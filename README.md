@@ -11,8 +11,10 @@ Draw a looping line, and it becomes a brass horn. The page measures the tube, wo
 | Get a slide | Draw a straight hairpin. The one that can come out furthest, up to 250 mm, turns silver and can be dragged. |
 | Lengthen the tube | Pull the bell. |
 | Call the cattle | Any note brings them closer. Each comes home when her own note is held, in any octave. |
+| Learn a tune | Choose one above the picture, and play the note that's lit. "Listen" plays it for you. |
+| Get a tune's missing notes | Accept the valve that the page offers. |
 
-Drawing a tube or a loop, and pulling the bell, need a pointer. The keyboard can choose a horn, set its flare, remove a valve and play every note.
+Drawing a tube or a loop, and pulling the bell, need a pointer. The keyboard can do the rest.
 
 Escape abandons a stroke, and Ctrl+Z undoes a change, up to a hundred back. Changes of flare in a row count as one. Adding or removing a valve lifts those that were clicked down. Drawing a new horn does too, and closes the slide, even if you then abandon the stroke.
 
@@ -26,6 +28,16 @@ It's written in Stet, whose pages are experimental. It has only been tried in Ch
     stet prove --thorough
     stet test --thorough --scripts
     stet release                      # writes the site to site/dist
+
+## Tunes
+
+**Fitting.** A note is playable if the horn sounds it within 30 cents, as the chart rounds them, with any valves and the slide at any whole millimeter. The whole tune moves to where the fewest pitches are missing. Ties go to the fewest that need the slide, then the smallest move, then the downward one. Of several ways to play a note, one with the slide in comes first, then the fewest cents off, then the least slide, then the chart's leftmost. Any change to the horn fits the tune again and starts it over, even a stroke that's then abandoned. The tune isn't saved, linked or undone.
+
+**Playing along.** The tune moves on when you sound its next note, in any way, and skips those that are missing. A repeated note needs a new breath: a new press, or a jump to it with the pointer. A key that's held through a wrong note, a change of valves or a change of horn is still the same breath.
+
+**Listening.** Missing notes are rests. It stops at a second click, or when you blow, choose another tune, change the horn, play a call or leave the window. It has the horn to itself, so it ends a note that you're holding, and clicks on the valves and moves of the slide do nothing until it's over. They then go back to where you had them.
+
+**The valve on offer.** The page picks one place, clear of the slide, the bell and the other valves. Of the loops from 80 to 1,000 mm there, in the tubing's steps of 5 mm, it offers the one that leaves the fewest pitches missing. Ties go to the fewest cents off, summed over the pitches that can be played, and then to the shortest. There's no room if the horn has three valves, or no clear place. Nothing is offered in the middle of a stroke or a drag of the flare.
 
 ## The rules, and how they're kept
 
