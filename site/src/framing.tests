@@ -130,3 +130,26 @@ test "a new horn is where the pen drew it, though the old one had moved over" {
   tab.pointer_up()
   expect place(middle(tab, ".bell")) == (900, 500)
 }
+
+// A clip has no box on the page, so this follows its corners through the horn's own transform.
+fn corners_of_clip(tab: BrowserTab) -> List<(Int, Int)> {
+  [x, y, width, height] = ["x", "y", "width", "height"].map(name => {
+    tab.attribute(css("#picture rect"), name)?.to_float() else panic("the clip has no {name}")
+  }) else panic("there are four")
+
+  framing = tab.attribute(css(".horn"), "transform") else panic("the horn has no transform")
+  numbers =
+    framing.replace("(", " ").replace(")", " ").words().list().filter_map(it => it.to_float())
+  [Point { x, y }, Point { x: x + width, y: y + height }].map(corner => {
+    place(corner * numbers[2] + Point { x: numbers[0], y: numbers[1] })
+  })
+}
+
+test "the rings of sound are cut off at the picture's edges, even when the horn has been shrunk" {
+  tab = open_tab("/")
+  if each(true, false) { tab.click("Trumpet") } else { draw_hairpin(tab, :right) }
+  tab.type("Slide", "250")
+  tab.key_down("p")
+  expect tab.count(css(`[clip-path="url(#picture)"] .waves path`)) == 7
+  expect corners_of_clip(tab) == [(0, 0), (1000, 680)]
+}

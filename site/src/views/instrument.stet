@@ -1,12 +1,13 @@
 // The picture of a horn.
+import ../rules/frame { Frame }
 import ../rules/horn { Fingering }
-import ../rules/layout { Layout, Station, handle_radius }
+import ../rules/layout { Layout, Station, handle_radius, picture_height, picture_width }
 import ../rules/point { Point }
 import ../rules/resonance { Partial }
 import ./tubing { Band, Piece, placement }
 
-// `partial` is the one that's being blown, if any.
-pub view Instrument(layout: Layout, fingering: Fingering, partial: Partial?) {
+// `frame` is the one that it's drawn in, and `partial` is the one that's being blown, if any.
+pub view Instrument(layout: Layout, frame: Frame, fingering: Fingering, partial: Partial?) {
   live tube = tubing.tube_pieces(layout)
 
   <Metals/>
@@ -22,7 +23,7 @@ pub view Instrument(layout: Layout, fingering: Fingering, partial: Partial?) {
     </g>
   }
   if partial is some(strength) {
-    <Waves station={layout.bell()} count={2 + strength / 2}/>
+    <InPicture frame={frame}><Waves station={layout.bell()} count={2 + strength / 2}/></InPicture>
   }
   for i, detour in layout.detours key i {
     <Casing station={detour[0]} number={i + 1} is_down={fingering.valves[i]}/>
@@ -75,6 +76,22 @@ view Bell(station: Station) {
     <ellipse class="rim" rx={@radius * 0.27 + 1.0} ry={@radius + 2.0}/>
     <ellipse class="throat" rx={@radius * 0.27 - 1.0} ry={@radius - 1.5}/>
   </g>
+}
+
+// Cuts off what's outside the picture, whose corners are rounded.
+view InPicture(frame: Frame, children: view()) {
+  live corner = frame.to_horn(Point {})
+
+  <clipPath id="picture">
+    <rect
+      x={@corner.x}
+      y={@corner.y}
+      width={picture_width / frame.scale}
+      height={picture_height / frame.scale}
+      rx={40.0 / frame.scale}
+    />
+  </clipPath>
+  <g clip-path="url(#picture)">children()</g>
 }
 
 // A higher note has more of them, closer together.
