@@ -15,3 +15,13 @@ test "each note of an octave has its name" {
   expect hertz.map(it => Pitch.of(it * 1000).name()).join(" ")
     == "C4 C♯4 D4 E♭4 E4 F4 F♯4 G4 A♭4 A4 B♭4 B4 C5"
 }
+
+test "each side of the line between two cents is rounded as a logarithm would round it" {
+  for height in -1800..11_200 {
+    line = least_frequency_at(height)
+    for frequency in [line - 1, line] {
+      exact = 6900.0 + 1200.0 * (F64(frequency) / 440_000.0).log2()
+      expect F64(height_of(frequency)) == exact.round()
+    }
+  }
+}
