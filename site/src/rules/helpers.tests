@@ -1,4 +1,5 @@
 // Horns for generated tests, which reach every length, flare and place for a valve or a slide.
+import ./chart { columns_of }
 import ./flare { Flare }
 import ./horn { Fingering, Horn, TubeSteps }
 import ./pipe { Pipe }
@@ -39,4 +40,25 @@ pub fn points_of(path: Str) -> List<Point> {
     (x, y) = place.cut(' ')
     Point { x: x.to_float() else panic("no x"), y: y?.to_float() else panic("no y") }
   })
+}
+
+// A way to play a note, and its place in the order that the ticket gives. Less is better.
+pub data Tried { fingering: Fingering, partial: Int, cents: Int, rank: (Bool, Int, Int, Int) }
+
+// The slow model: it reads the chart at every millimeter of the slide, and keeps each key's best.
+pub fn try_every_way(horn: Horn) -> Map<Int, Tried> {
+  var best = Map<Int, Tried>()
+  for slide in 0..=(horn.slide?.travel() else 0) {
+    for place, column in columns_of(horn, slide) {
+      for i, pitch in column.pitches {
+        if pitch.cents < -30 or pitch.cents > 30 { continue }
+        rank = (slide > 0, pitch.cents.abs(), slide, place)
+        if best.get(pitch.key) is some(known) and known.rank <= rank { continue }
+        fingering = Fingering { valves: column.valves, slide }
+        best[pitch.key] = Tried { fingering, partial: i + 1, cents: pitch.cents, rank }
+      }
+    }
+  }
+
+  best
 }

@@ -38,7 +38,12 @@ pub view Stage() {
     >
       if @is_inviting { <Invitation/> }
       <g class="horn" class.faded={@is_starting_over} transform={@framing}>
-        <Instrument layout={hand.layout} frame={hand.frame} fingering={player.fingering} partial={breath.partial}/>
+        <Instrument
+          layout={hand.layout}
+          frame={hand.frame}
+          fingering={player.fingering}
+          partial={breath.partial}
+        />
       </g>
       if breath.is_blowing(:mouthpiece) { <svg aria-hidden="true"><BreathRings/></svg> }
       if @is_starting_over { <FirstLine/> }
