@@ -41,6 +41,14 @@ fn height(horn: Horn, valves: [Bool; most_valves], partial: Partial, slide: Size
   height_of(horn.note(Fingering { valves, slide }, partial))
 }
 
+pub type Need = no_slide | slide | missing
+
+// A quick answer, which may say that the slide will do for a note that it jumps over.
+pub fn Compass.least_need(self, key: Int) -> Need {
+  if @sweeps.any(sweep => (sweep.top - 100 * key).abs() <= tolerance) { return :no_slide }
+  if @sweeps.any(sweep => sweep.passes(key)) { :slide } else { :missing }
+}
+
 // The slide in comes first, then the fewest cents off, the least slide and the chart's leftmost.
 pub fn Compass.way_to(self, key: Int) -> Way? {
   with_slide_in = @sweeps.filter_map(sweep => sweep.way(key, 0, sweep.top))

@@ -4,6 +4,7 @@ import ./flare { Flare }
 import ./horn { Fingering, Horn, TubeSteps }
 import ./pipe { Pipe }
 import ./point { Point }
+import ./tunes { Tune }
 
 pub type DetourSteps = Int where 19 <= it <= 1000
 pub type Percent = Int where 0 <= it < 84
@@ -61,4 +62,21 @@ pub fn try_every_way(horn: Horn) -> Map<Int, Tried> {
   }
 
   best
+}
+
+// The slow model of a fit. It gives the move, the keys that are missing, and the cents off.
+pub fn try_every_move(ways: Map<Int, Tried>, tune: Tune) -> (Int, List<Int>, Int) {
+  var written = List<Int>()
+  for (key, _) in tune.notes() {
+    if not written.has(key) { written.push(key) }
+  }
+
+  move = List.filled_by(301, i => i - 150).min_by(move => {
+    missing = written.count(key => not ways.has(key + move))
+    sliding = written.count(key => (ways.get(key + move)?.fingering.slide else 0) > 0)
+    (missing, sliding, move.abs(), move > 0)
+  }) else panic("there are moves")
+
+  keys = written.map(key => key + move).sorted()
+  (move, keys.filter(key => not ways.has(key)), keys.sum(key => (ways.get(key)?.cents else 0).abs()))
 }

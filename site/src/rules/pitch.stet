@@ -69,9 +69,8 @@ proof fn halving_keeps_order(lower: Millihertz, higher: Millihertz, low: Height,
 // How many semitones this is above a C.
 pub fn Pitch.degree(self) -> Int { @key.floor_mod(12) }
 
-pub fn Pitch.letter(self) -> Text { names[@degree()] }
-pub fn Pitch.octave(self) -> Int { @key.floor_div(12) - 1 }
-pub fn Pitch.name(self) -> Text { "{@letter()}{@octave()}" }
+pub fn key_name(key: Int) -> Text { "{names[key.floor_mod(12)]}{key.floor_div(12) - 1}" }
+pub fn Pitch.name(self) -> Text { key_name(@key) }
 
 pub fn Pitch.tuning(self) -> Text {
   if @cents.abs() <= 5 { return "in tune" }
