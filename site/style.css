@@ -29,11 +29,12 @@ html, body { background: var(--night); color: var(--ink) }
 
 /* The picture is as large as the window allows, with the controls under it and the chart beside it. */
 main {
+  --picture: max(690px, (100dvh - 220px) * 1000 / 680);
+  --chart: clamp(340px, 29vw, 460px);
   display: grid;
-  grid-template-columns: minmax(0, max(690px, (100dvh - 200px) * 1000 / 680)) clamp(340px, 29vw, 460px);
-  justify-content: center;
+  grid-template-columns: minmax(0, var(--picture)) var(--chart);
   column-gap: 18px;
-  padding: 0 18px 14px;
+  padding: 0 max(18px, (100% - var(--picture) - 18px - var(--chart)) / 2) 14px;
   overflow: clip;
   min-height: 100dvh;
   align-content: start;
@@ -41,9 +42,15 @@ main {
   color: var(--ink);
 }
 
-.panel { grid-area: 2 / 2 / 5 }
+.panel { grid-area: 3 / 2 / 6 }
+
+/* A tune's notes go above the picture and the chart, or between them on a phone. The chart takes
+   the width that the picture gives up, so the buttons stay where they were. */
+.has-lesson { grid-template-columns: minmax(0, max(690px, (100dvh - 350px) * 1000 / 680)) minmax(var(--chart), 1fr) }
+.has-lesson .lesson { grid-area: 3 / 1 / 4 / 3 }
+.has-lesson .panel { grid-row: 4 / 7 }
 
 @media (max-width: 900px) {
-  main { grid-template-columns: minmax(0, 1fr); padding-inline: 10px }
-  .panel { grid-area: auto; margin-bottom: 10px }
+  main, .has-lesson { grid-template-columns: minmax(0, 1fr); padding-inline: 10px }
+  .panel, .has-lesson :is(.panel, .lesson) { grid-area: auto; margin-bottom: 10px }
 }

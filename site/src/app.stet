@@ -2,8 +2,10 @@
 import widgets/toasts
 import widgets/tooltips
 import ./state/keys
+import ./state/lesson
 import ./state/speaker
 import ./views/controls { Controls }
+import ./views/lesson as lesson_view { Lesson, Tunes }
 import ./views/panel { Panel }
 import ./views/stage { Stage }
 import ./views/toolbar { Toolbar }
@@ -11,6 +13,7 @@ import ./views/toolbar { Toolbar }
 view Page() {
   <main
     class="dark"
+    class.has-lesson={lesson.tune is not none}
     on.pointerdown={if not event.touch { speaker.wake() }}
     on.pointerup={speaker.wake()}
     on.keydown={
@@ -20,7 +23,9 @@ view Page() {
     on.keyup={keys.release(event)}
   >
     <Toolbar/>
+    <Tunes/>
     <Stage/>
+    if lesson.tune is some(tune) { <Lesson tune={tune}/> }
     <Panel/>
     <Controls/>
     <toasts.ToastList/>

@@ -1,4 +1,4 @@
-import test_tabs { BrowserTab, css, role }
+import test_tabs { BrowserTab, css, open_tab, role, wait }
 
 pub fn easel() -> Text { role(:img, "Your horn") }
 
@@ -62,4 +62,19 @@ pub fn make(tab: BrowserTab, change: Change) {
       for key in ["left", "left", "left", "right"] { tab.press(key) }
     }
   }
+}
+
+// Clicks a button that changes the horn or the tune, and waits for the workers to answer.
+pub fn choose(tab: BrowserTab, label: Str) {
+  tab.click(label)
+  wait(50ms)
+}
+
+// Playing a whole tune takes many frames, so there are few of them.
+pub fn open_lesson(horn: Str, tune: Str) -> BrowserTab {
+  tab = open_tab("/")
+  tab.set_frame_rate(4)
+  choose(tab, horn)
+  choose(tab, tune)
+  tab
 }

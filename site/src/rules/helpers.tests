@@ -78,5 +78,9 @@ pub fn try_every_move(ways: Map<Int, Tried>, tune: Tune) -> (Int, List<Int>, Int
   }) else panic("there are moves")
 
   keys = written.map(key => key + move).sorted()
-  (move, keys.filter(key => not ways.has(key)), keys.sum(key => (ways.get(key)?.cents else 0).abs()))
+  (
+    move,
+    keys.filter(key => not ways.has(key)),
+    keys.sum(key => (ways.get(key)?.cents else 0).abs()),
+  )
 }

@@ -19,6 +19,7 @@ var trial_flare: Flare? = none
 
 pub live sketched = @sketch?.horn()
 pub live horn = @sketched else with_flare(@finished, @trial_flare)
+pub live is_changing = @horn != @finished
 pub live is_untouched = @sketch is none and @finished == first_horn
 
 // Each tab goes on showing its own horn. But only one is saved, so another tab's counts as a step

@@ -1,0 +1,93 @@
+// Choosing a tune, and the row that shows how to play it.
+import test_tabs { BrowserTab, css, open_tab, wait }
+import ./helpers { choose, draw, easel, open_lesson, start_stroke, text_of }
+
+with test_tabs
+
+// Each different note of the row, in the order that they first come.
+fn ways(tab: BrowserTab) -> Text {
+  var found = List<Text>()
+  for note in tab.texts(css(".tune-note")) {
+    if not found.has(note) { found.push(note) }
+  }
+
+  found.join(" | ")
+}
+
+test "there's no tune at first, and one isn't saved, linked or undone" {
+  tab = open_tab("/")
+  expect tab.count(css(".lesson")) == 0 and text_of(tab, ".tunes [aria-pressed=true]") == "None"
+  choose(tab, "Taps")
+  expect tab.count(css(".tune-note")) == 24 and text_of(tab, ".tunes [aria-pressed=true]") == "Taps"
+  expect tab.is_disabled("Undo") and tab.stored_keys(:local).is_empty()
+  choose(tab, "None")
+  expect tab.count(css(".lesson")) == 0
+
+  choose(tab, "Taps")
+  tab.click("Copy link")
+  tab.visit("/#{tab.copied()?.cut('#').1 else ""}")
+  tab.reload()
+  expect tab.count(css(".lesson")) == 0
+}
+
+test "on Curly, Taps stays as written, all open and with the slide in" {
+  tab = open_lesson("Curly", "Taps")
+  expect tab.texts(css(".pitch")).join(" ")
+    == "G3 G3 C4 G3 C4 E4 G3 C4 E4 G3 C4 E4 G3 C4 E4 C4 E4 G4 E4 C4 G3 G3 G3 C4"
+  expect ways(tab) == "G3 E | C4 R | E4 T | G4 Y"
+  expect text_of(tab, ".fitting") == "As written. Nothing is missing."
+}
+
+test "on a line of 800 mm, Taps moves up 20 semitones, and its C6 is missing" {
+  tab = open_lesson("Curly", "Taps")
+  draw(tab, [(100, 60), (900, 60)])
+  wait(50ms)
+  expect ways(tab) == "E♭5 E | A♭5 R | C6 missing | E♭6 Y" and tab.count(css(".is-missing")) == 6
+  expect text_of(tab, ".fitting") == "Moved up 20 semitones. 1 pitch is missing: C6."
+}
+
+test "on the Trumpet, Twinkle moves down 1, where it needs no slide" {
+  tab = open_lesson("Trumpet", "Twinkle, Twinkle")
+  expect ways(tab).replace(" with valve", "")
+    == "B3 R 3 | F♯4 Y 1 2 | A♭4 I 1 2 3 | E4 Y 1 3 | E♭4 Y 1 2 3 | C♯4 T 1 3"
+  expect text_of(tab, ".fitting") == "Moved down 1 semitone. Nothing is missing."
+}
+
+test "on the Trombone, Happy Birthday has the same row wherever the slide is" {
+  tab = open_lesson("Trombone", "None")
+  tab.type("Slide", each("0", "173", "250"))
+  choose(tab, "Happy Birthday")
+  expect ways(tab).replace(" slide", "")
+    == "C4 E | D4 R 173 mm | F4 R | E4 R 52 mm | G4 T 100 mm | C5 Y | A4 T | B♭4 Y 131 mm"
+  expect text_of(tab, ".fitting") == "Moved up 5 semitones. Nothing is missing."
+}
+
+test "an earlier horn's or tune's notes aren't shown while the new ones are worked out" {
+  tab = open_lesson("Curly", "Taps")
+  tab.click(each("Trumpet", "Hot Cross Buns"))
+  expect ways(tab) == "" and text_of(tab, ".fitting") == "Fitting the tune to this horn…"
+}
+
+test "the tune is fitted in the middle of a stroke once the pen rests, and again if it's dropped" {
+  tab = open_lesson("Curly", "Taps")
+  picture = tab.bounding_box(easel())
+  start_stroke(tab, [(100, 60), (900, 60)])
+  expect ways(tab) == "" and tab.bounding_box(easel()) == picture
+  wait(300ms)
+  expect ways(tab).starts_with("E♭5 E") and tab.bounding_box(easel()) == picture
+  tab.press("escape")
+  wait(50ms)
+  expect ways(tab).starts_with("G3 E")
+}
+
+test "the buttons stay where they are when a tune is chosen, and the page fits its window" {
+  (width, height) = each((1280, 800), (920, 900), (360, 740), (320, 640))
+  tab = open_lesson("Trumpet", "None")
+  tab.resize(width, height)
+  before = tab.bounding_box("Happy Birthday")
+  choose(tab, "Happy Birthday")
+  expect tab.bounding_box("Happy Birthday") == before
+  for selector in ["html", ".tunes", ".lesson", ".tune-note"] {
+    expect not tab.overflows_horizontally(css(selector))
+  }
+}

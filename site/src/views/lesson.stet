@@ -1,0 +1,68 @@
+// The tunes to choose from, and how to play the one that's chosen.
+import ../rules/compass { Way }
+import ../rules/fit { Fit, RowNote }
+import ../rules/pitch { key_name }
+import ../rules/tunes { Tune }
+import ../state/keys
+import ../state/lesson
+
+pub view Tunes() {
+  <div class="tunes" role="group" aria-label="Tunes">
+    <span>"Teach me a tune"</span>
+    <TuneButton tune={none}/>
+    for tune in Tune.all { <TuneButton tune={tune}/> }
+  </div>
+}
+
+// These aren't a select, where the keys that blow would also pick a tune by its first letter.
+view TuneButton(tune: Tune?) {
+  <button class="ghost small" aria-pressed={lesson.tune == tune} on.click={lesson.choose(tune)}>
+    {tune?.label else "None"}
+  </button>
+}
+
+pub view Lesson(tune: Tune) {
+  <section class="lesson" aria-label="How to play {tune.label}">
+    <ol id="row" class="tune-notes" aria-label="The tune's notes" tabindex="0">
+      for i, note in lesson.row key i { <Note note={note}/> }
+    </ol>
+    <p class="fitting" role="status">
+      if lesson.fit is some(fit) {
+        "{move_of(fit)} {missing_from(fit)}"
+      } else {
+        "Fitting the tune to this horn…"
+      }
+    </p>
+  </section>
+}
+
+fn move_of(fit: Fit) -> Text {
+  if fit.move == 0 { return "As written." }
+  "Moved {if fit.move > 0 { "up" } else { "down" }} {fit.move.abs().with_noun("semitone", "semitones")}."
+}
+
+fn missing_from(fit: Fit) -> Text {
+  names = fit.missing().map(key_name)
+  if names.is_empty() { return "Nothing is missing." }
+  "{names.size.with_noun("pitch is", "pitches are")} missing: {names.join(", ")}."
+}
+
+view Note(note: RowNote) {
+  <li class="tune-note" class.is-missing={note.way is none} class.is-long={note.length >= 8}>
+    <b class="pitch">{key_name(note.key)}</b>
+    if note.way is some(way) { <How way={way}/> } else { <small>"missing"</small> }
+  </li>
+}
+
+view How(way: Way) {
+  live numbers = [1, 2, 3].filter(number => way.fingering.valves[number - 1])
+
+  <span class="fingers">
+    <kbd>{keys.note_letters[way.partial - 1]}</kbd>
+    if not @numbers.is_empty() { <span class="sr-only">" with valve "</span> }
+    for number in @numbers { <b class="valve-{number}">"{number}"</b> }
+  </span>
+  if way.fingering.slide > 0 {
+    <small><span class="sr-only">"slide "</span>"{way.fingering.slide} mm"</small>
+  }
+}
