@@ -9,6 +9,8 @@
   --ink: #f3ecdc;
   --faint: #a4acc6;
   --brass: #f3c55f;
+  --next: #6ff0a8;
+  --next-fill: #1d4a48;
   --font-heading: "Iowan Old Style", "Palatino Linotype", Palatino, Georgia, serif;
 }
 
@@ -49,6 +51,10 @@ main {
 .has-lesson { grid-template-columns: minmax(0, max(690px, (100dvh - 350px) * 1000 / 680)) minmax(var(--chart), 1fr) }
 .has-lesson .lesson { grid-area: 3 / 1 / 4 / 3 }
 .has-lesson .panel { grid-row: 4 / 7 }
+
+@media (min-width: 901px) {
+  main.has-lesson .panel .chart { min-height: 280px }
+}
 
 @media (max-width: 900px) {
   main, .has-lesson { grid-template-columns: minmax(0, 1fr); padding-inline: 10px }

@@ -78,3 +78,21 @@ pub fn open_lesson(horn: Str, tune: Str) -> BrowserTab {
   choose(tab, tune)
   tab
 }
+
+// Moves the pointer to a note of the chart. Columns count from 0, and partials from 1.
+pub fn point_at_note(tab: BrowserTab, column: Int, partial: Int) {
+  pad = tab.bounding_box(css(".pad"))
+  x = (F64(column) + 0.5) / F64(tab.count(css(".column"))) * pad.width
+  tab.point_at(css(".pad"), x, (10.5 - F64(partial)) / 10.0 * pad.height)
+}
+
+// Presses and lets go of each of these keys.
+pub fn play(tab: BrowserTab, letters: Str) {
+  for letter in letters.replace(" ", "").lower_ascii().chars { tab.press("{letter}") }
+}
+
+// Which of the row's notes is lit, from 1.
+pub fn lit_note(tab: BrowserTab) -> Int {
+  expect tab.count(css(".tune-note[aria-current]")) == 1
+  tab.count(css(".tune-note")) - tab.count(css(".tune-note[aria-current] ~ .tune-note"))
+}

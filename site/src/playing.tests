@@ -1,14 +1,9 @@
-import test_tabs { BrowserTab, css, open_tab, role, wait }
-import ./helpers { dots, draw, draw_straight_horn, easel, number_in, start_stroke, text_of }
+import test_tabs { css, open_tab, role, wait }
+import ./helpers {
+  dots, draw, draw_straight_horn, easel, number_in, point_at_note, start_stroke, text_of,
+}
 
 with test_tabs
-
-// Moves the pointer to a note of the chart. Columns count from 0, and partials from 1.
-fn point_at_note(tab: BrowserTab, column: Int, partial: Int) {
-  pad = tab.bounding_box(css(".pad"))
-  x = (F64(column) + 0.5) / F64(tab.count(css(".column"))) * pad.width
-  tab.point_at(css(".pad"), x, (10.5 - F64(partial)) / 10.0 * pad.height)
-}
 
 // A plain pipe of 800 mm has the odd multiples of 343 / (4 × 0.8) = 107.19 Hz.
 test "the chart has a plain pipe's odd harmonics, and a flare raises them" {

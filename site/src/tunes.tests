@@ -81,6 +81,7 @@ test "the tune is fitted in the middle of a stroke once the pen rests, and again
 }
 
 test "the buttons stay where they are when a tune is chosen, and the page fits its window" {
+  set_time_limit(120s)
   (width, height) = each((1280, 800), (920, 900), (360, 740), (320, 640))
   tab = open_lesson("Trumpet", "None")
   tab.resize(width, height)

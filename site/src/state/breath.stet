@@ -6,25 +6,36 @@ import ./workshop
 
 pub type Source = chart | mouthpiece | key(Partial) | tune
 
+// Each breath has a higher number than the ones before it.
+data Breath { source: Source, strength: Partial, number: Int }
+
 // Several sources can blow at once, and the latest is the one that's heard.
-var blowing: List<(Source, Partial)> = []
+var blowing: List<Breath> = []
+var breath_count = 0
 
 pub live columns = columns_of(workshop.horn, player.pull)
 
 pub live column = @columns.first_where(it => it.valves == player.fingering.valves)
   else panic("the chart has every fingering")
 
-pub live partial = @blowing.last()?.1
+pub live partial = @blowing.last()?.strength
 pub live pitch = @partial.map(it => @column.pitches[it - 1])
 
+// The number of the breath that's heard, unless it's the page that's playing.
+pub live own_breath = if @blowing.last()?.source == :tune { none } else { @blowing.last()?.number }
+
+// A pointer that moves about on one note is still the same breath.
 pub fn blow(source: Source, strength: Partial) {
+  @breath_count += 1
+  held = @blowing.first_where(it => it.source == source and it.strength == strength)
+  number = held?.number else @breath_count
   rest(source)
-  @blowing.push((source, strength))
+  @blowing.push(Breath { source, strength, number })
 }
 
-pub fn rest(source: Source) { @blowing.retain(it => it.0 != source) }
-pub fn is_blowing(source: Source) -> Bool { @blowing.any(it => it.0 == source) }
-pub fn rest_keys() { @blowing.retain(it => it.0 is not :key(_)) }
+pub fn rest(source: Source) { @blowing.retain(it => it.source != source) }
+pub fn is_blowing(source: Source) -> Bool { @blowing.any(it => it.source == source) }
+pub fn rest_keys() { @blowing.retain(it => it.source is not :key(_)) }
 
 pub fn rest_all() {
   play_call.stop()

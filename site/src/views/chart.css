@@ -49,6 +49,7 @@
   .column .note:hover { background: #3a4777 }
 }
 
+.pad .column .note[aria-current] { outline: 2px solid var(--next); outline-offset: -1px; background: var(--next-fill); transition: none }
 .pad .column .note.sounding { background: var(--brass); color: var(--night); box-shadow: 0 0 18px rgb(243 197 95 / 0.55); transition: none }
 .note.sounding small { color: inherit }
 
@@ -58,5 +59,5 @@
 .is-crowded .hertz { display: none }
 
 @media (pointer: coarse) {
-  .keys { display: none }
+  .chart:not(.has-tune) .keys { display: none }
 }

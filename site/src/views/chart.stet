@@ -4,6 +4,7 @@ import ../rules/pitch { Pitch }
 import ../rules/resonance { partial_count }
 import ../state/breath
 import ../state/keys
+import ../state/lesson
 import ../state/pasture
 import ../state/player
 
@@ -40,7 +41,11 @@ fn release(event: PointerEvent) {
 }
 
 pub view Chart() {
-  <div class="chart" class.is-crowded={breath.columns.size > 2}>
+  <div
+    class="chart"
+    class.is-crowded={breath.columns.size > 2}
+    class.has-tune={lesson.tune is not none}
+  >
     <div class="heads" aria-hidden="true">
       for i, column in breath.columns key i { <Head column={column}/> }
     </div>
@@ -72,6 +77,7 @@ view Head(column: Column) {
 
 view Notes(column: Column) {
   live is_current = column.valves == player.fingering.valves
+  live has_next = lesson.next_way?.fingering.valves == column.valves
   live label = if column.numbers().is_empty() {
     "Open"
   } else {
@@ -80,13 +86,17 @@ view Notes(column: Column) {
 
   <ol class="column" class.current={@is_current} aria-label={@label}>
     for i, pitch in column.pitches key i {
-      <Note pitch={pitch} is_sounding={@is_current and breath.partial == i + 1}/>
+      <Note
+        pitch={pitch}
+        is_sounding={@is_current and breath.partial == i + 1}
+        is_next={@has_next and lesson.next_way?.partial == i + 1}
+      />
     }
   </ol>
 }
 
-view Note(pitch: Pitch, is_sounding: Bool) {
-  <li class="note" class.sounding={is_sounding}>
+view Note(pitch: Pitch, is_sounding: Bool, is_next: Bool) {
+  <li class="note" class.sounding={is_sounding} aria-current={if is_next { "step" } else { none }}>
     if pasture.waiting_for(pitch) is some(cow) {
       <b class="note-name calls cow-{cow.name}">{pitch.name()}</b>
     } else {

@@ -14,6 +14,11 @@
 output, p { margin: 0; color: var(--faint); font-size: 0.85rem; font-weight: 400; font-variant-numeric: tabular-nums }
 input { width: 100%; accent-color: var(--brass) }
 
+/* The thumb's middle stops half its width from each end. */
+.slide input, .track { grid-area: 2 / 1 }
+.track { position: relative; margin-inline: 8px; pointer-events: none }
+.slide-mark { position: absolute; width: 24px; height: 24px; translate: -50% -50%; border: 2px solid var(--next); border-radius: 50% }
+
 .buttons { display: flex; flex-wrap: wrap; gap: 6px }
 .valve { display: flex; border: 1px solid var(--line); border-radius: 18px }
 .valve button { display: flex; align-items: center; height: 34px; border-radius: 17px; cursor: pointer }

@@ -2,6 +2,7 @@
 import icons { Icon }
 import ../rules/flare
 import ../rules/horn { Valve }
+import ../state/lesson
 import ../state/player
 import ../state/workshop
 
@@ -60,7 +61,7 @@ view ValveButton(index: Size, valve: Valve) {
 
 view SlideControl() {
   if workshop.horn.slide is some(slide) {
-    <label>
+    <label class="slide">
       <span class="name">"Slide" <output class="slide-adds">"+{2 * player.pull} mm"</output></span>
       <input
         type="range"
@@ -70,6 +71,12 @@ view SlideControl() {
         value={player.pull}
         on.input={player.pull_slide(value)}
       />
+      if lesson.next_way is some(way) {
+        along = F64(way.fingering.slide) / F64(slide.travel())
+        <span class="track" aria-hidden="true">
+          <i class="slide-mark" style.left="{100.0 * along}%"></i>
+        </span>
+      }
     </label>
   } else {
     <div class="no-slide">

@@ -17,6 +17,7 @@
 
 p { margin: 0; color: var(--faint); font-size: 0.85rem; line-height: 1.2 }
 .fitting { grid-area: fitting }
+.is-finished { color: var(--brass); font: italic 700 1rem / 1.15 var(--font-heading) }
 
 .tune-notes { position: relative; grid-area: row; align-self: stretch; display: flex; gap: 2px; margin: 0; padding: 0; overflow: auto hidden; border-radius: 7px; list-style: none; scrollbar-width: thin }
 
@@ -40,6 +41,8 @@ p { margin: 0; color: var(--faint); font-size: 0.85rem; line-height: 1.2 }
 .fingers { display: flex; align-items: center; font-size: 0.7rem }
 .fingers kbd { min-width: 15px; margin-inline: 1px; padding: 1px 0; border-color: #4a5683; background: none; color: var(--ink); font-size: 0.7rem; line-height: 1.1; text-align: center }
 .fingers b { color: var(--valve) }
+
+.tune-note[aria-current] { background: var(--next-fill); box-shadow: inset 0 0 0 2px var(--next) }
 
 .is-missing { outline: 1px dashed #ff8a80; outline-offset: -1px; background: none }
 .is-missing .pitch { color: var(--faint); text-decoration: line-through }

@@ -1,4 +1,5 @@
 // The tunes to choose from, and how to play the one that's chosen.
+import page
 import ../rules/compass { Way }
 import ../rules/fit { Fit, RowNote }
 import ../rules/pitch { key_name }
@@ -23,17 +24,17 @@ view TuneButton(tune: Tune?) {
 
 pub view Lesson(tune: Tune) {
   <section class="lesson" aria-label="How to play {tune.label}">
-    <ol id="row" class="tune-notes" aria-label="The tune's notes" tabindex="0">
-      for i, note in lesson.row key i { <Note note={note}/> }
-    </ol>
-    <p class="fitting" role="status">
-      if lesson.fit is some(fit) {
-        "{move_of(fit)} {missing_from(fit)}"
-      } else {
-        "Fitting the tune to this horn…"
-      }
-    </p>
+    <Row/>
+    <p class="fitting" class.is-finished={lesson.progress.is_finished} role="status">{status()}</p>
   </section>
+}
+
+fn status() -> Text {
+  fit = lesson.fit else return "Fitting the tune to this horn…"
+  if not lesson.progress.is_finished { return "{move_of(fit)} {missing_from(fit)}" }
+  skipped = lesson.row.count(note => note.way is none)
+  if skipped == 0 { return "Well played! That was all of {fit.tune.label}." }
+  "Well played! {skipped.with_noun("missing note was", "missing notes were")} skipped."
 }
 
 fn move_of(fit: Fit) -> Text {
@@ -47,8 +48,34 @@ fn missing_from(fit: Fit) -> Text {
   "{names.size.with_noun("pitch is", "pitches are")} missing: {names.join(", ")}."
 }
 
-view Note(note: RowNote) {
-  <li class="tune-note" class.is-missing={note.way is none} class.is-long={note.length >= 8}>
+view Row() {
+  // A phone has room for only a few notes. Only the row scrolls, so the chart stays under a finger.
+  task follow_the_tune {
+    restart on lesson.next
+
+    await next_draw()
+    place = lesson.next else return
+    (some(row), some(first), some(note)) = (
+      page.rect("#row"),
+      page.rect(".tune-note"),
+      page.rect(".tune-note:nth-child({place + 1})"),
+    ) else return
+
+    Window.scroll("row", (note.x - first.x - row.width / 4.0).to_int_clamped(0, 10_000), 0)
+  }
+
+  <ol id="row" class="tune-notes" aria-label="The tune's notes" tabindex="0">
+    for i, note in lesson.row key i { <Note note={note} is_next={lesson.next == i}/> }
+  </ol>
+}
+
+view Note(note: RowNote, is_next: Bool) {
+  <li
+    class="tune-note"
+    class.is-missing={note.way is none}
+    class.is-long={note.length >= 8}
+    aria-current={if is_next { "step" } else { none }}
+  >
     <b class="pitch">{key_name(note.key)}</b>
     if note.way is some(way) { <How way={way}/> } else { <small>"missing"</small> }
   </li>

@@ -11,6 +11,8 @@
 
 .hint { margin: 0; padding-block: 9px; color: var(--faint); font-size: 0.92rem; text-align: center }
 
+.slide-place { fill: none; stroke: var(--next); stroke-width: 4; pointer-events: none }
+
 .breath-ring { fill: none; stroke: #fff; opacity: 0.05; pointer-events: none }
 .breath-ring.reached { stroke: var(--brass); opacity: 0.28 }
 

@@ -1,9 +1,10 @@
 // The picture, with the horn in front of the pasture.
 import ../rules/horn { most_valves }
-import ../rules/layout { Part, picture_height, picture_width }
+import ../rules/layout { Layout, Part, handle_radius, picture_height, picture_width }
 import ../rules/resonance { partial_count }
 import ../state/breath
 import ../state/hand
+import ../state/lesson
 import ../state/pasture
 import ../state/player
 import ../state/workshop
@@ -45,6 +46,9 @@ pub view Stage() {
           partial={breath.partial}
         />
       </g>
+      if lesson.next_way is some(way) {
+        <svg aria-hidden="true"><g transform={@framing}><SlidePlace pull={way.fingering.slide}/></g></svg>
+      }
       if breath.is_blowing(:mouthpiece) { <svg aria-hidden="true"><BreathRings/></svg> }
       if @is_starting_over { <FirstLine/> }
     </svg>
@@ -61,6 +65,13 @@ view Invitation() {
     />
     <text x="324" y="66">"Draw your own, anywhere in the sky"</text>
   </g>
+}
+
+// A ring around the place where the slide's handle should be for a tune's next note.
+view SlidePlace(pull: Int) {
+  if Layout.of(workshop.horn, pull).handle() is some(place) {
+    <circle class="slide-place" cx={place.x} cy={place.y} r={handle_radius + 5.0}/>
+  }
 }
 
 // Each ring that the pointer crosses is the next note up.
