@@ -2,6 +2,7 @@
 import ../rules/chart { columns_of }
 import ../rules/resonance { Partial }
 import ./player
+import ./recital
 import ./workshop
 
 pub type Source = chart | mouthpiece | key(Partial) | tune
@@ -26,6 +27,7 @@ pub live own_breath = if @blowing.last()?.source == :tune { none } else { @blowi
 
 // A pointer that moves about on one note is still the same breath.
 pub fn blow(source: Source, strength: Partial) {
+  if source != :tune { recital.stop() }
   @breath_count += 1
   held = @blowing.first_where(it => it.source == source and it.strength == strength)
   number = held?.number else @breath_count
@@ -39,8 +41,12 @@ pub fn rest_keys() { @blowing.retain(it => it.source is not :key(_)) }
 
 pub fn rest_all() {
   play_call.stop()
+  recital.stop()
   @blowing = []
 }
+
+// The silence between two notes that the page plays.
+pub const gap = 40ms
 
 // A herdsman's call, as partials and how many beats each lasts.
 const call: List<(Partial, Int)> = [
@@ -50,11 +56,12 @@ const call: List<(Partial, Int)> = [
 pub action play_call() {
   skip if running
 
+  recital.stop()
   for (strength, beats) in call {
     blow(:tune, strength)
-    await sleep(190ms * beats - 40ms)
+    await sleep(190ms * beats - gap)
     rest(:tune)
-    await sleep(40ms)
+    await sleep(gap)
   }
 }
 

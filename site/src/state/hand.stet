@@ -48,10 +48,10 @@ fn part_under(event: PointerEvent) -> Part {
 pub fn press(event: PointerEvent) {
   if event.button != 0 or @grip is not none { return }
   (pressed, from) = (part_under(event), point_of(event))
-  @grip = Grip { pointer: event.id, part: pressed, from, pull: player.pull, scale: @frame.scale }
+  @grip = Grip { pointer: event.id, part: pressed, from, pull: player.own_pull, scale: @frame.scale }
   match pressed {
     :sky => workshop.begin_sketch(Sketch.new_horn(workshop.horn, from))
-    :bell => workshop.begin_sketch(Sketch.longer(workshop.horn, from, player.pull))
+    :bell => workshop.begin_sketch(Sketch.longer(workshop.horn, from, player.own_pull))
     :tube(_) if workshop.horn.valves.size == most_valves =>
       toasts.show("A horn has room for three valves. Remove one to draw another.")
     :tube(at) => workshop.begin_sketch(Sketch.detour(workshop.horn, @layout, at))
@@ -71,7 +71,7 @@ pub fn move(event: PointerEvent) {
   match held.part {
     :mouthpiece => blow_from(point_of(event))
     :slide => drag_slide(held, point_of(event))
-    else => workshop.follow(point_of(event), player.pull)
+    else => workshop.follow(point_of(event), player.own_pull)
   }
 }
 

@@ -7,17 +7,32 @@ var latched = [false; most_valves]
 var keyed = [false; most_valves]
 var slide_out: Size = 0
 
-pub live pull = workshop.horn.pull(Fingering { slide: @slide_out })
+// While the page plays a tune, it works the valves and the slide. The player's own stay as they
+// were, apart from the keys that are held.
+var lent: Fingering? = none
+
+pub live own_pull = workshop.horn.pull(Fingering { slide: @slide_out })
+pub live pull = if @lent is some(held) { workshop.horn.pull(held) } else { @own_pull }
 pub live fingering = Fingering { valves: [is_down(0), is_down(1), is_down(2)], slide: @pull }
 
 fn is_down(valve: Size) -> Bool {
-  valve < workshop.horn.valves.size and (@latched[valve] or @keyed[valve])
+  is_held = if @lent is some(held) { held.valves[valve] } else { @latched[valve] or @keyed[valve] }
+  valve < workshop.horn.valves.size and is_held
 }
 
-pub fn toggle_valve(valve: Size) { @latched[valve] = not @latched[valve] }
+pub fn lend(held: Fingering) { @lent = held }
+pub fn take_back() { @lent = none }
+
+pub fn toggle_valve(valve: Size) {
+  if @lent is none { @latched[valve] = not @latched[valve] }
+}
+
 pub fn set_valves(valves: [Bool; most_valves]) { @latched = valves }
 pub fn key_valve(valve: Size, is_held: Bool) { @keyed[valve] = is_held }
-pub fn pull_slide(millimeters: Int) { @slide_out = max(0, millimeters) }
+
+pub fn pull_slide(millimeters: Int) {
+  if @lent is none { @slide_out = max(0, millimeters) }
+}
 
 // Valves and a slide that are new to the horn start at rest.
 task lift_valves {

@@ -16,6 +16,7 @@
 }
 
 p { margin: 0; color: var(--faint); font-size: 0.85rem; line-height: 1.2 }
+.listen { grid-area: listen; width: 5.6rem }
 .fitting { grid-area: fitting }
 .is-finished { color: var(--brass); font: italic 700 1rem / 1.15 var(--font-heading) }
 
@@ -43,6 +44,7 @@ p { margin: 0; color: var(--faint); font-size: 0.85rem; line-height: 1.2 }
 .fingers b { color: var(--valve) }
 
 .tune-note[aria-current] { background: var(--next-fill); box-shadow: inset 0 0 0 2px var(--next) }
+.tune-note.is-heard { background: #6b5420; box-shadow: inset 0 0 0 2px var(--brass) }
 
 .is-missing { outline: 1px dashed #ff8a80; outline-offset: -1px; background: none }
 .is-missing .pitch { color: var(--faint); text-decoration: line-through }

@@ -1,4 +1,5 @@
 // The tunes to choose from, and how to play the one that's chosen.
+import icons { Icon }
 import page
 import ../rules/compass { Way }
 import ../rules/fit { Fit, RowNote }
@@ -6,6 +7,8 @@ import ../rules/pitch { key_name }
 import ../rules/tunes { Tune }
 import ../state/keys
 import ../state/lesson
+import ../state/recital
+import ../state/speaker
 
 pub view Tunes() {
   <div class="tunes" role="group" aria-label="Tunes">
@@ -25,8 +28,25 @@ view TuneButton(tune: Tune?) {
 pub view Lesson(tune: Tune) {
   <section class="lesson" aria-label="How to play {tune.label}">
     <Row/>
+    <ListenButton/>
     <p class="fitting" class.is-finished={lesson.progress.is_finished} role="status">{status()}</p>
   </section>
+}
+
+view ListenButton() {
+  <button
+    class="listen small"
+    on.click={
+      speaker.wake()
+      if recital.is_playing { recital.stop() } else { recital.start() }
+    }
+  >
+    if recital.is_playing {
+      <Icon name={icons.square}/>"Stop"
+    } else {
+      <Icon name={icons.ear}/>"Listen"
+    }
+  </button>
 }
 
 fn status() -> Text {
@@ -51,10 +71,10 @@ fn missing_from(fit: Fit) -> Text {
 view Row() {
   // A phone has room for only a few notes. Only the row scrolls, so the chart stays under a finger.
   task follow_the_tune {
-    restart on lesson.next
+    restart on lesson.next, recital.place
 
     await next_draw()
-    place = lesson.next else return
+    place = (recital.place else lesson.next) else return
     (some(row), some(first), some(note)) = (
       page.rect("#row"),
       page.rect(".tune-note"),
@@ -65,14 +85,15 @@ view Row() {
   }
 
   <ol id="row" class="tune-notes" aria-label="The tune's notes" tabindex="0">
-    for i, note in lesson.row key i { <Note note={note} is_next={lesson.next == i}/> }
+    for i, note in lesson.row key i { <Note note={note} is_next={lesson.next == i} is_heard={recital.place == i}/> }
   </ol>
 }
 
-view Note(note: RowNote, is_next: Bool) {
+view Note(note: RowNote, is_next: Bool, is_heard: Bool) {
   <li
     class="tune-note"
     class.is-missing={note.way is none}
+    class.is-heard={is_heard}
     class.is-long={note.length >= 8}
     aria-current={if is_next { "step" } else { none }}
   >
