@@ -48,7 +48,14 @@ fn part_under(event: PointerEvent) -> Part {
 pub fn press(event: PointerEvent) {
   if event.button != 0 or @grip is not none { return }
   (pressed, from) = (part_under(event), point_of(event))
-  @grip = Grip { pointer: event.id, part: pressed, from, pull: player.own_pull, scale: @frame.scale }
+  @grip = Grip {
+    pointer: event.id,
+    part: pressed,
+    from,
+    pull: player.own_pull,
+    scale: @frame.scale,
+  }
+
   match pressed {
     :sky => workshop.begin_sketch(Sketch.new_horn(workshop.horn, from))
     :bell => workshop.begin_sketch(Sketch.longer(workshop.horn, from, player.own_pull))

@@ -85,7 +85,9 @@ view Row() {
   }
 
   <ol id="row" class="tune-notes" aria-label="The tune's notes" tabindex="0">
-    for i, note in lesson.row key i { <Note note={note} is_next={lesson.next == i} is_heard={recital.place == i}/> }
+    for i, note in lesson.row key i {
+      <Note note={note} is_next={lesson.next == i} is_heard={recital.place == i}/>
+    }
   </ol>
 }
 

@@ -47,7 +47,9 @@ pub view Stage() {
         />
       </g>
       if lesson.next_way is some(way) {
-        <svg aria-hidden="true"><g transform={@framing}><SlidePlace pull={way.fingering.slide}/></g></svg>
+        <svg aria-hidden="true">
+          <g transform={@framing}><SlidePlace pull={way.fingering.slide}/></g>
+        </svg>
       }
       if breath.is_blowing(:mouthpiece) { <svg aria-hidden="true"><BreathRings/></svg> }
       if @is_starting_over { <FirstLine/> }
