@@ -14,7 +14,7 @@ const elbow_room = 8.0
 
 // A loop like a running track, which hangs from one of its ends along `heading`. It's closed to
 // within a step or two, which the casing hides.
-fn track(steps: LoopSteps, heading: Heading) -> Pipe {
+pub fn track(steps: LoopSteps, heading: Heading) -> Pipe {
   claim result.steps() == steps
 
   start = Pipe(heading.floor_mod(360) - 90)

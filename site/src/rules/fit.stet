@@ -67,6 +67,9 @@ pub fn Fit.missing(self) -> List<Int> {
   keys
 }
 
+// Summed over the pitches that can be played.
+pub fn Fit.cents_off(self) -> Int { @ways.sum(way => (way?.cents else 0).abs()) }
+
 // `length` is in sixteenth notes, and `way` is none if the note is missing.
 pub data RowNote { key: Int, length: Int, way: Way? }
 

@@ -1,0 +1,47 @@
+// The valve that would give a horn the most of a tune's missing notes.
+import ./berth { LoopSteps, find_berth, longest_loop, loop_for, track }
+import ./fit { Fit }
+import ./horn { Horn, most_valves, shortest_detour }
+import ./pipe { Pipe }
+import ./tunes { Tune }
+
+// `after` is `before` with a valve that adds `length` millimeters, and leaves `missing` pitches.
+pub type Offer {
+  before: Horn,
+  tune: Tune,
+  after: Horn,
+  pub readonly length: Int,
+  pub readonly missing: Size,
+}
+
+pub type Advice = offer(Offer) | all_valves_used | no_clear_place | none_helps
+
+// This fits the tune again for every length of loop, so it takes a second or so.
+pub fn advise(fit: Fit) -> Advice {
+  if fit.horn.valves.size == most_valves { return :all_valves_used }
+  at = find_berth(fit.horn) else return :no_clear_place
+
+  // A loop's shape doesn't change its notes, so only the one that's chosen is made to look well.
+  lengths = List.filled_by(longest_loop - shortest_detour + 1, i => LoopSteps(shortest_detour + i))
+  best = lengths.min_by(steps => {
+    tried = Fit.of(with_valve(fit.horn, at, track(steps, 0)), fit.tune)
+    (tried.missing().size, tried.cents_off())
+  }) else panic("there are lengths to try")
+
+  detour = loop_for(fit.horn, at, best)
+  after = with_valve(fit.horn, at, detour)
+  missing = Fit.of(after, fit.tune).missing().size
+  if missing >= fit.missing().size { return :none_helps }
+  :offer(Offer { before: fit.horn, tune: fit.tune, after, length: detour.length(), missing })
+}
+
+fn with_valve(base: Horn, at: Size, detour: Pipe) -> Horn {
+  var horn = copy base
+  if not horn.add_valve(at, detour) { panic("a berth has room for a valve") }
+  horn
+}
+
+// The horn with its new valve, or none if the offer was for another horn or tune.
+pub fn Offer.accept(self, horn: Horn, tune: Tune) -> Horn? {
+  if horn == @before and tune == @tune { @after } else { none }
+}
