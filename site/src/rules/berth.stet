@@ -74,6 +74,10 @@ fn Room.holds_loop(self, station: Station, shape: [Point], spare: F64) -> Bool {
 fn Room.crowding(self, disc: Disc) -> F64 {
   if @parts.any(it => it.touches(disc)) { return 10.0 }
   if @loops.any(it => it.touches(disc)) { return 4.0 }
+
+  // On a phone, the count of cows covers this much of the top right corner.
+  shown = @frame.to_picture(disc.at)
+  if shown.x + disc.radius > 330.0 and shown.y - disc.radius < 70.0 { return 2.0 }
   if @tube.any(it => it.touches(disc)) { 1.0 } else { 0.0 }
 }
 

@@ -19,6 +19,9 @@ p { margin: 0; color: var(--faint); font-size: 0.85rem; line-height: 1.2 }
 .listen { grid-area: listen; width: 5.6rem }
 .fitting { grid-area: fitting }
 .is-finished { color: var(--brass); font: italic 700 1rem / 1.15 var(--font-heading) }
+.offer { grid-area: offer; display: flex; align-items: center; justify-content: flex-end; gap: 12px; height: 100%; border-radius: 7px }
+.offer p { color: var(--ink) }
+.offer button { flex: none }
 
 .tune-notes { position: relative; grid-area: row; align-self: stretch; display: flex; gap: 2px; margin: 0; padding: 0; overflow: auto hidden; border-radius: 7px; list-style: none; scrollbar-width: thin }
 
@@ -53,6 +56,7 @@ p { margin: 0; color: var(--faint); font-size: 0.85rem; line-height: 1.2 }
 @media (max-width: 900px) {
   .lesson { grid-template: "row row" 64px "fitting listen" 44px "offer offer" 44px / minmax(0, 1fr) auto; padding-inline: 10px }
   p { font-size: 0.8rem }
+  .offer { justify-content: space-between }
 }
 
 @media (max-width: 700px) {

@@ -3,8 +3,10 @@ import icons { Icon }
 import page
 import ../rules/compass { Way }
 import ../rules/fit { Fit, RowNote }
+import ../rules/offer { Advice }
 import ../rules/pitch { key_name }
 import ../rules/tunes { Tune }
+import ../state/adviser
 import ../state/keys
 import ../state/lesson
 import ../state/recital
@@ -30,6 +32,7 @@ pub view Lesson(tune: Tune) {
     <Row/>
     <ListenButton/>
     <p class="fitting" class.is-finished={lesson.progress.is_finished} role="status">{status()}</p>
+    <ValveOffer/>
   </section>
 }
 
@@ -66,6 +69,34 @@ fn missing_from(fit: Fit) -> Text {
   names = fit.missing().map(key_name)
   if names.is_empty() { return "Nothing is missing." }
   "{names.size.with_noun("pitch is", "pitches are")} missing: {names.join(", ")}."
+}
+
+// It takes the focus from its button when that goes, so Tab leads on to the next offer.
+view ValveOffer() {
+  <div class="offer" tabindex="-1">
+    <p role="status">
+      if adviser.advice is some(advice) {
+        {wording_of(advice)}
+      } else if adviser.is_wanted {
+        "Looking for a valve that would help…"
+      }
+    </p>
+    if adviser.advice is some(:offer(_)) {
+      <button class="primary small" on.click={adviser.accept()}>"Fit this valve"</button>
+    }
+  </div>
+}
+
+fn wording_of(advice: Advice) -> Text {
+  match advice {
+    :offer(offer) => {
+      left = if offer.missing == 0 { "none" } else { offer.missing.with_noun("pitch", "pitches") }
+      "A valve of {offer.length.with_commas()} mm would leave {left} missing."
+    }
+    :all_valves_used => "There’s no room for another valve, since this horn has three."
+    :no_clear_place => "There’s no room for a valve that’s clear of this horn’s other parts."
+    :none_helps => "No valve of 80 to 1,000 mm would help."
+  }
 }
 
 view Row() {
