@@ -45,7 +45,7 @@ fn column_of(horn: Horn, fingering: Fingering) -> Column {
 }
 
 // It has the length and the notes that horn_proofs.stet is about.
-spec fn is_true_to(horn: Horn, slide: Size, column: Column) -> Bool {
+pub spec fn is_true_to(horn: Horn, slide: Size, column: Column) -> Bool {
   fingering = Fingering { valves: column.valves, slide }
   column.length == horn.length(fingering) and column.pitches.size == 10 and every i in 0..10 {
     identical(column.pitches[i], Pitch.of(horn.note(fingering, i + 1)))
@@ -58,7 +58,7 @@ spec fn number_of(valves: [Bool; most_valves]) -> Int {
     + (if valves[2] { 4 } else { 0 })
 }
 
-spec fn can_hold(horn: Horn, valves: [Bool; most_valves]) -> Bool {
+pub spec fn can_hold(horn: Horn, valves: [Bool; most_valves]) -> Bool {
   every i in horn.valves.size..most_valves { not valves[i] }
 }
 

@@ -198,6 +198,8 @@ fn Horn.section(self, index: Int, fingering: Fingering) -> Section {
 
 // The air's way from the lips to the bell. Added tubing is as wide as the place where it's added.
 pub fn Horn.bore(self, fingering: Fingering) -> List<Section> {
+  claim never panics
+  claim terminates
   claim result.size == section_count
   claim every i in 0..section_count { result[i] == @section(i, fingering) }
 
@@ -210,6 +212,9 @@ pub fn Horn.length(self, fingering: Fingering) -> Int {
 }
 
 pub fn Horn.note(self, fingering: Fingering, partial: Partial) -> Millihertz {
+  claim never panics
+  claim terminates
+
   resonance(@bore(fingering), partial)
 }
 

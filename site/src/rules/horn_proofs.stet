@@ -161,3 +161,12 @@ pub proof fn crossings_change_nothing(tangled: Horn, straight: Horn, partial: Pa
   longer_is_never_higher(tangled.bore(Fingering {}), straight.bore(Fingering {}), partial)
   longer_is_never_higher(straight.bore(Fingering {}), tangled.bore(Fingering {}), partial)
 }
+
+// A valve that the horn lacks changes no note, and nor does pulling the slide past its end.
+pub proof fn what_it_lacks_is_ignored(horn: Horn, a: Fingering, b: Fingering, partial: Partial) {
+  require horn.pull(a) == horn.pull(b)
+  require every i in 0..horn.valves.size { a.valves[i] == b.valves[i] }
+  claim horn.note(a, partial) == horn.note(b, partial)
+
+  prove every i in 0..section_count { horn.section(i, a) == horn.section(i, b) }
+}

@@ -8,6 +8,8 @@ const names: List<Text> = ["C", "C♯", "D", "E♭", "E", "F", "F♯", "G", "A�
 pub data Pitch { hertz: F64, key: Int, cents: Int }
 
 pub fn Pitch.of(frequency: Millihertz) -> Pitch {
+  claim never panics
+  claim terminates
   claim 100 * result.key + result.cents == height_of(frequency) and -50 <= result.cents < 50
 
   height = height_of(frequency)
@@ -24,10 +26,25 @@ pub type Height = Int where 100 * lowest_key <= it <= 100 * highest_key
 
 // The nearest cent is found by halving, since the prover can't follow a logarithm.
 pub fn height_of(frequency: Millihertz) -> Height {
-  height_between(frequency, 100 * lowest_key, 100 * highest_key)
+  claim never panics
+  claim terminates
+  claim result == height_between(frequency, 100 * lowest_key, 100 * highest_key)
+
+  var low: Height = 100 * lowest_key, high: Height = 100 * highest_key
+  while low < high {
+    invariant low <= high
+    invariant height_between(frequency, low, high)
+      == height_between(frequency, 100 * lowest_key, 100 * highest_key)
+    decreases high - low
+
+    middle = high - (high - low) / 2
+    if frequency >= least_frequency_at(middle) { low = middle } else { high = middle - 1 }
+  }
+
+  low
 }
 
-fn height_between(frequency: Millihertz, low: Height, high: Height) -> Height {
+spec fn height_between(frequency: Millihertz, low: Height, high: Height) -> Height {
   require low <= high
   decreases high - low
   claim low <= result <= high

@@ -96,10 +96,20 @@ fn phase_at_end(bore: [Section], pulls: [Pull], frequency: Millihertz) -> Int {
 
 fn phase_of(partial: Partial) -> Int { (2 * partial - 1) * quarter_turn }
 
+fn whole_length(bore: [Section]) -> Int {
+  require 0 < bore.size <= most_sections
+  claim never panics
+  claim terminates
+  claim bore[0].length <= result <= 10_000_000 * most_sections
+
+  bore.sum(section => Int(section.length))
+}
+
 // The frequency at which the wave first fits this partial into the tube.
 pub fn resonance(bore: [Section], partial: Partial) -> Millihertz {
   require 0 < bore.size <= most_sections
   claim never panics
+  claim terminates
   claim result > 0
   claim phase_after(bore, result - 1, bore.size) < phase_of(partial)
   claim phase_after(bore, result, bore.size) >= phase_of(partial)
@@ -113,7 +123,7 @@ pub fn resonance(bore: [Section], partial: Partial) -> Millihertz {
 
   // These only steer the guesses, so a plain pipe's phase will do to begin with.
   var low_phase = 0
-  var high_phase = phase_of(partial) * bore.sum(section => Int(section.length)) / bore[0].length
+  var high_phase = phase_of(partial) * whole_length(bore) / bore[0].length
   while high - low > 1 {
     // The partial doesn't yet fit at the lower bound.
     invariant phase_after(bore, low, bore.size) < phase_of(partial)
