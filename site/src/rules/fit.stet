@@ -1,5 +1,5 @@
 // A tune, moved to where a horn plays it best.
-import ./compass { Compass, Need, Way }
+import ./compass { Compass, Need, Way, can_play, is_answer }
 import ./horn { Horn }
 import ./tunes { Tune, WrittenKey }
 
@@ -7,12 +7,20 @@ import ./tunes { Tune, WrittenKey }
 const longest_move = 227
 type Move = Int where -longest_move <= it <= longest_move
 
-// `ways` goes with the tune's keys, and has none for each that's missing.
+// `ways` goes with the tune's `keys`, and has none for each that's missing.
 pub type Fit {
   pub readonly horn: Horn,
   pub readonly tune: Tune,
   pub readonly move: Move,
+  keys: List<WrittenKey>,
   ways: List<Way?>,
+}
+  claim @keys == @tune.keys() and @ways.size == @keys.size
+  claim every i in 0..@keys.size { is_answer(@horn, @keys[i] + @move, @ways[i]) }
+
+// How many of these keys the horn can't play, once they've been moved.
+pub spec fn missing_after(horn: Horn, keys: [WrittenKey], move: Int) -> Int {
+  keys.count(key => not can_play(horn, key + move))
 }
 
 // How many pitches are missing, how many need the slide, how far the move is, and the move itself.
@@ -23,7 +31,11 @@ fn rank_of(needs: [Need], move: Move) -> Rank {
   (needs.count(need => need == :missing), needs.count(need => need == :slide), move.abs(), move)
 }
 
-fn Fit.rank(self) -> Rank { rank_of(@ways.map(need_of), @move) }
+fn Fit.rank(self) -> Rank {
+  claim result.0 == missing_after(@horn, @keys, @move)
+
+  rank_of(@ways.map(need_of), @move)
+}
 
 fn need_of(way: Way?) -> Need {
   found = way else return :missing
@@ -32,11 +44,24 @@ fn need_of(way: Way?) -> Need {
 
 // Searching along the slide is slow, so a move is only tried if it might turn out the best.
 pub fn Fit.of(horn: Horn, tune: Tune) -> Fit {
+  claim identical(result.horn, horn) and result.tune == tune
+
+  // No other move would leave fewer pitches missing.
+  claim every move: Move {
+    missing_after(horn, tune.keys(), result.move) <= missing_after(horn, tune.keys(), move)
+  }
+
   compass = Compass.of(horn)
   hopes = hoped_ranks(compass, tune.keys())
   var best = Fit.at(compass, tune, (hopes.min() else panic("there are moves to try")).3)
   var best_rank = best.rank()
-  for hope in hopes {
+  for i, hope in hopes {
+    invariant identical(best.horn, horn) and best.tune == tune
+    invariant best_rank.0 == missing_after(horn, tune.keys(), best.move)
+    invariant every done in 0..i {
+      best_rank.0 <= missing_after(horn, tune.keys(), done - longest_move)
+    }
+
     if hope >= best_rank { continue }
     tried = Fit.at(compass, tune, hope.3)
     if tried.rank() < best_rank { (best_rank, best) = (tried.rank(), tried) }
@@ -47,6 +72,11 @@ pub fn Fit.of(horn: Horn, tune: Tune) -> Fit {
 
 // The best that each move could turn out to be.
 fn hoped_ranks(compass: Compass, keys: [WrittenKey]) -> List<Rank> {
+  claim result.size == 1 + 2 * longest_move
+  claim every i, hope in result {
+    hope.3 == i - longest_move and hope.0 <= missing_after(compass.horn, keys, hope.3)
+  }
+
   needs = List.filled_by(128 + 2 * longest_move, i => compass.least_need(i - longest_move))
   List.filled_by(1 + 2 * longest_move, i => {
     rank_of(keys.map(key => needs[key + i]), i - longest_move)
@@ -54,17 +84,25 @@ fn hoped_ranks(compass: Compass, keys: [WrittenKey]) -> List<Rank> {
 }
 
 fn Fit.at(compass: Compass, tune: Tune, move: Move) -> Fit {
-  Fit { horn: compass.horn, tune, move, ways: tune.keys().map(key => compass.way_to(key + move)) }
+  claim identical(result.horn, compass.horn) and result.tune == tune and result.move == move
+
+  keys = tune.keys()
+  Fit { horn: compass.horn, tune, move, keys, ways: keys.map(key => compass.way_to(key + move)) }
 }
 
 // From the lowest up.
 pub fn Fit.missing(self) -> List<Int> {
-  var keys = List<Int>()
-  for i, key in @tune.keys() {
-    if @ways[i] is none { keys.push(key + @move) }
+  claim result.size == missing_after(@horn, @tune.keys(), @move)
+  claim every key in result { not can_play(@horn, key) }
+
+  var found = List<Int>()
+  for i, key in @keys {
+    invariant found.size == missing_after(@horn, @keys[..i], @move)
+
+    if @ways[i] is none { found.push(key + @move) }
   }
 
-  keys
+  found
 }
 
 // Summed over the pitches that can be played.
@@ -75,9 +113,13 @@ pub data RowNote { key: Int, length: Int, way: Way? }
 
 // The tune as this horn plays it.
 pub fn Fit.row(self) -> List<RowNote> {
-  keys = @tune.keys()
+  claim result.size == @tune.notes().size
+  claim every i, note in result {
+    (note.key - @move, note.length) == @tune.notes()[i] and is_answer(@horn, note.key, note.way)
+  }
+
   @tune.notes().map(((key, length)) => {
-    place = keys.find(key) else panic("a tune's keys are those of its notes")
+    place = @keys.find(key) else panic("a tune's keys are those of its notes")
     RowNote { key: key + @move, length, way: @ways[place] }
   })
 }

@@ -1,7 +1,7 @@
 // The rules of the brief, for every horn. None of this runs.
 part of horn
 
-spec fn presses(up: Fingering, down: Fingering, valve: Int) -> Bool {
+pub spec fn presses(up: Fingering, down: Fingering, valve: Int) -> Bool {
   up.slide == down.slide and every i in 0..most_valves {
     if i == valve { down.valves[i] and not up.valves[i] } else { down.valves[i] == up.valves[i] }
   }

@@ -1,5 +1,4 @@
 import ./helpers { DetourSteps, Percent, Plan, straight, try_every_move, try_every_way }
-import ./horn { Fingering }
 import ./point { Point }
 import ./samples { Sample }
 import ./tangle { tangle }

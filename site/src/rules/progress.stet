@@ -21,6 +21,10 @@ pub fn Progress.start_over(edit self) {
 
 // The place of the note to play, which is none if they're all missing.
 pub fn Progress.next(self, row: [RowNote]) -> Size? {
+  // It skips the notes that are missing, and no others.
+  claim if result is some(next) { @place <= next < row.size and row[next].way is not none }
+  claim every i in @place..(result else row.size) { row[i].way is none }
+
   for i in @place..row.size {
     if row[i].way is not none { return i }
   }
@@ -30,6 +34,18 @@ pub fn Progress.next(self, row: [RowNote]) -> Size? {
 
 // Each breath has a higher number than the ones before it.
 pub fn Progress.hear(edit self, row: [RowNote], pitch: Pitch, breath: Int) {
+  // A wrong note does nothing, and nor does the same note again in the same breath.
+  spec is_right = old @next(row) is some(i) and pitch.key == row[i].key and pitch.cents.abs() <= 30
+  claim if not is_right or old @last == (pitch.key, breath) { identical(self, old self) }
+
+  // A right one moves on by one note, if it's a new pitch or a new breath.
+  spec is_new = not (old @last is some((key, number)) and key == pitch.key and number >= breath)
+  claim if is_right and is_new and old @next(row) is some(played) {
+    @last == (pitch.key, breath)
+      and @is_finished == row[played + 1..].all(note => note.way is none)
+      and @place == if @is_finished { 0 } else { played + 1 }
+  }
+
   next = @next(row) else return
   key = row[next].key
   is_held_over =

@@ -56,6 +56,9 @@ pub fn Tune.notes(self) -> List<Note> {
 
 // Each key that the tune uses, once, from the lowest up.
 pub fn Tune.keys(self) -> List<WrittenKey> {
+  claim every key: WrittenKey { result.has(key) == @notes().any(note => note.0 == key) }
+  claim every i in 1..result.size { result[i - 1] < result[i] }
+
   notes = @notes()
   List.filled_by(128, key => WrittenKey(key)).filter(key => notes.any(note => note.0 == key))
 }
