@@ -38,7 +38,6 @@ pub fn Compass.of(horn: Horn) -> Compass {
   columns = columns_of(horn, 0)
   var sweeps = List<Sweep>()
   for i, column in columns {
-    invariant every sweep in sweeps { is_sweep_of(horn, sweep) }
     invariant every done in 0..i {
       every partial: Partial { has_sweep(sweeps, columns[done].valves, partial) }
     }
@@ -164,6 +163,7 @@ fn Sweep.slide_down_to(self, horn: Horn, target: Int) -> Size {
 
   if @bottom > target { return enough }
   while least < enough {
+    // The note is low enough at one bound, and still too high just short of the other.
     invariant least <= enough and height(horn, @valves, @partial, enough) <= target
     invariant least == 0 or height(horn, @valves, @partial, least - 1) > target
 

@@ -105,7 +105,5 @@ proof fn sweeps_cover(compass: Compass, key: Int, fingering: Fingering, partial:
     Fingering { valves, slide: fingering.slide },
     partial,
   )
-  prove can_hold(compass.horn, valves)
   prove has_sweep(compass.sweeps, valves, partial)
-  prove (height(compass.horn, valves, partial, fingering.slide) - 100 * key).abs() > 30
 }

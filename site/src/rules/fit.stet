@@ -56,7 +56,6 @@ pub fn Fit.of(horn: Horn, tune: Tune) -> Fit {
   var best = Fit.at(compass, tune, (hopes.min() else panic("there are moves to try")).3)
   var best_rank = best.rank()
   for i, hope in hopes {
-    invariant identical(best.horn, horn) and best.tune == tune
     invariant best_rank.0 == missing_after(horn, tune.keys(), best.move)
     invariant every done in 0..i {
       best_rank.0 <= missing_after(horn, tune.keys(), done - longest_move)

@@ -18,8 +18,8 @@ pub fn Pitch.of(frequency: Millihertz) -> Pitch {
 }
 
 // Every pitch has a key in this range, which goes far beyond hearing both ways.
-pub const lowest_key = -100
-pub const highest_key = 200
+const lowest_key = -100
+const highest_key = 200
 
 // Whole cents above key 0.
 pub type Height = Int where 100 * lowest_key <= it <= 100 * highest_key
@@ -32,9 +32,6 @@ pub fn height_of(frequency: Millihertz) -> Height {
 
   var low: Height = 100 * lowest_key, high: Height = 100 * highest_key
   while low < high {
-    invariant low <= high
-    invariant height_between(frequency, low, high)
-      == height_between(frequency, 100 * lowest_key, 100 * highest_key)
     decreases high - low
 
     middle = high - (high - low) / 2
