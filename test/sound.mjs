@@ -69,6 +69,10 @@ async function waitFor(expression) {
 }
 
 const hear = (hertz) => waitFor(`Math.abs(heard() - ${hertz}) < 3`);
+const click = (label) => send("Runtime.evaluate", {
+  expression: `[...document.querySelectorAll("button")].find((it) => it.textContent === "${label}").click()`,
+});
+const see = (text) => waitFor(`document.body.textContent.includes("${text}")`);
 const key = (type, code) => send("Input.dispatchKeyEvent", { type, code, key: code.at(-1).toLowerCase() });
 
 try {
@@ -95,6 +99,21 @@ try {
   await send("Runtime.evaluate", { expression: "lowestEver = Infinity" });
   await key("keyUp", "KeyR");
   await waitFor(`90 < lowestEver && lowestEver < 140`);
+
+  // No page test has real workers, or keys that come and go within one frame.
+  await click("Hunting horn");
+  await click("Twinkle, Twinkle");
+  await see("would leave none missing");
+  await Promise.all([..."YYOOPPOIIY"].flatMap((it) => [key("keyDown", `Key${it}`), key("keyUp", `Key${it}`)]));
+  await see("4 missing notes were skipped");
+  await click("Fit this valve");
+  await see("Nothing is missing");
+
+  // Without that valve, Hot Cross Buns has a G4 of 394 Hz.
+  await click("Hunting horn");
+  await click("Hot Cross Buns");
+  await click("Listen");
+  await hear(394);
 } finally {
   browser.on("exit", () => fs.rm(profile, { recursive: true, force: true, maxRetries: 5 }, () => {}));
   browser.kill();
