@@ -32,6 +32,7 @@ data Disc { at: Point, radius: F64 }
 
 fn Disc.touches(self, other: Disc) -> Bool { @at.distance_to(other.at) < @radius + other.radius }
 fn disc_of(station: Station) -> Disc { Disc { at: station.at, radius: station.width / 2.0 } }
+fn cup_of(layout: Layout) -> Disc { Disc { at: layout.cup(), radius: 26.0 } }
 
 // What a new valve has to fit among, with the slide in. Its casing never touches `parts`. Its loop
 // may have to cross those, or `loops` or `tube`, and that's their order of importance.
@@ -40,7 +41,7 @@ type Room { layout: Layout, frame: Frame, parts: List<Disc>, loops: List<Disc>, 
 fn Room.of(horn: Horn) -> Room {
   layout = Layout.of(horn, 0)
   var parts = layout.tube[layout.bell_start..].map(disc_of)
-  parts.push(Disc { at: layout.cup(), radius: 26.0 })
+  parts.push(cup_of(layout))
   parts += layout.detours.map(it => Disc { at: it[0].at, radius: it[0].casing_radius() })
 
   // The slide takes up all the room that it moves through.
@@ -71,6 +72,14 @@ fn Room.holds_loop(self, station: Station, shape: [Point], spare: F64) -> Bool {
   shape.all(point => @holds(Disc { at: station.at + point, radius: station.width / 2.0 + spare }))
 }
 
+// Whether a loop of any length could hang this way, in the picture and clear of the mouthpiece.
+// None is over 100 mm wide or 460 long, and each lies within the `longest`.
+fn Room.holds_any_loop(self, station: Station, heading: Heading, longest: [Point]) -> Bool {
+  (cup, tip) = (cup_of(@layout), station.at + Point.toward(F64(heading)) * 460.0)
+  cup.at.distance_to_line(station.at, tip) > 50.0 + station.width / 2.0 + cup.radius
+    and @holds_loop(station, longest, elbow_room)
+}
+
 fn Room.crowding(self, disc: Disc) -> F64 {
   if @parts.any(it => it.touches(disc)) { return 10.0 }
   if @loops.any(it => it.touches(disc)) { return 4.0 }
@@ -78,14 +87,17 @@ fn Room.crowding(self, disc: Disc) -> F64 {
   // On a phone, the count of cows covers this much of the top right corner.
   shown = @frame.to_picture(disc.at)
   if shown.x + disc.radius > 330.0 and shown.y - disc.radius < 70.0 { return 2.0 }
-  if @tube.any(it => it.touches(disc)) { 1.0 } else { 0.0 }
+  if @tube.any(it => it.touches(disc)) or not @holds(disc) { 1.0 } else { 0.0 }
 }
 
 // A loop looks best if it crosses nothing, and hangs square to the tube. This is none if it would
-// leave the picture.
+// leave the picture, or cover the mouthpiece and take its presses.
 fn Room.ugliness(self, station: Station, steps: LoopSteps, heading: Heading) -> F64? {
   shape = track(steps, heading).points(Point {})
-  if not @holds_loop(station, shape, 0.0) { return none }
+  cup = cup_of(@layout)
+  is_on_cup =
+    shape.any(it => cup.touches(Disc { at: station.at + it, radius: station.width / 2.0 }))
+  if is_on_cup or not @holds_loop(station, shape, 0.0) { return none }
   radius = station.width / 2.0 + elbow_room
   crossings = shape.chunks(3).list().sum(it => @crowding(Disc { at: station.at + it[0], radius }))
   crossings + 8.0 * Point.toward(F64(heading)).along(station.heading).abs()
@@ -102,13 +114,13 @@ fn square_to(station: Station) -> List<Heading> {
 // the longest loop. This is none if there's no such place.
 pub fn find_berth(horn: Horn) -> Size? {
   room = Room.of(horn)
-  longest = all_round.map(heading => track(longest_loop, heading).points(Point {}))
+  longest = all_round.map(heading => (heading, track(longest_loop, heading).points(Point {})))
   clear = List.filled_by(horn.bell_start(), at => Size(at)).filter(at => {
     station = room.layout.tube[at]
     casing = Disc { at: station.at, radius: station.casing_radius() + elbow_room }
     room.holds(Disc { ..casing, radius: station.casing_radius() })
       and not room.parts.any(part => part.touches(casing))
-      and longest.any(shape => room.holds_loop(station, shape, elbow_room))
+      and longest.any(((heading, shape)) => room.holds_any_loop(station, heading, shape))
   })
 
   // A few dozen of them are enough to choose from.

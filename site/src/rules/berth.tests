@@ -10,6 +10,7 @@ test "every loop has its length, ends under its casing, and is no wider than a h
       expect bent.length() == 5 * steps
       expect bent.end(Point {}).length() < if steps < 20 { 10.0 } else { 5.1 }
       expect bent.points(Point {}).all(it => it.along(F64(heading + 90)).abs() < 50.0)
+      expect bent.points(Point {}).all(it => it.along(F64(heading)) < 460.0)
     }
   }
 }
@@ -79,6 +80,15 @@ test "a valve that's placed on any drawing is clear, and in the picture" (
   var horn = drawn(stroke) else return
   horn.set_flare(flare % 101)
   while horn.valves.size < 3 and add_checked(edit horn, steps) {}
+}
+
+test "a loop isn't hung over the mouthpiece, even in a corner" {
+  var horn = drawn([(86, 67), (70, 0), (55, 70), (381, 0)]) else panic("it's too short")
+  horn.set_flare(0)
+  for _ in 0..2 { expect add_checked(edit horn, 48) }
+
+  // What's left of the tube is curled round the mouthpiece.
+  expect find_berth(horn) is none
 }
 
 test "the shortest horn has room for three along an edge, from a corner" {

@@ -54,7 +54,7 @@ p { margin: 0; color: var(--faint); font-size: 0.85rem; line-height: 1.2 }
 .is-missing small { color: #ff8a80 }
 
 @media (max-width: 900px) {
-  .lesson { grid-template: "row row" 64px "fitting listen" 44px "offer offer" 44px / minmax(0, 1fr) auto; padding-inline: 10px }
+  .lesson { grid-template: "row row" 64px "fitting listen" 52px "offer offer" 38px / minmax(0, 1fr) auto; padding-inline: 10px }
   p { font-size: 0.8rem }
   .offer { justify-content: space-between }
 }
