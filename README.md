@@ -14,7 +14,7 @@ Draw a looping line, and it becomes a brass horn. The page measures the tube, wo
 | Learn a tune | Choose one above the picture, and play the note that's lit. "Listen" plays it for you. |
 | Get a tune's missing notes | Accept the valve that the page offers. |
 
-Drawing a tube or a loop, and pulling the bell, need a pointer. The keyboard can do the rest.
+Drawing a tube or a loop, and pulling the bell, need a pointer. The keyboard can choose a horn, set its flare, remove a valve, play every note, and do all that a tune offers.
 
 Escape abandons a stroke, and Ctrl+Z undoes a change, up to a hundred back. Changes of flare in a row count as one. Adding or removing a valve lifts those that were clicked down. Drawing a new horn does too, and closes the slide, even if you then abandon the stroke.
 
@@ -37,7 +37,7 @@ It's written in Stet, whose pages are experimental. It has only been tried in Ch
 
 **Listening.** Missing notes are rests. It stops at a second click, or when you blow, choose another tune, change the horn, play a call or leave the window. It has the horn to itself, so it ends a note that you're holding, and clicks on the valves and moves of the slide do nothing until it's over. They then go back to where you had them.
 
-**The valve on offer.** The page picks one place, clear of the slide, the bell and the other valves. Of the loops from 80 to 1,000 mm there, in the tubing's steps of 5 mm, it offers the one that leaves the fewest pitches missing. Ties go to the fewest cents off, summed over the pitches that can be played, and then to the shortest. There's no room if the horn has three valves, or no clear place. Nothing is offered in the middle of a stroke or a drag of the flare.
+**The valve on offer.** The page picks one place, clear of the slide's whole travel, the bell, the mouthpiece and the other valves, where any loop would fit in the picture. Of the loops from 80 to 1,000 mm there, in the tubing's steps of 5 mm, it offers the one that leaves the fewest pitches missing. Ties go to the fewest cents off, summed over the pitches that can be played, and then to the shortest. There's no room if the horn has three valves, or no clear place. Nothing is offered in the middle of a stroke or a drag of the flare.
 
 ## The rules, and how they're kept
 
@@ -70,18 +70,24 @@ These distances are between the middles of the tubing, at its 5 mm steps. They c
 
 **A slide's handle can always be seen and reached.** As a slide comes out, the horn moves over just enough to keep it in the picture, and shrinks if moving would push its other end out. The same goes for tubing that would be outside, such as a bell that was pulled while the horn had moved over. The horn holds still during a stroke. The handle is in front of every other part, and the count of cows moves to the bottom corner rather than cover it. All of this is only tested.
 
+**Every note of a tune, played as shown, sounds within 30 cents, and none is called missing that the horn can play.** That's proved of each note in the row, by the chart's own cents, for any valves and any whole millimeter of the slide. It's also proved that the count of missing pitches is right, and that no move of up to 227 semitones would leave fewer. A longer move is beyond any horn. How ties are broken, between moves and between ways to play a note, is only tested, against trying every one. So are drawing the row, the light on the chart and the slide's mark.
+
+**An accepted valve adds exactly the length offered, leaves exactly as many pitches missing as promised, and changes no note that's played without it.** These are proved, and so is that an offer leaves fewer missing than now, and is refused for any other horn or tune. That it's the best loop, and that none helps when the page says so, are only tested, against trying every loop. So are its place, its shape, and its being one step of Undo.
+
+**A tune moves on only for its next note.** It's proved that a wrong note, or the same note in the same breath, changes nothing, that the right one moves on by one, and that just the missing notes are skipped. Telling one breath from the next, starting over and all of listening are only tested.
+
 **Cattle come closer as the horn plays.** It's proved that while a cow hears a note she never moves away, that she comes closer until she's as near as she dares, and that only her own note calls her past there. It's also proved that holding her note for 450 ms calls her, and that she then keeps coming until she's home. Passing her the right note and the time, and her drifting back to graze, are only tested.
 
 **A reload takes away no horn that Undo could have brought back,** while there's room to keep it, in the tab that was changed last. The exception is a friend's horn that was only looked at before another link was opened. That's only tested, on mixed sessions and against Chromium's own limit on storage.
 
-The proofs are about site/src/rules, and not about what's drawn or heard. These are only tested too: bending a stroke into a tube, the widths that a flare gives, the pictures, the gestures, links, saving and Undo, and the sound. test/sound.mjs listens to the built page in Chromium.
+The proofs are about site/src/rules, and not about what's drawn or heard. These are only tested too: bending a stroke into a tube, the widths that a flare gives, the pictures, the gestures, links, saving and Undo, and the sound. test/sound.mjs listens to the built page in Chromium, and plays a tune on it.
 
 The notes are an estimate, from Webster's horn equation over 100 sections. Tests find them exact for a plain pipe, and within 10 cents of the formula for a cone. Against an exact calculation on the page's own sections, they find the open notes and the ready-made horns within 3 cents, and other horns within 10, with their valves down and their slides out. They leave out the mouthpiece's cup, friction, and the air just beyond the bell.
 
 ## The code
 
-- site/src/rules has the horn, its acoustics and the herd, with no vars or views. Start with horn.stet and horn_proofs.stet.
+- site/src/rules has the horn, its acoustics, the tunes and the herd, with no vars or views. Start with horn.stet and horn_proofs.stet, and for tunes with compass.stet, fit.stet and offer.stet.
 - site/src/sound is the synthesizer, which runs on the audio thread.
-- site/src/state has what the page knows, and its handlers. site/src/views draws it.
+- site/src/state has what the page knows, and its handlers. site/src/views draws it. Tunes are fitted and valves are looked for in a worker, or on the page's own thread if the worker can't be loaded.
 
-The page uses Stet's look, icons, toasts, tooltips, shortcuts and undo. The chart isn't an extra/data_table, because it's a pad to play on, whose rows have to stay evenly spaced and in order. The keys that are held don't go through widgets/shortcuts, which doesn't report a key being let go. The horn isn't fitted by extra/zoomable, where a drag pans the picture, since here a drag draws.
+The page uses Stet's look, icons, toasts, tooltips, shortcuts and undo. The chart isn't an extra/data_table, because it's a pad to play on, whose rows have to stay evenly spaced and in order. The keys that are held don't go through widgets/shortcuts, which doesn't report a key being let go. The horn isn't fitted by extra/zoomable, where a drag pans the picture, since here a drag draws. The tunes are plain buttons, and not a select or a menu, where the keys that blow would pick one by its first letter.
