@@ -10,13 +10,18 @@ Draw a looping line, and it becomes a brass horn. The page measures the tube, wo
 | Press a valve | Click it or its loop, hold 1, 2 or 3, or move across the chart. |
 | Get a slide | Draw a straight hairpin. The one that can come out furthest, up to 250 mm, turns silver and can be dragged. |
 | Lengthen the tube | Pull the bell. |
+| Shorten it, to sharpen it | Click "Trim 10 mm" or "Trim 100 mm". |
 | Call the cattle | Any note brings them closer. Each comes home when her own note is held, in any octave. |
 | Learn a tune | Choose one above the picture, and play the note that's lit. "Listen" plays it for you. |
 | Get a tune's missing notes | Accept the valve that the page offers. |
 
-Drawing a tube or a loop, and pulling the bell, need a pointer. The keyboard can choose a horn, set its flare, remove a valve, play every note, and do all that a tune offers.
+Drawing a tube or a loop, and pulling the bell, need a pointer. The keyboard can choose a horn, set its flare, trim it, remove a valve, play every note, and do all that a tune offers.
 
 Escape abandons a stroke, and Ctrl+Z undoes a change, up to a hundred back. Changes of flare in a row count as one. Adding or removing a valve lifts those that were clicked down. Drawing a new horn does too, and closes the slide, even if you then abandon the stroke.
+
+A trim is refused, and the page says why, if it would leave less than 400 mm of tube, or leave a valve or the slide in the last 15%, which is the bell. So it never takes a valve or the slide away, or changes one. The valves stay down, the slide stays out, and a note that's held goes on. A stroke is abandoned first, even if the trim is then refused, but a refused trim doesn't stop Listen or start a tune over.
+
+A cow's letter is in front of the horn, and clicks and strokes go through it. Only the slide's handle, and its mark for a tune, are in front of her letter.
 
 The horn is kept in the browser with its steps of Undo, so they outlast a reload, though Redo doesn't. A damaged step is dropped. If room is short, the horn is saved first, and then each step that still fits, from the latest back. With several tabs open, the horn and the steps that are kept are those of the tab that was changed last, and Undo there brings back the horn that it replaced.
 
@@ -50,7 +55,7 @@ It's written in Stet, whose pages are experimental. It has only been tried in Ch
 
 That a shorter pull of the bell, a valve or the slide does lower each note, and that blowing harder does raise it, are only tested. So is the page's passing on how far out the slide is.
 
-**A valve or a slide goes on sounding where it was fitted,** as a share of the tube, after the bell is pulled. That a longer tube is lower comes first, and a note could rise if either moved to a narrower section. So a valve that was fitted halfway along still sounds halfway along, and keeps its width, as the unrolled picture shows. Two horns of the same shape can therefore sound different with a valve down or the slide out.
+**A valve or a slide goes on sounding where it was fitted,** as a share of the tube, after the bell is pulled or trimmed. That a longer tube is lower comes first, and a note could rise if either moved to a narrower section. So a valve that was fitted halfway along still sounds halfway along, and keeps its width, as the unrolled picture shows. Two horns of the same shape can therefore sound different with a valve down or the slide out.
 
 **A horn keeps its slide while the bell is pulled.** It's proved that it's the same hairpin with the same travel, unless the slide is in and one with more travel takes over. Such a slide, or a horn's first, is fitted as soon as the growing tube offers it, even in the middle of a stroke. That it does take over, and when, are only tested.
 
