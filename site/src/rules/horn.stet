@@ -39,9 +39,10 @@ pub type Horn {
   claim shortest_tube <= @tube.steps() <= longest_tube
   claim @valves.size <= most_valves
   claim every valve in @valves {
-    valve.at < valve.tube_steps <= @tube.steps() and valve.detour.steps() <= longest_detour
+    valve.at < min(valve.tube_steps, @tube.steps()) * 85 / 100
+      and valve.detour.steps() <= longest_detour
   }
-  claim if @slide is some(slide) { is_slide(@tube, slide) }
+  claim if @slide is some(slide) { is_slide(@tube, slide) and slide.tube_steps <= longest_tube }
 
 // This is none if the tube is too short or too long.
 pub fn Horn.of(mouthpiece: Point, tube: Pipe, flare: Flare = usual_flare) -> Horn? {
@@ -107,6 +108,48 @@ spec fn travels_further(short: Horn, long: Horn) -> Bool {
 fn bell_start_in(tube_steps: TubeSteps) -> Int { tube_steps * 85 / 100 }
 pub fn Horn.bell_start(self) -> Int { bell_start_in(@tube.steps()) }
 
+pub type TrimRefusal = too_short | valve_in_bell(index: Size) | slide_in_bell
+
+// Cuts some steps off the bell's end, or else says why it can't.
+pub fn Horn.trim(edit self, steps: Size) -> TrimRefusal? {
+  spec left = old @tube.steps() - steps
+  spec clears_valves = every valve in old @valves { valve.at < left * 85 / 100 }
+  spec clears_slide = if old @slide is some(slide) { slide.end() <= left * 85 / 100 }
+  claim (result is none) == (5 * left >= 400 and clears_valves and clears_slide)
+  claim if result is none {
+    is_trimmed(old self, self, 5 * steps)
+  } else {
+    identical(self, old self)
+  }
+
+  // The reason that's given is true.
+  claim match result {
+    some(:too_short) => 5 * left < 400
+    some(:valve_in_bell(i)) => i < @valves.size and @valves[i].at >= left * 85 / 100
+    some(:slide_in_bell) => not clears_slide
+    none => true
+  }
+
+  kept = TubeSteps.of(@tube.steps() - steps) else return :too_short
+  room = bell_start_in(kept)
+
+  // A valve can be removed, but that's no help if the slide is in the way too.
+  if @slide is some(slide) and slide.end() > room { return :slide_in_bell }
+  if @valves.find_where(valve => valve.at >= room) is some(index) { return :valve_in_bell(index) }
+  @tube = @tube.first(kept)
+  none
+}
+
+// The tube has lost just this much from its end, and the rest is as it was.
+pub spec fn is_trimmed(long: Horn, short: Horn, millimeters: Int) -> Bool {
+  short.tube.length() == long.tube.length() - millimeters
+    and long.tube.headings.starts_with(short.tube.headings)
+    and identical(short.mouthpiece, long.mouthpiece)
+    and short.flare == long.flare
+    and short.valves == long.valves
+    and short.slide == long.slide
+}
+
 // Returns false if there's no room for it, or its detour is too short or too long.
 pub fn Horn.add_valve(edit self, at: Size, detour: Pipe) -> Bool {
   spec has_room = old @valves.size < 3 and at < old @tube.steps() * 85 / 100
@@ -121,12 +164,12 @@ pub fn Horn.add_valve(edit self, at: Size, detour: Pipe) -> Bool {
   @restore_valve(Valve { at, detour, tube_steps: @tube.steps() })
 }
 
-// The same, for a valve that may have been fitted before the bell was pulled.
+// The same, for a valve that may have been fitted before the bell was pulled or trimmed.
 pub fn Horn.restore_valve(edit self, valve: Valve) -> Bool {
   claim if result { has_one_more_valve(old self, self, old @valves.size) }
   claim if result { @valves.last() == valve } else { identical(self, old self) }
 
-  is_placed = valve.tube_steps <= @tube.steps() and valve.at < bell_start_in(valve.tube_steps)
+  is_placed = valve.at < min(bell_start_in(valve.tube_steps), @bell_start())
   has_room = is_placed and @valves.size < most_valves
   if not (has_room and shortest_detour <= valve.detour.steps() <= longest_detour) { return false }
   @valves.push(valve)
@@ -158,9 +201,9 @@ pub fn Horn.pull(self, fingering: Fingering) -> Int {
   min(fingering.slide, @slide?.travel() else 0)
 }
 
-// A valve or a slide stays in the section where it was fitted. So pulling the bell stretches the
-// air's way without changing its shape. If one moved to a narrower section instead, a note could
-// rise.
+// A valve or a slide stays in the section where it was fitted. So pulling or trimming the bell
+// stretches or shrinks the air's way without changing its shape. If one moved to another section
+// instead, a note could go the wrong way.
 fn section_at(step: Int, tube_steps: Int) -> Int { step * section_count / tube_steps }
 
 fn section_width(flare: Flare, section: Int) -> Extent {

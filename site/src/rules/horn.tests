@@ -177,3 +177,42 @@ test "a horn gets a slide, or one with more travel, as soon as its tube offers i
   horn.lengthen_to(tube, 0)
   expect horn.slide == expected
 }
+
+test "a trim leaves the start of the tube, down to 400 mm" {
+  var horn = horn_of(straight(80).then(22, 90))
+  expect horn.trim(20) is none and horn.tube == straight(80).then(2, 8)
+  expect horn.trim(20) == :too_short and horn.trim(2) is none and horn.tube == straight(80)
+  expect horn.trim(1) == :too_short and horn.trim(500) == :too_short and horn.tube == straight(80)
+}
+
+// With 178 steps, the bell starts at step 151.
+test "a trim stops where a valve would be in the bell, until that valve is removed" {
+  var horn = horn_of(straight(200))
+  expect horn.add_valve(20, ring(40)) and horn.add_valve(150, ring(40))
+  expect horn.trim(22) is none and horn.trim(1) == :valve_in_bell(1)
+  expect horn.trim(60) == :valve_in_bell(1) and horn.tube.length() == 890
+  horn.remove_valve(1)
+  expect horn.trim(60) is none and horn.tube.length() == 590
+}
+
+// The slide ends at step 118, where the bell starts in a tube of 139 steps.
+test "a trim stops where the slide would be in the bell" {
+  whole = horn_of(straight(50).then(20, 180).then(130))
+  var horn = copy whole
+  expect whole.slide?.end() == 118
+  expect horn.trim(61) is none and horn.trim(1) == :slide_in_bell and horn.slide == whole.slide
+}
+
+test "a trim of 10 mm raises every note, and pulling the bell back gives the same horn" (
+  plan: Plan,
+  valves: [Bool; 3],
+  slide: u8,
+) {
+  (before, held) = (plan.horn(), Fingering { valves, slide })
+  var horn = copy before
+  if horn.trim(2) is not none { return }
+  (was, now) = (before.notes(held), horn.notes(held))
+  expect every i in 0..partial_count { now[i] > was[i] }
+  horn.lengthen_to(before.tube, 0)
+  expect horn == before
+}

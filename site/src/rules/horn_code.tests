@@ -71,7 +71,8 @@ test "text that isn't a horn that could be drawn is refused" {
     with_slide + ".0.0",
     with_slide + "." + "0".repeat(2301),
     straight + ring + ".79",
-    straight + ring + ".101",
+    straight + ring + ".2401",
+    straight + ring.replace("~10", "~85") + ".200",
     straight + ring + ".90.90",
     straight + ring.replace("~10", "~70") + ".80",
   ] {

@@ -35,6 +35,13 @@ pub fn Pipe.then(take self, steps: Int, degrees: Int = 0) -> Pipe {
   pipe
 }
 
+// The same pipe, cut off after some of its steps.
+pub fn Pipe.first(self, steps: Size) -> Pipe {
+  require 0 < steps <= @steps()
+
+  Pipe { headings: @headings[..steps] }
+}
+
 pub fn stride(heading: Heading) -> Point { Point.toward(F64(heading)) * F64(step_length) }
 
 // Where each step begins, and then where the last one ends.

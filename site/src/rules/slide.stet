@@ -23,11 +23,10 @@ pub fn Slide.end(self) -> Int { @bend_end + @leg }
 // It can come out as far as its legs are long, in millimeters.
 pub fn Slide.travel(self) -> Int { @leg * step_length }
 
-// A slide is a hairpin, and isn't in the last 15% of the tube that it was found in.
+// A slide is a hairpin. It isn't in the last 15% of the tube, or of the tube that it was found in.
 pub spec fn is_slide(tube: Pipe, slide: Slide) -> Bool {
   (start, end) = (slide.bend_start - slide.leg, slide.bend_end + slide.leg)
-  slide.tube_steps <= tube.steps()
-    and 0 <= start < end <= slide.tube_steps * 85 / 100
+  0 <= start < end <= min(slide.tube_steps, tube.steps()) * 85 / 100
     and is_hairpin(tube.headings[start..end], slide.leg, slide.axis, slide.swing)
 }
 
