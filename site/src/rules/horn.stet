@@ -176,6 +176,15 @@ pub fn Horn.restore_valve(edit self, valve: Valve) -> Bool {
   true
 }
 
+// Puts back the slide that a horn had when it was trimmed. Returns false if it isn't a slide here.
+pub fn Horn.restore_slide(edit self, slide: Slide) -> Bool {
+  claim identical(self, if result { Horn { ..old self, slide } } else { old self })
+
+  if not (shortest_tube <= slide.tube_steps <= longest_tube and slide.lies_in(@tube)) { return false }
+  @slide = slide
+  true
+}
+
 pub fn Horn.remove_valve(edit self, index: Size) {
   claim if index < old @valves.size { has_one_more_valve(self, old self, index) }
   claim if index >= old @valves.size { identical(self, old self) }

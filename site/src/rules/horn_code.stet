@@ -1,16 +1,21 @@
 // A horn as a line of text, for a link or for the browser's storage.
 //
 // It's `x.y.flare.PIPE`, and then `~at.PIPE` for each valve. A PIPE is its first heading, a dot,
-// and a character for each turn. The slide isn't written, since it's found from the tube.
+// and a character for each turn. The slide isn't usually written, since it's found from the tube.
 //
 // If the bell was pulled after the slide was found, a dot among the tube's turns marks where the
-// tube ended then. If it was pulled after a valve was fitted, `.steps` after that valve is how long
-// the tube was.
+// tube ended then. If it was pulled or trimmed after a valve was fitted, `.steps` after that valve
+// is how long the tube was.
+//
+// A trim can take away some of the tube that the slide was found in, and a pull can then put other
+// tubing there. If the slide wouldn't be found again, its six numbers follow the tube's turns.
 import ./flare { Flare }
+import ./hairpin { Axis, Leg, Swing }
 import ./horn { Horn, TubeSteps, Valve, longest_tube }
 import ./layout { picture_height, picture_width }
 import ./pipe { Pipe, Turn, sharpest_turn }
 import ./point { Point }
+import ./slide { Slide, find_slide }
 
 const turn_letters = "ABCDEFGHIJKLMNOPQRST0abcdefghijklmnopqrst"
 
@@ -34,12 +39,21 @@ pub fn from_link(text: Str) -> Horn? {
 pub fn encode(horn: Horn) -> Text {
   Point { x, y } = horn.mouthpiece
   valves = horn.valves.map(valve => {
-    fitted = if valve.tube_steps < horn.tube.steps() { ".{valve.tube_steps}" } else { "" }
+    fitted = if valve.tube_steps != horn.tube.steps() { ".{valve.tube_steps}" } else { "" }
     "~{valve.at}.{encode_pipe(valve.detour, none)}{fitted}"
   })
 
-  tube = encode_pipe(horn.tube, horn.slide?.tube_steps)
-  "{x.to_fixed(0)}.{y.to_fixed(0)}.{horn.flare}.{tube}{valves.join("")}"
+  "{x.to_fixed(0)}.{y.to_fixed(0)}.{horn.flare}.{encode_tube(horn)}{valves.join("")}"
+}
+
+fn encode_tube(horn: Horn) -> Text {
+  slide = horn.slide else return encode_pipe(horn.tube, none)
+  Slide { bend_start, bend_end, leg, axis, swing, tube_steps } = slide
+  if tube_steps <= horn.tube.steps() and find_slide(horn.tube.first(tube_steps)) == slide {
+    return encode_pipe(horn.tube, tube_steps)
+  }
+
+  "{encode_pipe(horn.tube, none)}.{bend_start}.{bend_end}.{leg}.{axis}.{swing}.{tube_steps}"
 }
 
 fn encode_pipe(pipe: Pipe, dot_at: Size?) -> Text {
@@ -60,9 +74,13 @@ pub fn decode(text: Str) -> Horn? {
   mouthpiece = Point { x: try coordinate(x, picture_width), y: try coordinate(y, picture_height) }
   tube = try decode_pipe(heading, turns)
   var horn = try Horn.of(mouthpiece, tube, flare: try Flare.of(try flare.to_int()))
-  if fields.size > 5 {
-    if fields.size > 6 or horn.slide is none { return none }
-    horn.lengthen_to(try decode_pipe(heading, turns + fields[5]), 1)
+  match fields[5..] {
+    [] => {}
+    [pulled] => {
+      if horn.slide is none { return none }
+      horn.lengthen_to(try decode_pipe(heading, turns + pulled), 1)
+    }
+    else => if not horn.restore_slide(try decode_slide(fields[5..])) { return none }
   }
 
   for part in parts[1..] {
@@ -75,6 +93,18 @@ pub fn decode(text: Str) -> Horn? {
 fn coordinate(text: Str, limit: F64) -> F64? {
   number = F64(try text.to_int())
   if 0.0 <= number <= limit { number } else { none }
+}
+
+fn decode_slide(fields: [Str]) -> Slide? {
+  [bend_start, bend_end, leg, axis, swing, tube_steps] = fields else return none
+  Slide {
+    bend_start: try Size.of(try bend_start.to_int()),
+    bend_end: try Size.of(try bend_end.to_int()),
+    leg: try Leg.of(try leg.to_int()),
+    axis: try Axis.of(try axis.to_int()),
+    swing: try Swing.of(try swing.to_int()),
+    tube_steps: try Size.of(try tube_steps.to_int()),
+  }
 }
 
 fn decode_valve(text: Str, whole_tube: TubeSteps) -> Valve? {

@@ -90,3 +90,79 @@ test "a horn that got its slide from a pull of the bell reads back the same" (le
   horn.lengthen_to(horn.tube.then(20, 180).then(Int(leg)).then(12, -180).then(Int(more)), 0)
   expect decode(encode(horn)) == horn
 }
+
+type Few = Int where 1 <= it <= 60
+
+type Edit =
+  | trim(steps: Few)
+  | pull(steps: Few, is_slide_out: Bool)
+  | hairpin(bend: Few, leg: Few, is_slide_out: Bool)
+  | add_valve(at: u8)
+  | remove_valve
+
+type Edits = List<Edit> where it.size <= 12
+
+fn make(edit horn: Horn, change: Edit) {
+  match change {
+    :trim(steps) => _ = horn.trim(steps)
+    :pull(steps, is_out) => horn.lengthen_to(horn.tube.then(steps, steps), Int(is_out))
+    :hairpin(bend, leg, is_out) =>
+      horn.lengthen_to(horn.tube.then(leg).then(8 + bend, 180).then(2 * leg), Int(is_out))
+    :add_valve(at) => _ = horn.add_valve(horn.tube.steps() * Int(at) / 256, Pipe(0).then(17, 340))
+    :remove_valve => horn.remove_valve(0)
+  }
+}
+
+test "a horn reads back the same all through any trims, pulls and valves" (
+  plan: Plan,
+  edits: Edits,
+) {
+  var horn = plan.horn()
+  for change in edits {
+    make(edit horn, change)
+    expect decode(encode(horn)) == horn
+  }
+}
+
+test "so does each sample, however far it's trimmed" (sample: Sample) {
+  var horn = sample.horn()
+  while horn.trim(20) is none or horn.trim(2) is none { expect decode(encode(horn)) == horn }
+}
+
+test "a slide reads back though the tube that it was found in now has a better hairpin" {
+  start = Pipe(0).then(19).then(20, 180).then(20).then(30, -90)
+  var horn = Horn.of(Point {}, start.then(200, 400)) else panic("there's no horn")
+  found = copy horn.slide
+  expect horn.trim(200) is none
+  horn.lengthen_to(start.then(50).then(20, 180).then(each(129, 130, 131)), 1)
+  expect horn.slide == found and find_slide(horn.tube)?.leg == 50
+  expect decode(encode(horn)) == horn
+}
+
+test "a horn that was never trimmed has the text that it always had" {
+  for text in [straight + ring, with_slide + ring, with_slide + ".000" + ring + ".80"] {
+    expect decode(text).map(horn => encode(horn)) == text
+  }
+}
+
+test "a slide that's written out has to keep the rule for slides" {
+  expect decode(with_slide + ".100.109.50.0.180.300")?.slide?.tube_steps == 300
+  for numbers in [
+    ".100.109.50.0.180",
+    ".100.109.50.0.180.300.0",
+    ".100.109.50.0.180.2401",
+    ".100.109.50.0.180.180",
+    ".100.109.49.0.180.300",
+    ".100.109.50.30.180.300",
+    ".100.109.50.0.-180.300",
+    ".60.69.50.0.180.300",
+    ".10.109.50.0.180.300",
+    ".109.100.50.0.180.300",
+    ".100.9223372036854775807.50.0.180.300",
+  ] {
+    expect decode(with_slide + numbers) is none
+  }
+
+  // The hairpin would be in this tube's bell.
+  expect decode(with_slide[..with_slide.size - 20] + ".100.109.50.0.180.300") is none
+}

@@ -30,6 +30,15 @@ pub spec fn is_slide(tube: Pipe, slide: Slide) -> Bool {
     and is_hairpin(tube.headings[start..end], slide.leg, slide.axis, slide.swing)
 }
 
+// For a slide that was read from text, and not found in the tube.
+pub fn Slide.lies_in(self, tube: Pipe) -> Bool {
+  claim if result { is_slide(tube, self) }
+
+  leg_sizes.has(@leg)
+    and 0 <= @start() < @end() <= min(@tube_steps, tube.steps()) * 85 / 100
+    and fits(tube.headings[@start()..@end()], @leg, @axis, @swing)
+}
+
 // The slide with the longest legs, and then the shortest bend.
 pub fn find_slide(tube: Pipe) -> Slide? {
   claim if result is some(slide) { is_slide(tube, slide) }

@@ -47,3 +47,16 @@ test "a step that's cut or changed is dropped, and the others are kept" (place: 
 test "nonsense gives no steps" (text: Text) {
   expect horns_in(text).is_empty() and horns_in("0 \n0\n \n").is_empty()
 }
+
+test "one Undo after a trim gives the horn before it, and Redo gives the trimmed one" (
+  plan: Plan,
+  are_long: [Bool; 3],
+) {
+  var horn = plan.horn(), steps = Steps.read("")
+  for is_long in are_long {
+    before = copy horn
+    if horn.trim(if is_long { 20 } else { 2 }) is not none { continue }
+    steps.record(before)
+    expect steps.undo(horn) == before and steps.redo(before) == horn
+  }
+}
