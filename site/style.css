@@ -59,4 +59,7 @@ main {
 @media (max-width: 900px) {
   main, .has-lesson { grid-template-columns: minmax(0, 1fr); padding-inline: 10px }
   .panel, .has-lesson :is(.panel, .lesson) { grid-area: auto; margin-bottom: 10px }
+
+  /* The trims end the page, and the notice that refuses one mustn't cover the other. */
+  .toasts { --toasts-inset: auto 1rem 7rem auto }
 }

@@ -41,6 +41,7 @@ pub type Change =
   | bell
   | flare
   | flare_keys
+  | trim
 
 // A trumpet that each Change can be made to.
 pub fn choose_two_valves(tab: BrowserTab) {
@@ -61,6 +62,7 @@ pub fn make(tab: BrowserTab, change: Change) {
       tab.focus("Flare")
       for key in ["left", "left", "left", "right"] { tab.press(key) }
     }
+    :trim => tab.click("Trim 10 mm")
   }
 }
 

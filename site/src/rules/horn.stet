@@ -180,7 +180,10 @@ pub fn Horn.restore_valve(edit self, valve: Valve) -> Bool {
 pub fn Horn.restore_slide(edit self, slide: Slide) -> Bool {
   claim identical(self, if result { Horn { ..old self, slide } } else { old self })
 
-  if not (shortest_tube <= slide.tube_steps <= longest_tube and slide.lies_in(@tube)) { return false }
+  if not (shortest_tube <= slide.tube_steps <= longest_tube and slide.lies_in(@tube)) {
+    return false
+  }
+
   @slide = slide
   true
 }

@@ -2,6 +2,7 @@
 import widgets/toasts
 import ../rules/flare { Flare }
 import ../rules/horn { Horn }
+import ../rules/pipe { step_length }
 import ../rules/point { Point }
 import ../rules/samples { Sample }
 import ../rules/sketch { Sketch }
@@ -92,6 +93,19 @@ pub fn remove_valve(index: Size) {
   var next = @finished
   next.remove_valve(index)
   keep(next)
+}
+
+pub fn trim(steps: Size) {
+  drop_unfinished()
+  var next = @finished
+  refusal = next.trim(steps) else return keep(next)
+  reason = match refusal {
+    :too_short => "A horn needs 40 cm of tube."
+    :valve_in_bell(index) => "The bell would reach valve {index + 1}."
+    :slide_in_bell => "The bell would reach the slide."
+  }
+
+  toasts.show("There isn’t {steps * step_length} mm to spare. {reason}")
 }
 
 pub fn begin_sketch(take begun: Sketch) { @sketch = begun }

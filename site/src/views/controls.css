@@ -8,8 +8,13 @@
   background: var(--panel);
 }
 
-.controls > * { display: grid; flex: 1 1 120px; grid-template-rows: auto 1fr; align-items: center; gap: 4px; min-height: 60px }
-.controls > .valves { flex: 1 1 378px }
+.controls > * { display: grid; flex: 100 1 120px; grid-template-rows: auto 1fr; align-items: center; gap: 4px; min-height: 60px }
+.controls > .valves { flex-basis: 378px }
+
+/* The trims are stacked beside the flare, or side by side under it if they have a row to themselves. */
+.controls > .trims { display: flex; flex: 1 1 104px; flex-wrap: wrap; justify-content: end; min-height: 0 }
+.trims button { min-width: 104px }
+
 .name { display: flex; justify-content: space-between; font-size: 0.85rem; font-weight: 600 }
 output, p { margin: 0; color: var(--faint); font-size: 0.85rem; font-weight: 400; font-variant-numeric: tabular-nums }
 input { width: 100%; accent-color: var(--brass) }
@@ -28,3 +33,8 @@ input { width: 100%; accent-color: var(--brass) }
 .valve:has([aria-pressed="true"]) { border-color: var(--valve) }
 .remove { padding: 0 7px 0 4px; color: var(--faint) }
 .remove:hover { color: var(--ink) }
+
+/* Until there's a third valve, its room keeps the trims in the row under a tune's smaller picture. */
+@media (min-width: 901px) {
+  .controls > .valves:not(:has(.valve-3)) { flex-basis: 260px }
+}

@@ -1,7 +1,8 @@
-// The valves, the slide and the flare, as ordinary controls.
+// The valves, the slide, the flare and the trims, as ordinary controls.
 import icons { Icon }
 import ../rules/flare
 import ../rules/horn { Valve }
+import ../rules/pipe { step_length }
 import ../state/lesson
 import ../state/player
 import ../state/workshop
@@ -28,10 +29,27 @@ pub view Controls() {
         on.change={workshop.keep_flare(value)}
       />
     </label>
+    <div class="trims">
+      <TrimButton steps={2}/>
+      <TrimButton steps={20}/>
+    </div>
   </div>
 }
 
 fn bell_width() -> Text { flare.width_at(workshop.horn.flare, 1.0).to_fixed(0) }
+
+// A finger gives no click while another is holding a note or drawing. So a finger trims as it
+// lifts, and the click that might follow is prevented.
+view TrimButton(steps: Size) {
+  <button
+    class="small"
+    on.click={workshop.trim(steps)}
+    on.pointerup={if event.touch { workshop.trim(steps) }}
+    on.touchend.prevent={}
+  >
+    "Trim {steps * step_length} mm"
+  </button>
+}
 
 view ValveButton(index: Size, valve: Valve) {
   live number = index + 1
