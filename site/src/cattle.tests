@@ -38,7 +38,8 @@ test "a cow comes home to her own note, and the chart then stops marking it" {
   tab = open_pasture()
   expect text_of(tab, ".calls.cow-greta") == "G3 | G4 | G1 | G4"
   hold(tab, "e")
-  expect text_of(tab, ".is-trotting .wish") == "♥" and tab.count(css(".calls.cow-greta")) == 0
+  expect tab.count(css(".cow-greta.is-trotting")) == 1 and tab.count(css(".is-trotting")) == 1
+  expect text_of(tab, ".wish.cow-greta") == "♥" and tab.count(css(".calls.cow-greta")) == 0
   wait(5s)
   expect text_of(tab, ".is-home") == "Greta" and y_of(tab, "greta") == 650.0
   expect tab.is_visible("1 of 7 cows home")

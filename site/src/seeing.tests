@@ -1,5 +1,5 @@
 // What's in front, where parts of the picture overlap.
-import test_tabs { BrowserTab, css, open_tab }
+import test_tabs { BrowserTab, css, open_tab, wait }
 import ./helpers { draw, easel, number_in, text_of }
 import ./rules/helpers as horns { points_of }
 import ./rules/point { Point }
@@ -108,4 +108,53 @@ test "nor does it in any window, wherever the slide takes the handle" {
 
   tab.click("Trombone")
   expect tab.bounding_box(css(".tally")).y == tab.bounding_box(easel()).y + 10.0
+}
+
+// The middle of an element, as a place in the picture.
+fn middle_of(tab: BrowserTab, selector: Str) -> (F64, F64) {
+  (picture, box) = (tab.bounding_box(easel()), tab.bounding_box(css(selector)))
+  millimeter = picture.width / 1000.0
+  x = (box.x + box.width / 2.0 - picture.x) / millimeter
+  (x, (box.y + box.height / 2.0 - picture.y) / millimeter)
+}
+
+test "the E is in front of the Trumpet's third loop, which still takes a click there" {
+  set_time_limit(120s)
+  tab = open_tab("/")
+  tab.set_frame_rate(4)
+  tab.click("Trumpet")
+
+  // That's a C sharp, which is nobody's note.
+  tab.key_down("q")
+  wait(8s)
+  tab.key_up("q")
+  (x, y) = middle_of(tab, ".wish.cow-elsie text")
+  expect text_of(tab, ".easel ~ svg .wish.cow-elsie") == "E"
+  expect (x - middle_of(tab, ".cow.cow-elsie .ground").0).abs() < 1.0
+  click_on(tab, ".detour ~ .detour ~ .detour", x, y)
+  expect text_of(tab, ".casing.down") == "3"
+}
+
+test "a stroke can begin on a letter" {
+  tab = open_tab("/")
+  tab.click("Trumpet")
+  (x, y) = middle_of(tab, ".wish.cow-bella text")
+  tab.point_at(easel(), x, y)
+  tab.pointer_down()
+  tab.point_at(easel(), x - 600.0, y)
+  tab.pointer_up()
+  expect text_of(tab, ".length") == "600 mm"
+}
+
+// The handle is at (480, 462), where Elsie's letter is while she grazes.
+test "a letter doesn't hide a slide's handle" {
+  tab = open_tab("/")
+  draw(tab, [(100, 50), (900, 50)])
+  draw(tab, [(130, 444), (630, 444), (630, 480), (130, 480)])
+  handle = tab.bounding_box(css(".brace"))
+  expect handle.overlaps(tab.bounding_box(css(".wish.cow-elsie text")))
+  expect tab.bounding_box(css(".front > :last-child use")) == handle
+  drag_handle_by(tab, 100.0)
+  expect text_of(tab, ".slide-adds") == "+200 mm"
+  expect tab.bounding_box(css(".front use")) == tab.bounding_box(css(".brace"))
 }

@@ -1,8 +1,10 @@
-// The cows, and the count of those who are home.
+// The cows, their letters, and the count of those who are home.
 import page
 import ../rules/herd { Cow, Name, far_side }
 import ../state/hand
 import ../state/pasture
+
+live farthest_first = pasture.cows.sorted_by(it => -it.distance)
 
 pub view Cattle() {
   <svg
@@ -12,8 +14,15 @@ pub view Cattle() {
     role="group"
     aria-label="The cattle"
   >
-    for cow in pasture.cows.sorted_by(it => -it.distance) key cow.name { <Animal cow={cow}/> }
+    for cow in @farthest_first key cow.name { <Animal cow={cow}/> }
   </svg>
+}
+
+// These are drawn apart from the cows, so that the horn can go between.
+pub view Wishes() {
+  for cow in @farthest_first key cow.name {
+    if cow.doing() != :home { <Wish cow={cow}/> }
+  }
 }
 
 // Whether the slide's handle is in the count's corner, whose size depends on its text and the
@@ -87,11 +96,7 @@ view Animal(cow: Cow) {
   >
     <ellipse class="ground" rx="58" ry="7"/>
     <g class="figure" class.faces-left={faces_left(cow)}><Body/><Head/></g>
-    if @doing == :home {
-      <text class="title" y="22">{cow.name.title}</text>
-    } else {
-      <Wish cow={cow}/>
-    }
+    if @doing == :home { <text class="title" y="22">{cow.name.title}</text> }
   </g>
 }
 
@@ -99,8 +104,8 @@ view Animal(cow: Cow) {
 view Wish(cow: Cow) {
   live size = 1.0 + 1.4 * F64(cow.distance) / F64(far_side)
 
-  <g transform="translate(0 -92) scale({@size.round_to(2)})">
-    <g class="wish">
+  <g transform="{placement(cow)} translate(0 -92) scale({@size.round_to(2)})">
+    <g class="wish cow-{cow.name.name}">
       <path d="M0 0L-5 -7A13 13 0 1 1 5 -7Z"/>
       <text y="-13.5">
         if cow.is_called { "♥" } else { {cow.name.letter()} }

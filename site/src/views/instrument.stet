@@ -112,7 +112,7 @@ view Waves(station: Station, count: Int) {
 view Handle(from: Point, to: Point) {
   live middle = Station { at: (from + to) / 2.0, heading: (to - from).degrees(), width: 0.0 }
 
-  <g class="brace" transform={placement(@middle)}>
+  <g id="handle" class="brace" transform={placement(@middle)}>
     <circle r={handle_radius}/>
     <path class="arrows" d="M-4.5 -3L0 -8L4.5 -3M-4.5 3L0 8L4.5 3"/>
   </g>

@@ -4,6 +4,7 @@
 /* The horn has a layer of its own, so the cattle can move without its being painted again. */
 .easel { overflow: visible; cursor: crosshair; touch-action: none; will-change: transform }
 .easel.is-over-handle { cursor: pointer }
+.front { pointer-events: none; will-change: transform }
 
 .horn { transition: opacity 200ms }
 .horn.faded { opacity: 0.25 }
@@ -11,7 +12,7 @@
 
 .hint { margin: 0; padding-block: 9px; color: var(--faint); font-size: 0.92rem; text-align: center }
 
-.slide-place { fill: none; stroke: var(--next); stroke-width: 4; pointer-events: none }
+.slide-place { fill: none; stroke: var(--next); stroke-width: 4 }
 
 .breath-ring { fill: none; stroke: #fff; opacity: 0.05; pointer-events: none }
 .breath-ring.reached { stroke: var(--brass); opacity: 0.28 }

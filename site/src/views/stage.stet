@@ -8,7 +8,7 @@ import ../state/lesson
 import ../state/pasture
 import ../state/player
 import ../state/workshop
-import ./cattle { Cattle, Tally }
+import ./cattle { Cattle, Tally, Wishes }
 import ./instrument { Instrument }
 import ./scenery { Scenery }
 import ./tubing
@@ -46,13 +46,17 @@ pub view Stage() {
           partial={breath.partial}
         />
       </g>
-      if lesson.next_way is some(way) {
-        <svg aria-hidden="true">
-          <g transform={@framing}><SlidePlace pull={way.fingering.slide}/></g>
-        </svg>
-      }
       if breath.is_blowing(:mouthpiece) { <svg aria-hidden="true"><BreathRings/></svg> }
       if @is_starting_over { <FirstLine/> }
+    </svg>
+    <svg class="front" viewBox="0 0 {picture_width} {picture_height}" aria-hidden="true">
+      <Wishes/>
+
+      // Not even a letter may hide the slide's handle, so it's shown again here.
+      <g transform={@framing}>
+        if hand.handle is not none and not @is_starting_over { <use href="#handle"/> }
+        if lesson.next_way is some(way) { <SlidePlace pull={way.fingering.slide}/> }
+      </g>
     </svg>
     <Tally/>
   </div>
