@@ -1,4 +1,4 @@
-import test_tabs { css, open_tab }
+import test_tabs { css, open_blank_tab, open_tab }
 import ./helpers { draw, draw_straight_horn, easel, number_in, start_stroke, text_of }
 
 with test_tabs
@@ -160,4 +160,20 @@ test "a click on the bell changes nothing, even if it was last pulled with the s
   expect text_of(tab, ".note") == notes
   tab.click("Undo")
   expect text_of(tab, ".length") == "2,755 mm"
+}
+
+test "in a window 320 pixels wide, all of each button at the top and of each trim can be clicked" {
+  tab = open_blank_tab()
+  if each(false, true) { tab.add_touch_screen() }
+  tab.visit("/")
+  tab.resize(320, 640)
+  for box in tab.bounding_boxes(css("header button, .trims button")) {
+    expect 0.0 <= box.x and box.x + box.width <= 320.0
+  }
+
+  expect not tab.overflows_horizontally(css("header, header button, .trims button"))
+  tab.click("Surprise me")
+  surprise = number_in(tab, ".length")
+  for trim in ["Trim 10 mm", "Trim 100 mm"] { tab.click(trim) }
+  expect surprise != 2530.0 and number_in(tab, ".length") == surprise - 110.0
 }

@@ -8,5 +8,5 @@ h1 { margin: 0; color: var(--brass); font-size: 1.8rem; font-style: italic; whit
   header { gap: 0; padding-block: 4px }
   h1 { font-size: 1.45rem }
   .samples { order: 1; width: 100%; justify-content: space-between }
-  .samples button { padding-inline: 4px }
+  .samples button { flex-shrink: 1; height: auto; padding-inline: 4px; line-height: 1.1; white-space: normal }
 }
