@@ -109,6 +109,27 @@ pub proof fn pulling_the_bell_lowers(
   }
 }
 
+// A trim takes exactly its length off the air's way, and never flattens a note, whatever is held.
+// It sharpens every note if it's at least 4 mm and a thirtieth of the valves' and slide's tubing.
+pub proof fn trimming_sharpens(
+  long: Horn,
+  short: Horn,
+  millimeters: Int,
+  held: Fingering,
+  partial: Partial,
+) {
+  require is_trimmed(long, short, millimeters)
+
+  spec added = long.length(held) - long.tube.length()
+  claim short.length(held) == long.length(held) - millimeters
+  claim short.note(held, partial) >= long.note(held, partial)
+  claim if 30 * (millimeters - 4) >= added { short.note(held, partial) > long.note(held, partial) }
+
+  length_is_its_parts(long, held)
+  length_is_its_parts(short, held)
+  pulling_the_bell_lowers(short, long, 1, held, partial)
+}
+
 // Adding or removing a valve changes no length or note that's played without it. The valves after
 // it are renumbered, so each has the finger that the next one had.
 pub proof fn other_valves_are_unchanged(

@@ -39,9 +39,13 @@ pub fn Slide.lies_in(self, tube: Pipe) -> Bool {
     and fits(tube.headings[@start()..@end()], @leg, @axis, @swing)
 }
 
+spec fn is_found_in(tube: Pipe, slide: Slide) -> Bool {
+  is_slide(tube, slide) and slide.tube_steps <= tube.steps()
+}
+
 // The slide with the longest legs, and then the shortest bend.
 pub fn find_slide(tube: Pipe) -> Slide? {
-  claim if result is some(slide) { is_slide(tube, slide) }
+  claim if result is some(slide) { is_found_in(tube, slide) }
 
   find_better_slide(tube, tube.steps() - 1, 0)
 }
@@ -49,7 +53,7 @@ pub fn find_slide(tube: Pipe) -> Slide? {
 // The same for a tube that has grown from `old_steps`, if its legs are longer than `old_leg`. It's
 // the slide as the tube first offered it, so it stays the same as the tube goes on growing.
 pub fn find_better_slide(tube: Pipe, old_steps: Size, old_leg: Int) -> Slide? {
-  claim if result is some(slide) { is_slide(tube, slide) and slide.leg > old_leg }
+  claim if result is some(slide) { is_found_in(tube, slide) and slide.leg > old_leg }
 
   for leg in leg_sizes {
     if leg <= old_leg { continue }
@@ -57,7 +61,7 @@ pub fn find_better_slide(tube: Pipe, old_steps: Size, old_leg: Int) -> Slide? {
     var first = find_with_leg(tube, tube.steps(), leg, stretches) else continue
     var too_short = old_steps
     while too_short + 1 < first.tube_steps {
-      invariant is_slide(tube, first) and first.leg == leg
+      invariant is_found_in(tube, first) and first.leg == leg
 
       middle = (too_short + first.tube_steps) / 2
       if find_with_leg(tube, middle, leg, stretches) is some(slide) {
@@ -76,7 +80,7 @@ pub fn find_better_slide(tube: Pipe, old_steps: Size, old_leg: Int) -> Slide? {
 // Looks at the tube as it was when it had `tube_steps`.
 fn find_with_leg(tube: Pipe, tube_steps: Size, leg: Leg, stretches: [Int?]) -> Slide? {
   require tube_steps <= tube.steps()
-  claim if result is some(slide) { is_slide(tube, slide) and slide.leg == leg }
+  claim if result is some(slide) { is_found_in(tube, slide) and slide.leg == leg }
 
   // The last part of a tube is its bell, which is too wide to slide.
   room = tube_steps * 85 / 100
