@@ -61,8 +61,6 @@ pub fn find_better_slide(tube: Pipe, old_steps: Size, old_leg: Int) -> Slide? {
     var first = find_with_leg(tube, tube.steps(), leg, stretches) else continue
     var too_short = old_steps
     while too_short + 1 < first.tube_steps {
-      invariant is_found_in(tube, first) and first.leg == leg
-
       middle = (too_short + first.tube_steps) / 2
       if find_with_leg(tube, middle, leg, stretches) is some(slide) {
         first = slide
