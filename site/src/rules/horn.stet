@@ -35,6 +35,9 @@ pub type Horn {
   pub readonly flare: Flare,
   pub readonly valves: List<Valve>,
   pub readonly slide: Slide?,
+
+  // Whether a trim has taken some of the tube that the slide was found in.
+  pub readonly is_cut_since_slide: Bool = false,
 }
   claim shortest_tube <= @tube.steps() <= longest_tube
   claim @valves.size <= most_valves
@@ -43,6 +46,7 @@ pub type Horn {
       and valve.detour.steps() <= longest_detour
   }
   claim if @slide is some(slide) { is_slide(@tube, slide) and slide.tube_steps <= longest_tube }
+  claim if @slide is some(slide) { @is_cut_since_slide or slide.tube_steps <= @tube.steps() }
 
 // This is none if the tube is too short or too long.
 pub fn Horn.of(mouthpiece: Point, tube: Pipe, flare: Flare = usual_flare) -> Horn? {
@@ -82,7 +86,7 @@ pub fn Horn.lengthen_to(edit self, tube: Pipe, pull: Size) {
   // A slide that's out would close if another took its place, and the notes would jump up.
   is_in = @pull(Fingering { slide: pull }) == 0
   if is_in and find_better_slide(tube, @tube.steps(), @slide?.leg else 0) is some(better) {
-    @slide = better
+    (@slide, @is_cut_since_slide) = (better, false)
   }
 
   @tube = tube
@@ -137,6 +141,7 @@ pub fn Horn.trim(edit self, steps: Size) -> TrimRefusal? {
   if @slide is some(slide) and slide.end() > room { return :slide_in_bell }
   if @valves.find_where(valve => valve.at >= room) is some(index) { return :valve_in_bell(index) }
   @tube = @tube.first(kept)
+  if @slide is some(slide) and slide.tube_steps > kept { @is_cut_since_slide = true }
   none
 }
 
@@ -178,13 +183,17 @@ pub fn Horn.restore_valve(edit self, valve: Valve) -> Bool {
 
 // Puts back the slide that a horn had when it was trimmed. Returns false if it isn't a slide here.
 pub fn Horn.restore_slide(edit self, slide: Slide) -> Bool {
-  claim identical(self, if result { Horn { ..old self, slide } } else { old self })
+  claim if result {
+    identical(self, Horn { ..old self, slide, is_cut_since_slide: true })
+  }
+
+  claim if not result { identical(self, old self) }
 
   if not (shortest_tube <= slide.tube_steps <= longest_tube and slide.lies_in(@tube)) {
     return false
   }
 
-  @slide = slide
+  (@slide, @is_cut_since_slide) = (slide, true)
   true
 }
 

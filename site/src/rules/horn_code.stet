@@ -8,14 +8,14 @@
 // is how long the tube was.
 //
 // A trim can take away some of the tube that the slide was found in, and a pull can then put other
-// tubing there. If the slide wouldn't be found again, its six numbers follow the tube's turns.
+// tubing there. The slide might not be found again, so then its six numbers follow the turns.
 import ./flare { Flare }
 import ./hairpin { Axis, Leg, Swing }
 import ./horn { Horn, TubeSteps, Valve, longest_tube }
 import ./layout { picture_height, picture_width }
 import ./pipe { Pipe, Turn, sharpest_turn }
 import ./point { Point }
-import ./slide { Slide, find_slide }
+import ./slide { Slide }
 
 const turn_letters = "ABCDEFGHIJKLMNOPQRST0abcdefghijklmnopqrst"
 
@@ -48,11 +48,8 @@ pub fn encode(horn: Horn) -> Text {
 
 fn encode_tube(horn: Horn) -> Text {
   slide = horn.slide else return encode_pipe(horn.tube, none)
+  if not horn.is_cut_since_slide { return encode_pipe(horn.tube, slide.tube_steps) }
   Slide { bend_start, bend_end, leg, axis, swing, tube_steps } = slide
-  if tube_steps <= horn.tube.steps() and find_slide(horn.tube.first(tube_steps)) == slide {
-    return encode_pipe(horn.tube, tube_steps)
-  }
-
   "{encode_pipe(horn.tube, none)}.{bend_start}.{bend_end}.{leg}.{axis}.{swing}.{tube_steps}"
 }
 

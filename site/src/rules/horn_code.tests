@@ -2,6 +2,7 @@ import ./helpers { Plan }
 import ./layout { Layout }
 import ./samples { Sample }
 import ./sketch { Sketch }
+import ./slide { find_slide }
 
 type Place = Int where -100 <= it <= 1100
 type Stroke = List<(Place, Place)> where it.size <= 6
