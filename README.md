@@ -55,6 +55,15 @@ It's written in Stet, whose pages are experimental. It has only been tried in Ch
 
 That a shorter pull of the bell, a valve or the slide does lower each note, and that blowing harder does raise it, are only tested. So is the page's passing on how far out the slide is.
 
+**A trim takes exactly its length off the tube, or changes nothing.** These are proved:
+- It takes that much from the tube's end, and keeps the line that's left, the mouthpiece, the flare, the valves and the slide. A trim that's refused changes nothing.
+- It's refused exactly when it would leave less than 400 mm, or a valve or the slide in the bell, and the reason that it gives is true. No horn has a valve in its bell.
+- Whatever is held, the air's way is shorter by just that length, and no note is flatter. Every note is sharper if the trim is at least 4 mm and a thirtieth of the tubing that the valves and slide add.
+
+That a smaller trim does sharpen each note is only tested. So are the buttons' lengths, the wording of a refusal, and abandoning a stroke.
+
+**One Undo after a trim brings back exactly the horn that you had, with all its notes.** Undo keeps a horn as the same text as a save or a link. That the text gives the same horn back is only tested, after each step of generated runs of trims, pulls of the bell and valves.
+
 **A valve or a slide goes on sounding where it was fitted,** as a share of the tube, after the bell is pulled or trimmed. That a longer tube is lower comes first, and a note could rise if either moved to a narrower section. So a valve that was fitted halfway along still sounds halfway along, and keeps its width, as the unrolled picture shows. Two horns of the same shape can therefore sound different with a valve down or the slide out.
 
 **A horn keeps its slide while the bell is pulled.** It's proved that it's the same hairpin with the same travel, unless the slide is in and one with more travel takes over. Such a slide, or a horn's first, is fitted as soon as the growing tube offers it, even in the middle of a stroke. That it does take over, and when, are only tested.
@@ -73,7 +82,7 @@ That a shorter pull of the bell, a valve or the slide does lower each note, and 
 
 These distances are between the middles of the tubing, at its 5 mm steps. They come from a table of cosines, and that it agrees with the picture is only tested. So is that a hairpin does get a slide, and which one is chosen.
 
-**A slide's handle can always be seen and reached.** As a slide comes out, the horn moves over just enough to keep it in the picture, and shrinks if moving would push its other end out. The same goes for tubing that would be outside, such as a bell that was pulled while the horn had moved over. The horn holds still during a stroke. The handle is in front of every other part, and the count of cows moves to the bottom corner rather than cover it. All of this is only tested.
+**A slide's handle can always be seen and reached.** As a slide comes out, the horn moves over just enough to keep it in the picture, and shrinks if moving would push its other end out. The same goes for tubing that would be outside, such as a bell that was pulled while the horn had moved over. The horn holds still during a stroke. The handle is in front of every other part and of the cows' letters, and the count of cows moves to the bottom corner rather than cover it. All of this is only tested.
 
 **Every note of a tune, played as shown, sounds within 30 cents, and none is called missing that the horn can play.** That's proved of each note in the row, by the chart's own cents, for any valves and any whole millimeter of the slide. It's also proved that the count of missing pitches is right, and that no move of up to 227 semitones would leave fewer. A longer move is beyond any horn. How ties are broken, between moves and between ways to play a note, is only tested, against trying every one. So are drawing the row, the light on the chart and the slide's mark.
 
