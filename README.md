@@ -46,33 +46,37 @@ It's written in Stet, whose pages are experimental. It has only been tried in Ch
 
 ## The rules, and how they're kept
 
+The proofs are about the page's calculations, in site/src/rules. For every rule below, these are only tested: reading the keys and the pointer, bending a stroke into a tube, the widths that a flare gives, turning a frequency into a note's name and cents, all that's drawn or heard, links, saving and Undo. test/sound.mjs listens to the built page in Chromium, and plays a tune on it. REVIEWS.md lists the known bugs.
+
 **Pressing a valve adds exactly its detour's length.** A detour comes back to the place that it left, even if you let go somewhere else, so it bypasses nothing. It's proved that the column of air that gives the notes grows by exactly that length, whatever else is held. That the loop in the picture ends under its valve, and is in front of the tube all the way round, is only tested. Where two loops share a stretch, the later one is in front.
 
 **Lengthening a tube of the same shape lowers its notes.** These are proved:
-- Of two horns with the same flare, the longer has every open note lower.
-- While a horn keeps its slide, pulling the bell never raises a note, for any valves and any position of the slide, wherever the slide was during the pull. If another slide takes over, that holds with the slide in. It lowers every one once the tube has grown by 4 mm and a thirtieth of the tubing that the valves and slide add.
+- Of two horns with the same flare, the longer has every open note lower. An open note has the valves up and the slide in.
+- Pulling the bell never raises a note, whichever valves are down and wherever the slide is, during the pull or after it. But if another hairpin takes over as the slide, that's proved only for notes with the slide in.
+- A long enough pull lowers each of those notes. That's 4 mm, plus 1 mm for every 30 mm that the valves and slide are adding.
 - Pressing more valves or pulling the slide never raises a note, and blowing harder never lowers one.
 
-That a shorter pull of the bell, a valve or the slide does lower each note, and that blowing harder does raise it, are only tested. So is the page's passing on how far out the slide is.
+It's only tested that a valve, the slide or a shorter pull does lower each note, and that blowing harder does raise it.
 
 **A trim takes exactly its length off the tube, or changes nothing.** These are proved:
 - It takes that much from the tube's end, and keeps the line that's left, the mouthpiece, the flare, the valves and the slide. A trim that's refused changes nothing.
 - It's refused exactly when it would leave less than 400 mm, or a valve or the slide in the bell, and the reason that it gives is true. No horn has a valve in its bell.
-- Whatever is held, the air's way is shorter by just that length, and no note is flatter. Every note is sharper if the trim is at least 4 mm and a thirtieth of the tubing that the valves and slide add.
+- Whatever is held, the column of air is shorter by just that length, and no note is flatter.
+- Every note is sharper if the trim is at least 4 mm, plus 1 mm for every 30 mm that the valves and slide are adding.
 
 That a smaller trim does sharpen each note is only tested. So are the buttons' lengths, the wording of a refusal, and abandoning a stroke.
 
-**One Undo after a trim brings back exactly the horn that you had, with all its notes.** Undo keeps a horn as the same text as a save or a link. That the text gives the same horn back is only tested, after each step of generated runs of trims, pulls of the bell and valves.
+**One Undo after a trim brings back exactly the horn that you had, with all its notes.** This is only tested, on generated runs of trims, pulls of the bell and valves. If another tab has changed the horn since the trim, the first Undo gives that tab's horn, and the second gives yours.
 
-**A valve or a slide goes on sounding where it was fitted,** as a share of the tube, after the bell is pulled or trimmed. That a longer tube is lower comes first, and a note could rise if either moved to a narrower section. So a valve that was fitted halfway along still sounds halfway along, and keeps its width, as the unrolled picture shows. Two horns of the same shape can therefore sound different with a valve down or the slide out.
+**A valve or a slide goes on sounding where it was fitted,** as a share of the tube, after the bell is pulled or trimmed. Otherwise it could end up in a narrower part of the horn, and a longer tube could give a higher note. So a valve that was fitted halfway along still sounds halfway along, and keeps its width, as the unrolled picture shows. Two horns of the same shape can therefore sound different with a valve down or the slide out.
 
-**A horn keeps its slide while the bell is pulled.** It's proved that it's the same hairpin with the same travel, unless the slide is in and one with more travel takes over. Such a slide, or a horn's first, is fitted as soon as the growing tube offers it, even in the middle of a stroke. That it does take over, and when, are only tested.
+**A horn keeps its slide while the bell is pulled.** It's proved that it's the same hairpin with the same travel, unless the slide is in and one with more travel takes over. It's only tested that a better slide, or a horn's first, appears as soon as the growing tube offers it, even in the middle of a stroke.
 
-**A change leaves the rest of the horn alone.** It's proved that adding or removing a valve changes nothing else, keeps the other valves in order, and changes no length or note that's played without it. A valve is accepted exactly when there's room and its loop is 80 to 5,000 mm long. Pulling the bell only adds to the end of the tube, and keeps the flare and the valves. If it adds nothing, it changes nothing. Setting the flare changes only the flare.
+**A change leaves the rest of the horn alone.** It's proved that adding or removing a valve changes nothing else, keeps the other valves in order, and changes no length or note that's played without it. A valve is accepted exactly when the horn has fewer than three, its place isn't in the bell, and its loop is 80 to 5,000 mm long. Pulling the bell only adds to the end of the tube, and keeps the flare and the valves. If it adds nothing, it changes nothing. Setting the flare changes only the flare.
 
-**The chart shows the horn's own notes.** It's proved that its columns have each fingering exactly once, shortest first, with the length and the ten notes that these rules are about. Naming those notes, drawing the columns and sounding the right one are only tested.
+**The chart shows the horn's own notes.** It's proved that there's exactly one column for each way to hold the valves, shortest first, and that each has the horn's length and its ten notes with those valves down.
 
-**Tubing that merely crosses stays unconnected.** It's proved that the air's way is as long as the whole tube, the pressed detours and twice the slide's pull, and that a tangle has the same open notes as a straight horn of its length and flare. It's also proved that a stroke makes a valve only if it began as a loop, and then just the one, where it began.
+**Tubing that merely crosses stays unconnected.** It's proved that the column of air is as long as the whole tube, plus the pressed detours, plus twice the distance that the slide is out, and that a tangle has the same open notes as a straight horn of its length and flare. It's also proved that a stroke makes a valve only if it began as a loop, and then just the one, where it began.
 
 **A slide is offered only where two stretches run parallel into a bend.** Each candidate is checked against this rule when the tube is made, and it's proved that no horn has a slide that breaks it:
 - It has two legs of 70 to 250 mm, with at most 320 mm of bend between them, and is clear of the last 15% of the tube.
@@ -84,17 +88,20 @@ These distances are between the middles of the tubing, at its 5 mm steps. They c
 
 **A slide's handle can always be seen and reached.** As a slide comes out, the horn moves over just enough to keep it in the picture, and shrinks if moving would push its other end out. The same goes for tubing that would be outside, such as a bell that was pulled while the horn had moved over. The horn holds still during a stroke. The handle is in front of every other part and of the cows' letters, and the count of cows moves to the bottom corner rather than cover it. All of this is only tested.
 
-**Every note of a tune, played as shown, sounds within 30 cents, and none is called missing that the horn can play.** That's proved of each note in the row, by the chart's own cents, for any valves and any whole millimeter of the slide. It's also proved that the count of missing pitches is right, and that no move of up to 227 semitones would leave fewer. A longer move is beyond any horn. How ties are broken, between moves and between ways to play a note, is only tested, against trying every one. So are drawing the row, the light on the chart and the slide's mark.
+**Every note of a tune, played as shown, sounds within 30 cents, and none is called missing that the horn can play.** These are proved:
+- The way that's worked out for each note sounds it within 30 cents, as the chart rounds them.
+- A note is called missing only if no valves and no whole millimeter of the slide would sound it.
+- The count of missing pitches is right, and moving the tune elsewhere wouldn't leave fewer. That covers 227 semitones each way, which is beyond any horn.
 
-**An accepted valve adds exactly the length offered, leaves exactly as many pitches missing as promised, and changes no note that's played without it.** These are proved, and so is that an offer leaves fewer missing than now, and is refused for any other horn or tune. That it's the best loop, and that none helps when the page says so, are only tested, against trying every loop. So are its place, its shape, and its being one step of Undo.
+How ties are broken, between moves and between ways to play a note, is only tested, against trying every one. To place the slide, go by its green ring. The row's millimeters are how far out it goes, while the Slide control shows the tubing that it adds, which is twice as much.
+
+**An accepted valve adds exactly the length offered, leaves exactly as many pitches missing as promised, and changes no note that's played without it.** All of that is proved. It's also proved that an offer leaves fewer missing than now, and can't be accepted for another horn or tune. That it's the best loop, and that none helps when the page says so, are only tested, against trying every loop. So are its place, its shape, and its being one step of Undo.
 
 **A tune moves on only for its next note.** It's proved that a wrong note, or the same note in the same breath, changes nothing, that the right one moves on by one, and that just the missing notes are skipped. Telling one breath from the next, starting over and all of listening are only tested.
 
-**Cattle come closer as the horn plays.** It's proved that while a cow hears a note she never moves away, that she comes closer until she's as near as she dares, and that only her own note calls her past there. It's also proved that holding her note for 450 ms calls her, and that she then keeps coming until she's home. Passing her the right note and the time, and her drifting back to graze, are only tested.
+**Cattle come closer as the horn plays.** It's proved that while a cow hears a note she never moves away, that she comes closer until she's as near as she dares, and that only her own note calls her past there. It's also proved that holding her note for 450 ms calls her, and that she then keeps coming until she's home. That she hears the note that's playing, for as long as it's held, is only tested. So is her drifting back to graze.
 
 **A reload takes away no horn that Undo could have brought back,** while there's room to keep it, in the tab that was changed last. The exception is a friend's horn that was only looked at before another link was opened. That's only tested, on mixed sessions and against Chromium's own limit on storage.
-
-The proofs are about site/src/rules, and not about what's drawn or heard. These are only tested too: bending a stroke into a tube, the widths that a flare gives, the pictures, the gestures, links, saving and Undo, and the sound. test/sound.mjs listens to the built page in Chromium, and plays a tune on it.
 
 The notes are an estimate, from Webster's horn equation over 100 sections. Tests find them exact for a plain pipe, and within 10 cents of the formula for a cone. Against an exact calculation on the page's own sections, they find the open notes and the ready-made horns within 3 cents, and other horns within 10, with their valves down and their slides out. They leave out the mouthpiece's cup, friction, and the air just beyond the bell.
 
