@@ -38,3 +38,36 @@ I saw each of these. They look deliberate, or are gaps that were known.
 - **Should the letters follow the keyboard's layout?** Keys go by their place on a US keyboard. On a German one, a tune's "Y" is the key marked Z, and the key marked Y does nothing.
 - **Should a second finger work the valves' buttons?** While one finger holds a note, a tap on "Valve 1" does nothing, though a tap on a trim works.
 - **Should the slide's ring stay in the picture?** Draw from (300, 100) to (900, 100), round to (900, 180) and back to (200, 180), and choose Happy Birthday. With the slide in, the ring for the eleventh note, at 243 mm, is past the right edge. The one on the Slide control still shows.
+
+## 2027-01-09, of 39b27d1
+
+I looked where the review above didn't, and didn't try its bugs again. The code hasn't changed since. In the built page in Chromium, I tried a lost connection, blocked storage, a page brought back from the browser's cache, a hidden tab, altered links, a phone on its side, an emulated pen, and five scribbles of 11 to 12 m with a tune. I measured the sound of three notes each on three extreme horns, and all were within 2 Hz of the page's figure. I also made 1,176 random moves, some in the middle of a stroke, and every twelfth was followed by a reload, Undo and Redo, which always gave the same horn. On the rules alone, I tried 60,000 scribbled loops, and 7,200 pulls of the bell with trims and placed valves. Nothing panicked or hung. I didn't use a real phone or stylus, or another browser.
+
+### Bugs, worst first
+
+**1. A moment without a connection silences the horn until a reload, and the page gives the wrong reason.**
+- Input: open the page and let it load. Cut the connection (I had the server drop every request), and make the visit's first click, on Happy Birthday. Restore the connection, wait 15 seconds, and hold U. Then try Listen and "Play a call".
+- Right: B♭4 sounds, at 457 Hz, at least once the connection is back. README.md says that the sound needs only https or localhost, and this was localhost.
+- Seen: the click brings "This browser won't make the horn's sound. It needs an https address." After that nothing makes a sound, though the tune is fitted and the page shows B♭4 playing. The notice goes and doesn't return. A reload cures it, but nothing suggests one.
+
+**2. On a phone on its side, the picture fills the window and stops the page from scrolling.**
+- Input: on a touch screen of 844 by 390 pixels, scroll down 167 pixels, and then swipe up to go on to the chart and the trims.
+- Right: there's a usable way to scroll to them, or the picture fits the window. The ticket has the trims working on a phone.
+- Seen: the picture is 824 by 560, so only a strip of 10 pixels at each side scrolls. A swipe on the picture, up or down, draws instead. A short one says "Hold and draw a longer line", and one from (440, 380) to (440, 20) replaces the horn with a 435 mm one. Undo is then out of sight too.
+
+**3. Pulling a loop from tubing that's in front of the bell's mouth lengthens the horn, and adds no valve.**
+- Input: draw through (100, 400), (900, 400), (900, 100), (500, 100) and (500, 350), which is 1,710 mm. The bell faces the first stretch, with clear sky between them. Press that stretch at (500, 400), and drag to (500, 560) and then (560, 560).
+- Right: a valve there, with the tube still 1,710 mm. README.md says that a loop pulled out of the tube adds a valve, and the same drag 100 mm to the left gives one of 360 mm.
+- Seen: the hint says "Pull the bell to draw more tube", and the tube grows to 1,920 mm, with no valve. With the widest flare it also happens on tubing that's 100 mm from the bell's end. Undo takes it back.
+
+### For the owner to decide
+
+I saw each of these. They look deliberate, or are gaps that were known.
+
+- **Should an older link that's cut short be shown as a different horn?** README.md names this gap. The Hunting horn's link in the form with no size, cut to 400 characters after `horn=`, opens as a 1,940 mm horn with no warning.
+- **Should a scroll that starts on Flare change the horn?** On a phone 390 pixels wide, a swipe straight down from the left part of its track scrolls the page, but also takes Curly's bell from 120 mm to 20 mm, and saves it. Undo is out of sight at the top.
+- **Should the first note on a phone be silent?** If a visit's first touch holds a note on the chart, the page shows it playing and makes no sound. The second touch sounds. Browsers allow sound only once a finger has lifted, but the page doesn't say to tap first.
+- **Should dragging the silver tubing move the slide?** README.md says that the hairpin "turns silver and can be dragged". On the Trombone, a drag along it from (600, 380) to (750, 380) adds a 295 mm valve, and leaves the slide in. The handle does move it.
+- **Should a valve that the chart pressed stay down for the keys?** On Curly, choose Taps, click a note in the column for valve 1, and then press E, as the row says for G3. It sounds F3. Pressing and letting go of 1 doesn't lift the valve.
+- **Should a second finger work the valves in the picture?** While one finger blows at the mouthpiece, a tap on a valve does nothing. With the valves' buttons not answering either, as above, a phone can't change valves during a note that's blown there.
+- **Should a double click on a valve's × remove two valves?** On the Trumpet, one on the first valve's removes the second as well, which has moved under the pointer. Each is a step of Undo.
