@@ -38,7 +38,7 @@ It's written in Stet, whose pages are experimental. It has only been tried in Ch
 
 **Fitting.** A note is playable if the horn sounds it within 30 cents, as the chart rounds them, with any valves and the slide at any whole millimeter. The whole tune moves to where the fewest pitches are missing. Ties go to the fewest that need the slide, then the smallest move, then the downward one. Of several ways to play a note, one with the slide in comes first, then the fewest cents off, then the least slide, then the chart's leftmost. Any change to the horn fits the tune again and starts it over, even a stroke that's then abandoned. The tune isn't saved, linked or undone.
 
-**Playing along.** The tune moves on when you sound its next note, in any way, and skips those that are missing. A repeated note needs a new breath: a new press, or a jump to it with the pointer. A key that's held through a wrong note, a change of valves or a change of horn is still the same breath.
+**Playing along.** The row and the Slide control both give how far out the slide is, as in "173 mm out", and the air goes twice that much further. The tune moves on when you sound its next note, in any way, and skips those that are missing. A repeated note needs a new breath: a new press, or a jump to it with the pointer. A key that's held through a wrong note, a change of valves or a change of horn is still the same breath.
 
 **Listening.** Missing notes are rests. It stops at a second click, or when you blow, choose another tune, change the horn, play a call or leave the window. It has the horn to itself, so it ends a note that you're holding, and clicks on the valves and moves of the slide do nothing until it's over. They then go back to where you had them.
 
@@ -93,7 +93,7 @@ These distances are between the middles of the tubing, at its 5 mm steps. They c
 - A note is called missing only if no valves and no whole millimeter of the slide would sound it.
 - The count of missing pitches is right, and moving the tune elsewhere wouldn't leave fewer. That covers 227 semitones each way, which is beyond any horn.
 
-How ties are broken, between moves and between ways to play a note, is only tested, against trying every one. To place the slide, go by its green ring. The row's millimeters are how far out it goes, while the Slide control shows the tubing that it adds, which is twice as much.
+How ties are broken, between moves and between ways to play a note, is only tested, against trying every one. That the page shows what was worked out is tested by playing every tune on the ready-made horns that have a slide, going only by what the row and Slide read.
 
 **An accepted valve adds exactly the length offered, leaves exactly as many pitches missing as promised, and changes no note that's played without it.** All of that is proved. It's also proved that an offer leaves fewer missing than now, and can't be accepted for another horn or tune. That it's the best loop, and that none helps when the page says so, are only tested, against trying every loop. So are its place, its shape, and its being one step of Undo.
 

@@ -53,7 +53,7 @@ test "the slide adds twice its pull, and is offered only where there is one" {
   tab = open_tab("/")
   tab.click("Trombone")
   tab.type("Slide", "120")
-  expect text_of(tab, ".length") == "2,135 mm" and text_of(tab, ".slide-adds") == "+240 mm"
+  expect text_of(tab, ".length") == "2,135 mm" and text_of(tab, ".slide-out") == "120 mm out"
   tab.click("Hunting horn")
   expect tab.is_visible("Needs a straight hairpin.") and tab.count(css("[aria-label=Slide]")) == 0
   tab.click("Trombone")
@@ -64,11 +64,11 @@ test "the slide follows a drag along its legs, as far as its ends" {
   tab = open_tab("/")
   tab.click("Trombone")
   start_stroke(tab, [(570, 342), (650, 250)])
-  expect text_of(tab, ".slide-adds") == "+160 mm"
+  expect text_of(tab, ".slide-out") == "80 mm out"
   tab.point_at(easel(), 990.0, 342.0)
-  expect text_of(tab, ".slide-adds") == "+500 mm"
+  expect text_of(tab, ".slide-out") == "250 mm out"
   tab.point_at(easel(), 100.0, 342.0)
-  expect text_of(tab, ".slide-adds") == "+0 mm"
+  expect text_of(tab, ".slide-out") == "0 mm out"
 }
 
 test "the flare widens the bell, and can be undone" {
@@ -158,7 +158,7 @@ test "a drag from the slide's steel tubes moves the slide, and doesn't start a n
   tab.click("Trombone")
   tab.type("Slide", "250")
   draw(tab, [(560, 380), (560, 600), (200, 600), (460, 400)])
-  expect text_of(tab, ".length") == "2,195 mm" and text_of(tab, ".slide-adds") == "+300 mm"
+  expect text_of(tab, ".length") == "2,195 mm" and text_of(tab, ".slide-out") == "150 mm out"
 }
 
 test "a drag from a valve's loop presses the valve, and doesn't start a new horn" {
@@ -172,6 +172,6 @@ test "a slide that begins at the mouthpiece leaves the mouthpiece behind" {
   tab = open_tab("/")
   draw(tab, [(300, 100), (493, 100), (493, 170), (60, 170)])
   tab.type("Slide", "170")
-  expect text_of(tab, ".slide-adds") == "+340 mm"
+  expect text_of(tab, ".slide-out") == "170 mm out"
   expect tab.attribute(css(".mouthpiece"), "transform") == "translate(300 100) rotate(0)"
 }

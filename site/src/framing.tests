@@ -65,7 +65,7 @@ test "a slide that's pulled toward an edge stays in the picture, and can be drag
   expect number_in(tab, ".length") == length + 500.0
   expect is_in_picture(tab, ".metal-silver, {handle}, .mouthpiece, .bell")
   drag_from(tab, handle, Point.toward(edge.degrees) * -255.0)
-  expect text_of(tab, ".slide-adds") == "+0 mm"
+  expect text_of(tab, ".slide-out") == "0 mm out"
   expect corners(tab, ".mouthpiece, .bell, {handle}") == drawn
 }
 
@@ -97,7 +97,7 @@ test "wherever a slide points, it's in the picture, and each part answers where 
     expect text_of(tab, ".sounding") == tab.texts(css(".note"))[0]
     tab.pointer_up()
     drag_from(tab, handle, Point.toward(F64(degrees)) * -255.0)
-    expect text_of(tab, ".slide-adds") == "+0 mm"
+    expect text_of(tab, ".slide-out") == "0 mm out"
   }
 }
 

@@ -4,9 +4,9 @@ import ./helpers { choose, lit_note, open_lesson, play, point_at_note, start_str
 
 with test_tabs
 
-// The note, the valves that are down in the picture, and what the slide adds.
+// The note, the valves that are down in the picture, and how far out the slide is.
 fn sounding(tab: BrowserTab) -> Text {
-  [".playing", ".casing.down", ".slide-adds"].map(it => text_of(tab, it)).join("/")
+  [".playing", ".casing.down", ".slide-out"].map(it => text_of(tab, it)).join("/")
 }
 
 // What's sounding a little way into each of Twinkle's 16 beats, which are 560 ms long.
@@ -33,15 +33,15 @@ fn listen_on_curly() -> BrowserTab {
 }
 
 fn expect_as_it_was(tab: BrowserTab) {
-  expect sounding(tab) == "/1/+120 mm" and tab.value("Slide") == "60" and tab.is_visible("Listen")
+  expect sounding(tab) == "/1/60 mm out" and tab.value("Slide") == "60" and tab.is_visible("Listen")
   expect lit_note(tab) == 1 and tab.is_disabled("Undo") and tab.count(css(".is-heard")) == 0
 }
 
 test "Listen plays Twinkle on Curly, working the valve and the slide, and then puts them back" {
   set_time_limit(120s)
   tab = listen_on_curly()
-  (f, c, d, b_flat) = ("F4/1/+0 mm", "C5//+0 mm", "D5//+0 mm", "B♭4/1/+0 mm")
-  (a, g) = ("A4//+94 mm", "G4//+0 mm")
+  (f, c, d, b_flat) = ("F4/1/0 mm out", "C5//0 mm out", "D5//0 mm out", "B♭4/1/0 mm out")
+  (a, g) = ("A4//47 mm out", "G4//0 mm out")
   expect hear_twinkle(tab) == [f, f, c, c, d, d, c, c, b_flat, b_flat, a, a, g, g, f, f]
   expect_as_it_was(tab)
 }
@@ -49,7 +49,7 @@ test "Listen plays Twinkle on Curly, working the valve and the slide, and then p
 test "it stops at a second click, or when the window is left" {
   tab = listen_on_curly()
   wait(1200ms)
-  expect sounding(tab) == "C5//+0 mm" and text_of(tab, ".is-heard .pitch") == "C5"
+  expect sounding(tab) == "C5//0 mm out" and text_of(tab, ".is-heard .pitch") == "C5"
   if each(true, false) {
     tab.click("Stop")
   } else {
@@ -67,7 +67,7 @@ test "a click on a valve or a move of the slide does nothing meanwhile" {
   wait(1200ms)
   tab.click("Valve 1")
   tab.type("Slide", "20")
-  expect sounding(tab) == "C5//+0 mm" and tab.value("Slide") == "0"
+  expect sounding(tab) == "C5//0 mm out" and tab.value("Slide") == "0"
   tab.click("Stop")
   expect_as_it_was(tab)
 }
@@ -92,9 +92,9 @@ test "blowing stops it, and the note is played with the player's own valves and 
   tab = listen_on_curly()
   wait(1200ms)
   if each(true, false) { tab.key_down("r") } else { start_stroke(tab, [(62, 348), (62, 220)]) }
-  expect sounding(tab) == "A3/1/+120 mm" and tab.is_visible("Listen")
+  expect sounding(tab) == "A3/1/60 mm out" and tab.is_visible("Listen")
   wait(1s)
-  expect sounding(tab) == "A3/1/+120 mm"
+  expect sounding(tab) == "A3/1/60 mm out"
 }
 
 test "a press on the chart stops it, and counts with that column's valves" {
@@ -103,39 +103,39 @@ test "a press on the chart stops it, and counts with that column's valves" {
   wait(1200ms)
   point_at_note(tab, 1, 6)
   tab.pointer_down()
-  expect sounding(tab) == "F4/1/+0 mm" and lit_note(tab) == 2 and tab.is_visible("Listen")
+  expect sounding(tab) == "F4/1/0 mm out" and lit_note(tab) == 2 and tab.is_visible("Listen")
 }
 
 test "another tune stops it, and so does none" {
   tab = listen_on_curly()
   choose(tab, each("Taps", "None"))
   wait(1s)
-  expect sounding(tab) == "/1/+120 mm" and not tab.is_visible("Stop")
+  expect sounding(tab) == "/1/60 mm out" and not tab.is_visible("Stop")
 }
 
 test "a change to the horn stops it, and the valves and slide go back unless it resets them" {
   tab = listen_on_curly()
   wait(1200ms)
   tab.type("Flare", "70")
-  expect sounding(tab) == "/1/+120 mm" and tab.is_visible("Listen")
+  expect sounding(tab) == "/1/60 mm out" and tab.is_visible("Listen")
 
   // This time the tune hasn't been fitted yet.
   tab.click("Listen")
   wait(500ms)
   expect text_of(tab, ".playing") != ""
   choose(tab, "Trumpet")
-  expect sounding(tab) == "//+0 mm" and tab.is_visible("Listen")
+  expect sounding(tab) == "//0 mm out" and tab.is_visible("Listen")
 }
 
 test "a call and the tune each stop the other" {
   tab = listen_on_curly()
   tab.click("Play a call")
-  expect sounding(tab).ends_with("/1/+120 mm") and text_of(tab, ".playing") == "E3"
+  expect sounding(tab).ends_with("/1/60 mm out") and text_of(tab, ".playing") == "E3"
   expect tab.is_visible("Listen")
   tab.click("Listen")
   expect tab.is_visible("Play a call")
   wait(500ms)
-  expect sounding(tab) == "F4/1/+0 mm"
+  expect sounding(tab) == "F4/1/0 mm out"
 }
 
 test "the cattle hear it" {

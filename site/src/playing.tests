@@ -172,7 +172,7 @@ test "no note rises as the bell is pulled, with valves down and the slide out" {
 
   tab.pointer_up()
   expect every i in 0..80 { last[i] < first[i] }
-  expect text_of(tab, ".casing.down") == "1 | 2" and text_of(tab, ".slide-adds") == "+500 mm"
+  expect text_of(tab, ".casing.down") == "1 | 2" and text_of(tab, ".slide-out") == "250 mm out"
   notes = text_of(tab, ".note")
   tab.reload()
   tab.type("Slide", "250")

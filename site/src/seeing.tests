@@ -79,7 +79,7 @@ test "a slide's handle is in front of a valve or a bell that's drawn over it" {
   draw(tab, [(100, 50), (600, 50), (600, 85), (100, 85)])
   draw(tab, each([(440, 50), (440, 68), (700, 68)], [(100, 85), (100, 250), (475, 250), (475, 60)]))
   drag_handle_by(tab, 100.0)
-  expect text_of(tab, ".slide-adds") == "+200 mm"
+  expect text_of(tab, ".slide-out") == "100 mm out"
 }
 
 fn is_clear_of_tally(tab: BrowserTab) -> Bool {
@@ -155,6 +155,6 @@ test "a letter doesn't hide a slide's handle" {
   expect handle.overlaps(tab.bounding_box(css(".wish.cow-elsie text")))
   expect tab.bounding_box(css(".front > :last-child use")) == handle
   drag_handle_by(tab, 100.0)
-  expect text_of(tab, ".slide-adds") == "+200 mm"
+  expect text_of(tab, ".slide-out") == "100 mm out"
   expect tab.bounding_box(css(".front use")) == tab.bounding_box(css(".brace"))
 }

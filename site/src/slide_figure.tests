@@ -11,7 +11,7 @@ test "Happy Birthday's D4 on the Trombone is R, with Slide reading the row's 173
   play(tab, "EE")
   expect text_of(tab, ".tune-note[aria-current]") == "D4 R slide 173 mm"
   tab.type("Slide", "173")
-  expect text_of(tab, ".slide output") == "173 mm out"
+  expect text_of(tab, ".slide-out") == "173 mm out"
   tab.key_down("r")
   expect text_of(tab, ".playing") == "D4" and lit_note(tab) == 4
   expect text_of(tab, ".length") == "2,241 mm"
@@ -19,26 +19,26 @@ test "Happy Birthday's D4 on the Trombone is R, with Slide reading the row's 173
   for (note, key, figure) in [("E4", "r", "52"), ("G4", "t", "100"), ("B♭4", "y", "131")] {
     tab.type("Slide", figure)
     tab.key_down(key)
-    expect text_of(tab, ".playing") == note and text_of(tab, ".slide output") == "{figure} mm out"
+    expect text_of(tab, ".playing") == note and text_of(tab, ".slide-out") == "{figure} mm out"
     tab.key_up(key)
   }
 
   tab.press_in("Slide", "end")
-  expect text_of(tab, ".slide output") == "250 mm out" and text_of(tab, ".length") == "2,395 mm"
+  expect text_of(tab, ".slide-out") == "250 mm out" and text_of(tab, ".length") == "2,395 mm"
 }
 
 // The first number in a text, or 0 if it has none.
 fn figure_in(text: Str) -> Int {
-  text.replace("+", " ").words().list().filter_map(word => word.to_int()).first() else 0
+  text.words().list().filter_map(word => word.to_int()).first() else 0
 }
 
 // Finds the place as a learner would, going only by what Slide reads.
 fn move_slide_until_it_reads(tab: BrowserTab, figure: Int) {
   var low = 0, high = tab.attribute("Slide", "max")?.to_int() else panic("Slide has no end")
-  while figure_in(text_of(tab, ".slide output")) != figure and low <= high {
+  while figure_in(text_of(tab, ".slide-out")) != figure and low <= high {
     middle = if figure == 0 { 0 } else { (low + high) / 2 }
     tab.type("Slide", "{middle}")
-    is_short = figure_in(text_of(tab, ".slide output")) < figure
+    is_short = figure_in(text_of(tab, ".slide-out")) < figure
     if is_short { low = middle + 1 } else { high = middle - 1 }
   }
 }

@@ -80,7 +80,7 @@ view ValveButton(index: Size, valve: Valve) {
 view SlideControl() {
   if workshop.horn.slide is some(slide) {
     <label class="slide">
-      <span class="name">"Slide" <output class="slide-adds">"+{2 * player.pull} mm"</output></span>
+      <span class="name">"Slide" <output class="slide-out">"{player.pull} mm out"</output></span>
       <input
         type="range"
         aria-label="Slide"
