@@ -1,5 +1,5 @@
 // Scrolling the page with a finger.
-import test_tabs { BrowserTab, css, open_blank_tab }
+import test_tabs { BoundingBox, BrowserTab, css, open_blank_tab }
 import ./helpers { choose, easel, text_of }
 
 with test_tabs
@@ -50,4 +50,62 @@ test "on a phone on its side the picture fits, and swipes beside it reach the re
   tab.finger_move(easel(), 900.0, 60.0)
   tab.finger_up()
   expect text_of(tab, ".length") == "800 mm"
+}
+
+// The widest gap that some spans leave between 0 and `end`.
+fn widest_gap(spans: [(F64, F64)], end: F64) -> F64 {
+  var reached = 0.0, widest = 0.0
+  for (start, size) in spans.sorted_by(it => it.0) + [(end, 0.0)] {
+    widest = max(widest, start - reached)
+    reached = max(reached, start + size)
+  }
+
+  widest
+}
+
+// The widest strip, across the window or down it, that's clear of the boxes.
+fn widest_band(boxes: [BoundingBox], width: F64, height: F64, top: F64) -> F64 {
+  shown = boxes.filter(it => it.y < top + height and top < it.y + it.height)
+  max(
+    widest_gap(shown.map(it => (it.x, it.width)), width),
+    widest_gap(shown.map(it => (it.y - top, it.height)), height),
+  )
+}
+
+// The sizes are those of phones, tablets and desktops, and each side of each change of layout.
+test "in any window the picture fits, and wherever it's scrolled to a band is clear to swipe in" {
+  set_time_limit(120s)
+  tab = open_touch_screen(320, 320)
+  choose(tab, each("Hunting horn", "Trumpet"))
+  choose(tab, each("None", "Happy Birthday"))
+  for width in [320, 390, 480, 568, 601, 700, 900, 901, 1100, 1400, 2560] {
+    for height in [320, 375, 401, 480, 610, 700, 1130] {
+      tab.resize(width, height)
+      picture = tab.bounding_box(easel())
+      expect picture.height <= F64(height) and 0.0 <= picture.x <= F64(width) - picture.width
+      expect picture.height.is_near(0.68 * picture.width, 0.1)
+
+      (boxes, page) = ([picture, tab.bounding_box(css(".pad"))], tab.bounding_box(css("main")))
+      var top = page.y
+      while top + F64(height) <= page.y + page.height {
+        expect widest_band(boxes, F64(width), F64(height), top) >= 44.0
+        top += 1.0
+      }
+    }
+  }
+}
+
+// Each horn runs along an edge, and its bell sticks out by 80 mm.
+test "a swipe beside the picture scrolls, even where the bell sticks out" {
+  set_time_limit(120s)
+  x = each(28, 972)
+  tab = open_touch_screen(568, 320)
+  tab.visit("/#horn={x}.100.100.90.{"0".repeat(79)}")
+  swipe(tab, 2.0, 300.0, 170.0)
+  (picture, bell) = (tab.bounding_box(easel()), tab.bounding_box(css(".bell")))
+  top = scrolled(tab)
+  y = bell.y + bell.height / 2.0
+  swipe(tab, if x == 28 { picture.x - 5.0 } else { picture.x + picture.width + 5.0 }, y, y - 100.0)
+  expect scrolled(tab) > top + 50.0 and text_of(tab, ".length") == "400 mm"
+  expect bell.x < picture.x - 20.0 or bell.x + bell.width > picture.x + picture.width + 20.0
 }
