@@ -21,6 +21,8 @@ Escape abandons a stroke, and Ctrl+Z undoes a change, up to a hundred back. Chan
 
 A trim is refused, and the page says why, if it would leave less than 400 mm of tube, or leave a valve or the slide in the last 15%, which is the bell. So it never takes a valve or the slide away, or changes one. The valves stay down, the slide stays out, and a note that's held goes on. A stroke is abandoned first, even if the trim is then refused, but a refused trim doesn't stop Listen or start a tune over.
 
+In any window of at least 320 pixels each way, the whole picture fits. A finger on the picture draws, and one on the chart blows, but wherever the page is scrolled to, a band at least 44 pixels across scrolls it. On a phone on its side, that's beside them. On a touch screen, any part of a bell that sticks out of the picture scrolls too.
+
 A cow's letter is in front of the horn, and clicks and strokes go through it. Only the slide's handle, and its mark for a tune, are in front of her letter.
 
 The horn is kept in the browser with its steps of Undo, so they outlast a reload, though Redo doesn't. A damaged step is dropped. If room is short, the horn is saved first, and then each step that still fits, from the latest back. With several tabs open, the horn and the steps that are kept are those of the tab that was changed last, and Undo there brings back the horn that it replaced.

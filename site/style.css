@@ -32,6 +32,7 @@ html, body { background: var(--night); color: var(--ink) }
 /* The picture is as large as the window allows, with the controls under it and the chart beside it. */
 main {
   --picture: max(690px, (100dvh - 220px) * 1000 / 680);
+  --inset: 0px;
   --chart: clamp(340px, 29vw, 460px);
   display: grid;
   grid-template-columns: minmax(0, var(--picture)) var(--chart);
@@ -62,4 +63,12 @@ main {
 
   /* The trims end the page, and the notice that refuses one mustn't cover the other. */
   .toasts { --toasts-inset: auto 1rem 7rem auto }
+}
+
+/* A finger on the picture or the chart can't scroll. A tall window always shows something else, and
+   a wide one has a gap between the two. The rest keep a band clear at the left, and at the right
+   too if the chart can spare it. */
+@media (max-width: 900px) and (min-aspect-ratio: 4 / 5) {
+  main { --inset: 38px }
+  main .chart { margin-inline-end: clamp(0px, 100vw - 400px, 24px) }
 }

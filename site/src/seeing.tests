@@ -107,7 +107,7 @@ test "nor does it in any window, wherever the slide takes the handle" {
   }
 
   tab.click("Trombone")
-  expect tab.bounding_box(css(".tally")).y == tab.bounding_box(easel()).y + 10.0
+  expect tab.bounding_box(css(".tally")).y == tab.bounding_box(easel()).y + 4.0
 }
 
 // The middle of an element, as a place in the picture.

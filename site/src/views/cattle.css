@@ -63,7 +63,7 @@ text { font-weight: 700; text-anchor: middle }
 .tally.is-all-home { padding: 8px 8px 8px 16px; background: rgb(14 19 36 / 0.85); color: var(--brass); font: italic 700 1.25rem var(--font-heading) }
 .tally.is-all-home button { font: 500 0.85rem var(--font-sans) }
 
-@media (max-width: 600px) {
+@media (max-width: 600px), (max-height: 420px) {
   .wish { scale: 1.6 }
   .title { font-size: 26px }
   .tally { top: 4px; right: 4px; padding: 1px 8px; font-size: 0.72rem }
