@@ -1,4 +1,4 @@
-import test_tabs { BrowserTab, css, open_tab, role, wait }
+import test_tabs { BrowserTab, css, open_blank_tab, open_tab, role, wait }
 
 pub fn easel() -> Text { role(:img, "Your horn") }
 
@@ -98,3 +98,14 @@ pub fn lit_note(tab: BrowserTab) -> Int {
   expect tab.count(css(".tune-note[aria-current]")) == 1
   tab.count(css(".tune-note")) - tab.count(css(".tune-note[aria-current] ~ .tune-note"))
 }
+
+pub fn open_touch_screen(width: Int, height: Int) -> BrowserTab {
+  tab = open_blank_tab()
+  tab.add_touch_screen()
+  tab.visit("/")
+  tab.resize(width, height)
+  tab.set_frame_rate(4)
+  tab
+}
+
+pub fn scrolled(tab: BrowserTab) -> F64 { -tab.bounding_box(css("main")).y }

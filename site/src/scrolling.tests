@@ -1,19 +1,8 @@
 // Scrolling the page with a finger.
-import test_tabs { BoundingBox, BrowserTab, css, open_blank_tab }
-import ./helpers { choose, easel, text_of }
+import test_tabs { BoundingBox, BrowserTab, css }
+import ./helpers { choose, easel, open_touch_screen, scrolled, text_of }
 
 with test_tabs
-
-fn open_touch_screen(width: Int, height: Int) -> BrowserTab {
-  tab = open_blank_tab()
-  tab.add_touch_screen()
-  tab.visit("/")
-  tab.resize(width, height)
-  tab.set_frame_rate(4)
-  tab
-}
-
-fn scrolled(tab: BrowserTab) -> F64 { -tab.bounding_box(css("main")).y }
 
 // The places are in the window. It fails if the finger draws or blows.
 fn swipe(tab: BrowserTab, x: F64, from: F64, to: F64) {

@@ -1,0 +1,75 @@
+// Touches on Flare and Slide, which the browser may take over.
+import test_tabs { BrowserTab, css, wait }
+import ./helpers { choose, open_touch_screen, scrolled, text_of }
+
+with test_tabs
+
+// `along` goes from 0 at the left end of the track to 1 at its right end.
+fn touch(tab: BrowserTab, slider: Str, along: F64) {
+  tab.scroll_by(css(".trims"), 0.0, 2000.0)
+  tab.finger_down(slider, x_on(tab, slider, along), 8.0)
+}
+
+fn drag(tab: BrowserTab, slider: Str, along: F64, down: F64 = 0.0) {
+  tab.finger_move(slider, x_on(tab, slider, along), 8.0 + down)
+}
+
+fn x_on(tab: BrowserTab, slider: Str, along: F64) -> F64 {
+  2.0 + along * (tab.bounding_box(slider).width - 4.0)
+}
+
+// The sliders are near the foot of the page, so the finger can't go much further than this.
+fn scroll_from(tab: BrowserTab, slider: Str, along: F64) {
+  touch(tab, slider, along)
+  before = scrolled(tab)
+  drag(tab, slider, along, down: 70.0)
+  tab.finger_up()
+  expect scrolled(tab) < before - 40.0
+}
+
+fn bell(tab: BrowserTab) -> Text { text_of(tab, ".bell-width") }
+
+test "a scroll that starts on Flare leaves the bell as it was, and a drag along it is one step" {
+  tab = open_touch_screen(390, 844)
+  for along in [0.0, 1.0] {
+    scroll_from(tab, "Flare", along)
+    expect bell(tab) == "120 mm bell" and tab.texts(css(".note-name"))[0] == "B1"
+    expect tab.is_disabled("Undo") and tab.stored_keys(:local).is_empty()
+  }
+
+  tab.reload()
+  expect bell(tab) == "120 mm bell"
+  touch(tab, "Flare", 0.5)
+  drag(tab, "Flare", 1.0)
+  tab.finger_up()
+  expect bell(tab) == "213 mm bell"
+  tab.click("Undo")
+  expect bell(tab) == "120 mm bell" and tab.is_disabled("Undo")
+}
+
+test "a scroll that starts on Slide leaves it in" {
+  tab = open_touch_screen(390, 844)
+  tab.click("Trombone")
+  for along in [0.0, 1.0] {
+    scroll_from(tab, "Slide", along)
+    expect text_of(tab, ".slide-out") == "0 mm out"
+  }
+}
+
+test "a drag of Flare that's canceled is dropped, and the tune and the trims go by the old bell" {
+  tab = open_touch_screen(390, 844)
+  choose(tab, "Hunting horn")
+  choose(tab, "Happy Birthday")
+  touch(tab, "Flare", 0.8)
+  drag(tab, "Flare", 0.2)
+  wait(300ms)
+  expect bell(tab) != "120 mm bell"
+  tab.cancel_touch()
+  wait(300ms)
+  expect bell(tab) == "120 mm bell" and text_of(tab, ".fitting").ends_with(": A3, C4, E4, F4.")
+  expect text_of(tab, ".offer p").starts_with("A valve of 415 mm")
+  tab.tap("Trim 10 mm")
+  expect text_of(tab, ".length") == "3,360 mm" and bell(tab) == "120 mm bell"
+  tab.tap("Undo")
+  expect text_of(tab, ".length") == "3,370 mm" and bell(tab) == "120 mm bell"
+}
