@@ -73,3 +73,54 @@ test "a drag of Flare that's canceled is dropped, and the tune and the trims go 
   tab.tap("Undo")
   expect text_of(tab, ".length") == "3,370 mm" and bell(tab) == "120 mm bell"
 }
+
+// Chromium goes on moving a slider during a scroll that's exactly diagonal.
+type Takeover = scroll | diagonal_scroll | canceled_press | canceled_drag
+
+fn touch_and_lose(tab: BrowserTab, slider: Str, along: F64, takeover: Takeover) {
+  touch(tab, slider, along)
+  match takeover {
+    :scroll => drag(tab, slider, along, down: 64.0)
+    :diagonal_scroll => tab.finger_move(slider, x_on(tab, slider, along) - 64.0, 8.0 + 64.0)
+    :canceled_press => {}
+    :canceled_drag => drag(tab, slider, 0.1)
+  }
+
+  if takeover is :scroll | :diagonal_scroll { tab.finger_up() } else { tab.cancel_touch() }
+}
+
+// All that's shown or saved.
+fn state_of(tab: BrowserTab) -> List<Text> {
+  saved = tab.stored_keys(:local).map(key => tab.stored(:local, key) else "")
+  [tab.screen(), tab.value("Flare"), tab.value("Slide")] + saved
+}
+
+test "a touch that the browser takes over changes nothing, and the slider works as ever after it" {
+  set_time_limit(120s)
+  (slider, takeover) = (each("Flare", "Slide"), each(Takeover.all))
+  tab = open_touch_screen(390, 844)
+  for label in ["Trombone", "Trumpet", "Undo"] { tab.click(label) }
+  for way in ["tap", "drag", "key", "type"] {
+    before = state_of(tab)
+    touch_and_lose(tab, slider, 0.6, takeover)
+    expect state_of(tab) == before
+
+    match way {
+      "tap" => touch(tab, slider, 1.0)
+      "drag" => {
+        touch(tab, slider, 0.5)
+        drag(tab, slider, 0.0)
+      }
+      "key" => tab.press_in(slider, "end")
+      else => tab.type(slider, "0")
+    }
+
+    if way is "tap" | "drag" { tab.finger_up() }
+    expect tab.value(slider)
+      == tab.attribute(slider, if way is "tap" | "key" { "max" } else { "min" })
+  }
+
+  tab.click("Undo")
+  expect text_of(tab, ".length") == if slider == "Flare" { "1,895 mm" } else { "2,530 mm" }
+  expect bell(tab) == "120 mm bell"
+}
