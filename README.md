@@ -23,6 +23,8 @@ A trim is refused, and the page says why, if it would leave less than 400 mm of 
 
 In any window of at least 320 pixels each way, the whole picture fits. A finger on the picture draws, and one on the chart blows, but wherever the page is scrolled to, a band at least 44 pixels across scrolls it. On a phone on its side, that's beside them. On a touch screen, any part of a bell that sticks out of the picture scrolls too.
 
+A touch on Flare or Slide that the browser takes over, to scroll or for any other reason, leaves them as they were before it, with nothing saved and no step of Undo. Like an abandoned stroke, one that had moved Flare still stops Listen and starts a tune over.
+
 A cow's letter is in front of the horn, and clicks and strokes go through it. Only the slide's handle, and its mark for a tune, are in front of her letter.
 
 The horn is kept in the browser with its steps of Undo, so they outlast a reload, though Redo doesn't. A damaged step is dropped. If room is short, the horn is saved first, and then each step that still fits, from the latest back. With several tabs open, the horn and the steps that are kept are those of the tab that was changed last, and Undo there brings back the horn that it replaced.

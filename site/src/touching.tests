@@ -74,19 +74,23 @@ test "a drag of Flare that's canceled is dropped, and the tune and the trims go 
   expect text_of(tab, ".length") == "3,370 mm" and bell(tab) == "120 mm bell"
 }
 
-// Chromium goes on moving a slider during a scroll that's exactly diagonal.
-type Takeover = scroll | diagonal_scroll | canceled_press | canceled_drag
+type Takeover = scroll | other_finger_scrolling | canceled_press | canceled_drag
 
 fn touch_and_lose(tab: BrowserTab, slider: Str, along: F64, takeover: Takeover) {
+  if takeover == :other_finger_scrolling { return touch_during_scroll(tab, slider, along) }
   touch(tab, slider, along)
-  match takeover {
-    :scroll => drag(tab, slider, along, down: 64.0)
-    :diagonal_scroll => tab.finger_move(slider, x_on(tab, slider, along) - 64.0, 8.0 + 64.0)
-    :canceled_press => {}
-    :canceled_drag => drag(tab, slider, 0.1)
-  }
+  if takeover == :scroll { drag(tab, slider, along, down: 64.0) }
+  if takeover == :canceled_drag { drag(tab, slider, 0.1) }
+  if takeover == :scroll { tab.finger_up() } else { tab.cancel_touch() }
+}
 
-  if takeover is :scroll | :diagonal_scroll { tab.finger_up() } else { tab.cancel_touch() }
+fn touch_during_scroll(tab: BrowserTab, slider: Str, along: F64) {
+  tab.scroll_by(css(".trims"), 0.0, 2000.0)
+  tab.finger_down(css(".keyboard"), 20.0, 0.0, finger: 2)
+  tab.finger_move(css(".keyboard"), 20.0, 40.0, finger: 2)
+  tab.finger_down(slider, x_on(tab, slider, along), 8.0)
+  tab.finger_up(finger: 2)
+  tab.finger_up()
 }
 
 // All that's shown or saved.

@@ -7,11 +7,14 @@ var latched = [false; most_valves]
 var keyed = [false; most_valves]
 var slide_out: Size = 0
 
+// Where the Slide control has the slide, during a touch that may yet turn out to be a scroll.
+var trial_pull: Size? = none
+
 // While the page plays a tune, it works the valves and the slide. The player's own stay as they
 // were, apart from the keys that are held.
 var lent: Fingering? = none
 
-pub live own_pull = workshop.horn.pull(Fingering { slide: @slide_out })
+pub live own_pull = workshop.horn.pull(Fingering { slide: @trial_pull else @slide_out })
 pub live pull = if @lent is some(held) { workshop.horn.pull(held) } else { @own_pull }
 pub live fingering = Fingering { valves: [is_down(0), is_down(1), is_down(2)], slide: @pull }
 
@@ -31,8 +34,16 @@ pub fn set_valves(valves: [Bool; most_valves]) { @latched = valves }
 pub fn key_valve(valve: Size, is_held: Bool) { @keyed[valve] = is_held }
 
 pub fn pull_slide(millimeters: Int) {
-  if @lent is none { @slide_out = max(0, millimeters) }
+  try_pull(millimeters)
+  keep_pull()
 }
+
+pub fn try_pull(millimeters: Int) {
+  if @lent is none { @trial_pull = max(0, millimeters) }
+}
+
+pub fn keep_pull() { @slide_out = @trial_pull.take() else @slide_out }
+pub fn drop_pull() { @trial_pull = none }
 
 // Valves and a slide that are new to the horn start at rest.
 task lift_valves {
@@ -44,7 +55,7 @@ task lift_valves {
 task close_slide {
   restart on workshop.horn.slide
 
-  @slide_out = 0
+  (@slide_out, @trial_pull) = (0, none)
 }
 
 pub fn release_keys() { @keyed = [false; most_valves] }

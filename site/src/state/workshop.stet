@@ -80,9 +80,11 @@ pub fn go_forward() {
 }
 
 pub fn try_flare(flare: Flare) { @trial_flare = flare }
+pub fn drop_flare() { @trial_flare = none }
 
 // Changes of flare in a row are one step, or a held arrow key would soon fill the history.
-pub fn keep_flare(flare: Flare) {
+pub fn keep_flare() {
+  flare = @trial_flare else return
   if @is_last_step_flare and @missed is none { go_back() }
   is_changed = flare != @finished.flare
   keep(with_flare(@finished, flare))

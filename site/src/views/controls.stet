@@ -19,14 +19,13 @@ pub view Controls() {
     <SlideControl/>
     <label>
       <span class="name">"Flare" <output class="bell-width">"{bell_width()} mm bell"</output></span>
-      <input
-        type="range"
-        aria-label="Flare"
-        min="0"
-        max="100"
-        value={workshop.horn.flare}
-        on.input={workshop.try_flare(value)}
-        on.change={workshop.keep_flare(value)}
+      <Slider
+        label="Flare"
+        most={100}
+        shown={workshop.horn.flare}
+        on.move={workshop.try_flare(value)}
+        on.keep={workshop.keep_flare()}
+        on.abandon={workshop.drop_flare()}
       />
     </label>
     <div class="trims">
@@ -37,6 +36,35 @@ pub view Controls() {
 }
 
 fn bell_width() -> Text { flare.width_at(workshop.horn.flare, 1.0).to_fixed(0) }
+
+// A slider moves as soon as it's touched, before the browser knows whether the finger will scroll.
+// So each move is a trial, which is then kept or abandoned.
+view Slider(label: Str, most: Int, shown: Int, on.move: Int, on.keep, on.abandon) {
+  var is_touched = false
+  var has_pointer = false
+
+  // A finger that lands during another's scroll moves the slider too, but never gets a pointer.
+  live is_taken_over = @is_touched and not @has_pointer
+
+  <input
+    type="range"
+    aria-label={label}
+    min="0"
+    max={most}
+    value={shown}
+    on.input={if not @is_taken_over { on.move(value) }}
+    on.change={on.keep()}
+    on.pointerdown={@has_pointer = true}
+    on.pointerup={@has_pointer = false}
+    on.pointercancel={
+      @has_pointer = false
+      on.abandon()
+    }
+    on.touchstart={@is_touched = true}
+    on.touchend={@is_touched = false}
+    on.touchcancel={@is_touched = false}
+  />
+}
 
 // A finger gives no click while another is holding a note or drawing. So a finger trims as it
 // lifts, and the click that might follow is prevented.
@@ -81,13 +109,13 @@ view SlideControl() {
   if workshop.horn.slide is some(slide) {
     <label class="slide">
       <span class="name">"Slide" <output class="slide-out">"{player.pull} mm out"</output></span>
-      <input
-        type="range"
-        aria-label="Slide"
-        min="0"
-        max={slide.travel()}
-        value={player.pull}
-        on.input={player.pull_slide(value)}
+      <Slider
+        label="Slide"
+        most={slide.travel()}
+        shown={player.pull}
+        on.move={player.try_pull(value)}
+        on.keep={player.keep_pull()}
+        on.abandon={player.drop_pull()}
       />
       if lesson.next_way is some(way) {
         along = F64(way.fingering.slide) / F64(slide.travel())
