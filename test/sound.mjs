@@ -14,7 +14,12 @@ if (!browserPath) {
   process.exit(0);
 }
 
+// While this is set, it answers in the server's place.
+let outage;
+const dropped = (response) => response.destroy();
+
 const server = http.createServer((request, response) => {
+  if (outage) return outage(response);
   const name = request.url === "/" ? "index.html" : path.normalize(request.url);
   fs.readFile(path.join(process.env.SITE, name), (error, contents) => {
     const type = name.endsWith(".html") ? "text/html" : "text/javascript";
@@ -75,13 +80,21 @@ const click = (label) => send("Runtime.evaluate", {
 const see = (text) => waitFor(`document.body.textContent.includes("${text}")`);
 const key = (type, code) => send("Input.dispatchKeyEvent", { type, code, key: code.at(-1).toLowerCase() });
 
+// This loads the page afresh, with nothing saved and no sound yet.
+async function visit(host = "127.0.0.1") {
+  const origin = `http://${host}:${server.address().port}`;
+  await send("Runtime.evaluate", { expression: "window.isOld = true" });
+  await send("Storage.clearDataForOrigin", { origin, storageTypes: "local_storage" });
+  await send("Page.navigate", { url: origin });
+  await waitFor(`!window.isOld && document.querySelector(".pad") !== null`);
+}
+
 try {
   const { targetId } = await send("Target.createTarget", { url: "about:blank" });
   ({ sessionId } = await send("Target.attachToTarget", { targetId, flatten: true }));
   await send("Page.enable");
   await send("Page.addScriptToEvaluateOnNewDocument", { source: `(${tapTheSpeakers})()` });
-  await send("Page.navigate", { url: `http://127.0.0.1:${server.address().port}/` });
-  await waitFor(`document.querySelector(".pad") !== null`);
+  await visit();
 
   // The first horn's seventh note is 457 Hz, and its fourth is 261 Hz, or 231 with the valve down.
   await key("keyDown", "KeyU");
@@ -114,6 +127,20 @@ try {
   await click("Hot Cross Buns");
   await click("Listen");
   await hear(394);
+
+  // The connection is down when the sound is first needed, and then comes back.
+  await visit("localhost");
+  outage = dropped;
+  await click("Happy Birthday");
+  await key("keyDown", "KeyU");
+  await waitFor(`document.querySelector(".toast") !== null`);
+  await key("keyUp", "KeyU");
+  outage = null;
+  await key("keyDown", "KeyU");
+  await hear(457);
+  await key("keyUp", "KeyU");
+  await see("sound couldn’t be loaded");
+  await waitFor(`!document.body.textContent.includes("https")`);
 } finally {
   browser.on("exit", () => fs.rm(profile, { recursive: true, force: true, maxRetries: 5 }, () => {}));
   browser.kill();
