@@ -17,6 +17,7 @@ if (!browserPath) {
 // While this is set, it answers in the server's place.
 let outage;
 const dropped = (response) => response.destroy();
+const unavailable = (response) => response.writeHead(503).end();
 
 const server = http.createServer((request, response) => {
   if (outage) return outage(response);
@@ -30,7 +31,10 @@ const server = http.createServer((request, response) => {
 const profile = fs.mkdtempSync(path.join(os.tmpdir(), "horn-"));
 const browser = spawn(
   browserPath,
-  ["--headless", "--no-sandbox", "--mute-audio", "--remote-debugging-pipe", `--user-data-dir=${profile}`],
+  [
+    "--headless", "--no-sandbox", "--mute-audio", "--remote-debugging-pipe", `--user-data-dir=${profile}`,
+    "--no-proxy-server", "--host-resolver-rules=MAP insecure.test 127.0.0.1",
+  ],
   { stdio: ["ignore", "ignore", "ignore", "pipe", "pipe"], timeout: 120_000 },
 );
 
@@ -79,6 +83,34 @@ const click = (label) => send("Runtime.evaluate", {
 });
 const see = (text) => waitFor(`document.body.textContent.includes("${text}")`);
 const key = (type, code) => send("Input.dispatchKeyEvent", { type, code, key: code.at(-1).toLowerCase() });
+
+// Where a note of the chart is, once it's been scrolled to.
+async function placeOfNote() {
+  const expression = `{
+    const note = document.querySelector(".note:nth-child(7)");
+    note.scrollIntoView({ block: "center" });
+    const { x, y } = note.getBoundingClientRect();
+    ({ x: x + 9, y: y + 9 });
+  }`;
+  return (await send("Runtime.evaluate", { expression, returnByValue: true })).result.value;
+}
+
+const mouse = async (type) => send("Input.dispatchMouseEvent", { type, button: "left", ...await placeOfNote() });
+const finger = (type, ...touchPoints) => send("Input.dispatchTouchEvent", { type, touchPoints });
+
+// Each way to begin a sound, and to end it.
+const ways = [
+  [() => key("keyDown", "KeyU"), () => key("keyUp", "KeyU")],
+  [() => mouse("mousePressed"), () => mouse("mouseReleased")],
+  [async () => finger("touchStart", await placeOfNote()), () => finger("touchEnd")],
+  [() => click("Listen"), () => click("Stop")],
+  [() => click("Play a call"), () => click("Stop")],
+];
+
+async function tapKey(code) {
+  await key("keyDown", code);
+  await key("keyUp", code);
+}
 
 // This loads the page afresh, with nothing saved and no sound yet.
 async function visit(host = "127.0.0.1") {
@@ -141,6 +173,57 @@ try {
   await key("keyUp", "KeyU");
   await see("sound couldn’t be loaded");
   await waitFor(`!document.body.textContent.includes("https")`);
+
+  // However the sound fails to load, and however often, the page says so once, and whatever is
+  // played next is heard.
+  for (const fault of [dropped, unavailable]) {
+    for (const [begin, end] of ways) {
+      await visit();
+      outage = fault;
+      await click("Happy Birthday");
+      for (const code of ["KeyQ", "KeyQ", "KeyQ"]) await tapKey(code).then(() => sleep(100));
+      await see("sound couldn’t be loaded");
+      await waitFor(`document.querySelectorAll(".toast").length === 1`);
+      outage = null;
+      await begin();
+      await waitFor("heard() > 0");
+      await end();
+    }
+  }
+
+  // That includes a note that began before the failure was known.
+  await visit();
+  const stalled = new Promise((resolve) => outage = resolve);
+  await tapKey("KeyQ");
+  const response = await stalled;
+  outage = null;
+  await key("keyDown", "KeyU");
+  unavailable(response);
+  await hear(457);
+  await key("keyUp", "KeyU");
+
+  // If the browser knows that it's back, the sound is ready before the next note, however short.
+  // Clover came home meanwhile, and it's too late for her moo.
+  const setOffline = (offline) =>
+    send("Network.emulateNetworkConditions", { offline, latency: 0, downloadThroughput: -1, uploadThroughput: -1 });
+  await visit();
+  await send("Network.enable");
+  outage = dropped;
+  await setOffline(true);
+  await key("keyDown", "KeyR");
+  await see("1 of 7 cows home");
+  await key("keyUp", "KeyR");
+  outage = null;
+  await setOffline(false);
+  await hear(0);
+  await key("keyDown", "KeyU");
+  await hear(457);
+  await key("keyUp", "KeyU");
+  await waitFor("lowestEver > 200");
+
+  await visit("insecure.test");
+  await tapKey("KeyU");
+  await see("It needs an https address");
 } finally {
   browser.on("exit", () => fs.rm(profile, { recursive: true, force: true, maxRetries: 5 }, () => {}));
   browser.kill();
