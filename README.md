@@ -31,6 +31,8 @@ The horn is kept in the browser with its steps of Undo, so they outlast a reload
 
 "Copy link" shares the horn. Opening a link saves nothing until the next change, so a friend's horn that's only been looked at is kept by its link alone. A link that's cut short is refused, unless it's an older one that doesn't give its size.
 
+The sound is loaded at a visit's first click, touch or key. If it can't be, the page says so, and tries again at the next note, Listen or call, and when the browser sees the connection come back. It mentions https only if the address is the cause.
+
 It's written in Stet, whose pages are experimental. It has only been tried in Chromium, and its sound needs https or localhost.
 
     stet run --watch                  # serves it at http://127.0.0.1:8080

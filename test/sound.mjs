@@ -216,10 +216,11 @@ try {
   outage = null;
   await setOffline(false);
   await hear(0);
+  await sleep(500);
+  await waitFor("lowestEver === Infinity");
   await key("keyDown", "KeyU");
   await hear(457);
   await key("keyUp", "KeyU");
-  await waitFor("lowestEver > 200");
 
   await visit("insecure.test");
   await tapKey("KeyU");

@@ -22,17 +22,18 @@ pub live column = @columns.first_where(it => it.valves == player.fingering.valve
 pub live partial = @blowing.last()?.strength
 pub live pitch = @partial.map(it => @column.pitches[it - 1])
 
-// The number of the breath that's heard, unless it's the page that's playing.
-pub live own_breath = if @blowing.last()?.source == :tune { none } else { @blowing.last()?.number }
+// The number of the breath that's heard. It isn't the player's own if the page is playing.
+pub live number = @blowing.last()?.number
+pub live own_breath = if @blowing.last()?.source == :tune { none } else { @number }
 
 // A pointer that moves about on one note is still the same breath.
 pub fn blow(source: Source, strength: Partial) {
   if source != :tune { recital.stop() }
   @breath_count += 1
   held = @blowing.first_where(it => it.source == source and it.strength == strength)
-  number = held?.number else @breath_count
+  next = Breath { source, strength, number: held?.number else @breath_count }
   rest(source)
-  @blowing.push(Breath { source, strength, number })
+  @blowing.push(next)
 }
 
 pub fn rest(source: Source) { @blowing.retain(it => it.source != source) }

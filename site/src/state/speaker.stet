@@ -43,19 +43,59 @@ action resume() {
   }
 }
 
-task play {
-  run while @audio is not none
+var reconnections = 0
 
-  context = @audio else return
-  rate = F64(context.sample_rate)
-  var (node, valley) = await sound.keep(context, () => Valley(rate), Valley.fill) else {
-    toasts.show(
-      "This browser won't make the horn's sound. It needs an https address.",
-      kind: :warning,
-    )
-    return
+task count_reconnections {
+  loop {
+    await Window.wait_for(["online"])
+    @reconnections += 1
   }
+}
 
+// The synthesizer is fetched when it's first needed. If that fails, it's tried again at each new
+// breath, and whenever the browser sees the connection come back.
+task play {
+  await until @audio is not none
+  while @audio is some(context) {
+    (tried_breath, tried_connection) = (breath.number, @reconnections)
+    await play_through(context)
+    if not window.is_secure_context {
+      return toasts.show(
+        "This browser won't make the horn's sound. It needs an https address.",
+        kind: :warning,
+      )
+    }
+
+    warn_of_silence()
+
+    // A context remembers that its script failed to load, and won't fetch it again.
+    @audio = AudioContext()
+    await context.close() catch _ {}
+    await until @reconnections != tried_connection
+      or (breath.number is not none and breath.number != tried_breath)
+
+    @cues = []
+  }
+}
+
+// There's one notice at a time, however many notes go unheard.
+action warn_of_silence() {
+  skip if running
+
+  duration = 5s
+  toasts.show(
+    "The horn’s sound couldn’t be loaded. Check your connection, and play again.",
+    kind: :warning,
+    duration: duration,
+  )
+
+  await sleep(duration)
+}
+
+// This only returns if the synthesizer couldn't be loaded.
+fn play_through(context: AudioContext) {
+  rate = F64(context.sample_rate)
+  var (node, valley) = await sound.keep(context, () => Valley(rate), Valley.fill) else return
   node.connect(context.destination)
   loop {
     (sent, answers) = (@tone, replace(edit @cues, []))
