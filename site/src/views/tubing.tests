@@ -1,6 +1,10 @@
 // Compares what's drawn with the horn that's played, and with what the pointer finds there.
+import random
+import ../rules/flare { Flare }
 import ../rules/helpers { Plan, points_of, ring }
-import ../rules/horn { Fingering }
+import ../rules/horn { Fingering, Horn }
+import ../rules/samples { Sample }
+import ../rules/sketch { Sketch }
 
 type Hundredths = Int where 0 <= it < 100
 
@@ -65,5 +69,84 @@ test "a press anywhere on the slide's handle is for the slide, whatever is near 
   handle = layout.handle() else panic("the slide has no handle")
   for distance in [0.0, 12.9] {
     expect layout.part_at(handle + Point.toward(F64(degrees)) * distance, F64(reach)) == :slide
+  }
+}
+
+// A hairpin and then a scribble over it, so that the bell ends up among tubing of every kind.
+fn crowded_horn(seed: Int, flare: Flare) -> Horn {
+  var dice = random.new(seed)
+  var sketch = Sketch.new_horn(Sample.curly.horn(), Point { x: 150.0, y: 250.0 })
+  for (x, y) in [(450.0, 250.0), (450.0, 310.0), (150.0, 310.0)] { sketch.follow(Point { x, y }) }
+  for _ in 0..=dice.below(5) {
+    sketch.follow(Point { x: 150.0 + 450.0 * dice.float(), y: 130.0 + 300.0 * dice.float() })
+  }
+
+  var horn = sketch.horn() else panic("the hairpin is long enough")
+  horn.set_flare(flare)
+  _ = horn.add_valve(dice.below(horn.bell_start()), ring(60))
+  horn
+}
+
+fn corners_of(it: Piece) -> List<Point> { points_of(it.bands[Int(Band.edge)].replace("Z", "")) }
+
+// SVG fills what a path goes round.
+fn fills(corners: [Point], point: Point) -> Bool {
+  var turned = 0.0
+  for i, corner in corners {
+    turn = (corners[(i + 1) % corners.size] - point).degrees() - (corner - point).degrees()
+    turned += (turn + 180.0).floor_mod(360.0) - 180.0
+  }
+
+  turned.abs() > 180.0
+}
+
+// The ellipse that the Bell view draws.
+fn is_on_rim(bell: Station, point: Point) -> Bool {
+  (offset, radius) = (point - bell.at, bell.width / 2.0)
+  forward = offset.along(bell.heading) / (radius * 0.27 + 1.0)
+  Point { x: forward, y: offset.along(bell.heading + 90.0) / (radius + 2.0) }.length() <= 1.0
+}
+
+// Places on the middle and near the sides of the tube before the bell, and on the steel and brace.
+fn places_on_tubing(layout: Layout) -> List<Point> {
+  var places = layout.tube[..layout.bell_start - 1].flat_map(it => {
+    [-0.45, 0.0, 0.45].map(side => it.at + Point.toward(it.heading + 90.0) * (side * it.width))
+  })
+
+  var lines = tube_pieces(layout).filter(it => it.metal == :steel).map(it => points_of(it.middle))
+  if layout.brace() is some((from, to)) { lines.push([from, to]) }
+  for line in lines {
+    places += List.filled_by(20, i => line[0] + (line[1] - line[0]) * (F64(i) / 20.0))
+  }
+
+  places
+}
+
+// A press that's within about a millimeter of the bell's edge may go either way.
+test "a press on tubing pulls the bell only where the bell is drawn over it, and then it does" (
+  seed: u32,
+  flare: Flare,
+  slide: u8,
+  reach: Hundredths,
+) {
+  horn = crowded_horn(Int(seed), flare)
+  layout = Layout.of(horn, horn.pull(Fingering { slide }))
+  bell = layout.tube[layout.bell_start..]
+  shapes = pieces(bell, :brass).map(corners_of)
+  for place in places_on_tubing(layout) {
+    if bell.all(it => it.at.distance_to(place) > it.width / 2.0 + 20.0) { continue }
+    covered = [0.0, 90.0, 180.0, 270.0].count(degrees => {
+      near = place + Point.toward(layout.bell().heading + degrees) * 2.0
+      is_on_rim(layout.bell(), near) or shapes.any(shape => fills(shape, near))
+    })
+
+    part = layout.part_at(place, F64(reach) / 2.0)
+    if covered == 0 { expect part != :bell and part != :sky }
+
+    // Valves, the mouthpiece and the slide's handle come before any tubing.
+    is_by_handle = layout.handle() is some(it) and it.distance_to(place) <= 13.0 + F64(reach) / 2.0
+    if covered == 4 {
+      expect part is :bell | :valve(_) | :mouthpiece or is_by_handle
+    }
   }
 }
