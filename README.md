@@ -94,6 +94,8 @@ These distances are between the middles of the tubing, at its 5 mm steps. They c
 
 **A slide's handle can always be seen and reached.** As a slide comes out, the horn moves over just enough to keep it in the picture, and shrinks if moving would push its other end out. The same goes for tubing that would be outside, such as a bell that was pulled while the horn had moved over. The horn holds still during a stroke. The handle is in front of every other part and of the cows' letters, and the count of cows moves to the bottom corner rather than cover it. All of this is only tested.
 
+**A press on tubing that you can see never pulls the bell, unless it's the bell's own.** The bell takes a press wherever it's drawn, including where its mouth covers other tubing. A near miss goes to whichever is nearer, and the clear sky just around the mouth pulls the bell too. This is only tested, on generated tangles, against the shapes that are drawn.
+
 **Every note of a tune, played as shown, sounds within 30 cents, and none is called missing that the horn can play.** These are proved:
 - The way that's worked out for each note sounds it within 30 cents, as the chart rounds them.
 - A note is called missing only if no valves and no whole millimeter of the slide would sound it.

@@ -20,6 +20,31 @@ pub data Station { at: Point, heading: F64, width: F64 }
 // For a valve that's fitted here.
 pub fn Station.casing_radius(self) -> F64 { max(19.0, @width / 2.0 + 5.0) }
 
+// Half the depth and half the width of the ellipse that's drawn for a bell that ends here.
+pub fn Station.rim(self) -> (F64, F64) { (@width / 2.0 * 0.27 + 1.0, @width / 2.0 + 2.0) }
+
+// A place that's some way ahead of this one, and some way to its side.
+fn Station.beside(self, ahead: F64, across: F64) -> Point {
+  @at + Point.toward(@heading) * ahead + Point.toward(@heading + 90.0) * across
+}
+
+// A piece turns too little to cross itself, so a later one passes cleanly over an earlier one.
+const most_turn_in_piece = 150.0
+
+// The first and last stations of each piece that some tubing is drawn in.
+pub fn piece_ends(stations: [Station]) -> List<(Int, Int)> {
+  var found = List<(Int, Int)>(), from = 0, turned = 0.0
+  for i in 1..stations.size {
+    turned += (stations[i].heading - stations[i - 1].heading).abs()
+    if turned > most_turn_in_piece or i == stations.size - 1 {
+      found.push((from, i))
+      (from, turned) = (i, 0.0)
+    }
+  }
+
+  found
+}
+
 // `tube` has a station for each end of each step, and `detours` has such a list for each valve.
 pub data Layout {
   mouthpiece: Station,
@@ -68,6 +93,12 @@ fn heading_around(pipe: Pipe, point: Int, width: F64) -> F64 {
 pub fn Layout.cup(self) -> Point { @mouthpiece.at - Point.toward(@mouthpiece.heading) * 28.0 }
 pub fn Layout.bell(self) -> Station { @tube[@tube.size - 1] }
 
+// The tube from where the slide's steel goes back into it, or all of it if there's no slide.
+pub fn Layout.after_slide(self) -> List<Station> {
+  end = @slide?.end() else return @tube
+  [Station { ..@tube[end], at: @tube[end].at - @pull }] + @tube[end + 1..]
+}
+
 // The two ends of the bar that the slide is pulled by.
 pub fn Layout.brace(self) -> (Point, Point)? {
   slide = try @slide
@@ -93,12 +124,41 @@ pub fn Layout.part_at(self, point: Point, reach: F64) -> Part {
   if @loop_under(point, 0.0) is some(valve) { return :valve(valve) }
   if @cup().distance_to(point) <= 22.0 + reach { return :mouthpiece }
   if @is_on_handle(point, reach) { return :slide }
-  if (@station_under(point, 0.0) else @station_under(point, reach)) is some(station) {
-    return if station >= @bell_start { :bell } else { :tube(station) }
+
+  // The bell is in front of the rest of the tube, which takes a near miss only if it's nearer.
+  to_bell = @distance_to_bell(point)
+  if to_bell == 0.0 { return :bell }
+  near = min(reach, to_bell)
+  if (@station_under(point, 0.0) else @station_under(point, near)) is some(at) { return :tube(at) }
+  if @is_on_slide_fittings(point, near) { return :slide }
+  if @loop_under(point, near) is some(valve) { return :valve(valve) }
+
+  // The sky around its mouth pulls it too, where a miss would otherwise replace the horn.
+  is_by_bell = to_bell <= reach or @tube[@bell_start..].any(it => it.covers(point, reach))
+  if is_by_bell { :bell } else { :sky }
+}
+
+// This goes by the bell as it's drawn, even where it folds over itself on a tight bend. That's its
+// mouth, and its share of the pieces after the slide, which overlap by a step.
+fn Layout.distance_to_bell(self, point: Point) -> F64 {
+  (depth, radius) = @bell().rim()
+  mouth = List.filled_by(72, i => {
+    around = Point.toward(5.0 * F64(i))
+    @bell().beside(depth * around.x, radius * around.y)
+  })
+
+  var nearest = point.distance_to_shape(mouth)
+  tubing = @after_slide()
+  start = @bell_start - (@tube.size - tubing.size)
+  for (from, to) in piece_ends(tubing) {
+    if to <= start { continue }
+    piece = tubing[max(start, from - 1)..to + 1]
+    left = piece.map(it => it.beside(0.0, -it.width / 2.0))
+    right = piece.map(it => it.beside(0.0, it.width / 2.0))
+    nearest = min(nearest, point.distance_to_shape(left + right.reversed()))
   }
 
-  if @is_on_slide_fittings(point, reach) { return :slide }
-  :valve(@loop_under(point, reach) else return :sky)
+  nearest
 }
 
 fn Layout.is_on_handle(self, point: Point, reach: F64) -> Bool {
@@ -122,9 +182,9 @@ fn Layout.is_on_slide_fittings(self, point: Point, reach: F64) -> Bool {
   is_on_steel or point.distance_to_line(from, to) <= brace_width / 2.0 + reach
 }
 
-// The nearest station on the last run of tubing that covers a point.
+// The nearest station on the last run of tubing before the bell that covers a point.
 fn Layout.station_under(self, point: Point, reach: F64) -> Size? {
-  var i = try @tube.find_last_where(it => it.covers(point, reach))
+  var i = try @tube[..@bell_start].find_last_where(it => it.covers(point, reach))
   while i > 0 and @tube[i - 1].at.distance_to(point) < @tube[i].at.distance_to(point) { i -= 1 }
   i
 }

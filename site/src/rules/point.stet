@@ -26,3 +26,26 @@ pub fn Point.distance_to_line(self, from: Point, to: Point) -> F64 {
 
 expect Point { x: 4.0, y: 3.0 }.distance_to_line(Point {}, Point { x: 9.0 }) == 3.0
 expect Point { x: -4.0, y: 3.0 }.distance_to_line(Point {}, Point { x: 9.0 }) == 5.0
+
+// How far this is from a shape with these corners, or 0 if their outline goes round it.
+pub fn Point.distance_to_shape(self, corners: [Point]) -> F64 {
+  var windings = 0, nearest = F64.infinity()
+  for i, from in corners {
+    to = corners[(i + 1) % corners.size]
+    nearest = min(nearest, @distance_to_line(from, to))
+    if (from.y <= @y) == (to.y <= @y) { continue }
+    crossing = from.x + (to.x - from.x) * (@y - from.y) / (to.y - from.y)
+    if crossing > @x {
+      windings += if from.y < to.y { 1 } else { -1 }
+    }
+  }
+
+  if windings == 0 { nearest } else { 0.0 }
+}
+
+test "a point's distance to a triangle is 0 inside it, and to its nearest side or corner outside" {
+  corners = [Point {}, Point { x: 9.0 }, Point { y: 9.0 }]
+  expect Point { x: 2.0, y: 3.0 }.distance_to_shape(corners) == 0.0
+  expect Point { x: -2.0, y: 3.0 }.distance_to_shape(corners).is_near(2.0, 0.001)
+  expect Point { x: 12.0, y: -4.0 }.distance_to_shape(corners).is_near(5.0, 0.001)
+}

@@ -70,11 +70,11 @@ view Mouthpiece(station: Station) {
 }
 
 view Bell(station: Station) {
-  live radius = station.width / 2.0
+  live rim = station.rim()
 
   <g class="bell" transform={placement(station)}>
-    <ellipse class="rim" rx={@radius * 0.27 + 1.0} ry={@radius + 2.0}/>
-    <ellipse class="throat" rx={@radius * 0.27 - 1.0} ry={@radius - 1.5}/>
+    <ellipse class="rim" rx={@rim.0} ry={@rim.1}/>
+    <ellipse class="throat" rx={@rim.0 - 2.0} ry={@rim.1 - 3.5}/>
   </g>
 }
 

@@ -1,5 +1,5 @@
 // Turns a line of stations into the shapes that make it look like polished metal.
-import ../rules/layout { Layout, Station }
+import ../rules/layout { Layout, Station, piece_ends }
 import ../rules/point { Point }
 
 pub type Metal = brass | copper | silver | steel
@@ -18,9 +18,6 @@ pub table Band | size: F64 | lean: F64 {
 
 const light_from = -115.0
 
-// A piece turns too little to cross itself, so a later one passes cleanly over an earlier one.
-const most_turn_in_piece = 150.0
-
 // `bands` has an SVG path for each Band, and `middle` is the path that the air takes.
 pub data Piece { metal: Metal, bands: List<Text>, middle: Text }
 
@@ -34,7 +31,7 @@ pub fn tube_pieces(layout: Layout) -> List<Piece> {
     + pieces([inner(out_home, slide.axis), inner(out, slide.axis)], :steel)
     + pieces(tube[slide.start()..slide.end() + 1], :silver)
     + pieces([inner(back, slide.axis + 180), inner(back_home, slide.axis + 180)], :steel)
-    + pieces([back_home] + tube[slide.end() + 1..], :brass)
+    + pieces(layout.after_slide(), :brass)
 }
 
 fn pushed_in(station: Station, layout: Layout) -> Station {
@@ -46,16 +43,7 @@ fn inner(station: Station, heading: Int) -> Station {
 }
 
 pub fn pieces(stations: [Station], metal: Metal) -> List<Piece> {
-  var found = List<Piece>(), from = 0, turned = 0.0
-  for i in 1..stations.size {
-    turned += (stations[i].heading - stations[i - 1].heading).abs()
-    if turned > most_turn_in_piece or i == stations.size - 1 {
-      found.push(piece(stations[..i + 1], from, metal))
-      (from, turned) = (i, 0.0)
-    }
-  }
-
-  found
+  piece_ends(stations).map(((from, to)) => piece(stations[..to + 1], from, metal))
 }
 
 // Each band starts a step before the one under it, which hides the seam with the last piece.

@@ -87,7 +87,19 @@ fn crowded_horn(seed: Int, flare: Flare) -> Horn {
   horn
 }
 
-fn corners_of(it: Piece) -> List<Point> { points_of(it.bands[Int(Band.edge)].replace("Z", "")) }
+// The outlines that are drawn for the tube, less their corners that come before the bell.
+fn bell_shapes(layout: Layout) -> List<List<Point>> {
+  var shapes = List<List<Point>>(), left = layout.tube.size - layout.bell_start
+  for it in reverse tube_pieces(layout) {
+    if left < 2 { break }
+    corners = points_of(it.bands[Int(Band.edge)].replace("Z", ""))
+    extra = max(0, corners.size / 2 - left)
+    shapes.push(corners[extra..corners.size - extra])
+    left -= points_of(it.middle).size - 1
+  }
+
+  shapes
+}
 
 // SVG fills what a path goes round.
 fn fills(corners: [Point], point: Point) -> Bool {
@@ -122,7 +134,7 @@ fn places_on_tubing(layout: Layout) -> List<Point> {
   places
 }
 
-// A press that's within about a millimeter of the bell's edge may go either way.
+// A press that's within 2 mm of the bell's edge may go either way.
 test "a press on tubing pulls the bell only where the bell is drawn over it, and then it does" (
   seed: u32,
   flare: Flare,
@@ -132,11 +144,11 @@ test "a press on tubing pulls the bell only where the bell is drawn over it, and
   horn = crowded_horn(Int(seed), flare)
   layout = Layout.of(horn, horn.pull(Fingering { slide }))
   bell = layout.tube[layout.bell_start..]
-  shapes = pieces(bell, :brass).map(corners_of)
+  shapes = bell_shapes(layout)
   for place in places_on_tubing(layout) {
     if bell.all(it => it.at.distance_to(place) > it.width / 2.0 + 20.0) { continue }
-    covered = [0.0, 90.0, 180.0, 270.0].count(degrees => {
-      near = place + Point.toward(layout.bell().heading + degrees) * 2.0
+    covered = [(0.0, 0.0), (2.0, 0.0), (0.0, 2.0), (-2.0, 0.0), (0.0, -2.0)].count(((x, y)) => {
+      near = place + Point { x, y }
       is_on_rim(layout.bell(), near) or shapes.any(shape => fills(shape, near))
     })
 
@@ -145,8 +157,14 @@ test "a press on tubing pulls the bell only where the bell is drawn over it, and
 
     // Valves, the mouthpiece and the slide's handle come before any tubing.
     is_by_handle = layout.handle() is some(it) and it.distance_to(place) <= 13.0 + F64(reach) / 2.0
-    if covered == 4 {
+    if covered == 5 {
       expect part is :bell | :valve(_) | :mouthpiece or is_by_handle
     }
   }
+}
+
+test "the steel of a slide that ends just where the bell begins isn't part of the bell" {
+  layout = Layout.of(crowded_horn(1376256, 0), 100)
+  expect layout.slide?.end() == layout.bell_start
+  expect layout.part_at(layout.tube[layout.bell_start].at - layout.pull / 2.0, 0.0) == :slide
 }
