@@ -8,7 +8,7 @@ Draw a looping line, and it becomes a brass horn. The page measures the tube, wo
 | Blow | Hold a note on the chart, and move up to blow harder. Or hold the mouthpiece and drag away from it, or hold a key from Q to P. |
 | Add a valve | Pull a loop out of the tube. It closes by itself, and there's room for three. |
 | Press a valve | Click it or its loop, hold 1, 2 or 3, or move across the chart. |
-| Get a slide | Draw a straight hairpin. The one that can come out furthest, up to 250 mm, turns silver and can be dragged. |
+| Get a slide | Draw a straight hairpin. The one that can come out furthest, up to 250 mm, turns silver. Drag it by its handle. |
 | Lengthen the tube | Pull the bell. |
 | Shorten it, to sharpen it | Click "Trim 10 mm" or "Trim 100 mm". |
 | Call the cattle | Any note brings them closer. Each comes home when her own note is held, in any octave. |
@@ -17,7 +17,7 @@ Draw a looping line, and it becomes a brass horn. The page measures the tube, wo
 
 Drawing a tube or a loop, and pulling the bell, need a pointer. The keyboard can choose a horn, set its flare, trim it, remove a valve, play every note, and do all that a tune offers.
 
-Escape abandons a stroke, and Ctrl+Z undoes a change, up to a hundred back. Changes of flare in a row count as one. Adding or removing a valve lifts those that were clicked down. Drawing a new horn does too, and closes the slide, even if you then abandon the stroke.
+Escape abandons a stroke, and Ctrl+Z undoes a change, up to a hundred back. Each trim is one step, and changes of flare in a row count as one. Ctrl+Z during a stroke abandons it, and also undoes the change before it. Adding or removing a valve lifts those that were clicked down. Drawing a new horn does too, and closes the slide, even if you then abandon the stroke.
 
 A trim is refused, and the page says why, if it would leave less than 400 mm of tube, or leave a valve or the slide in the last 15%, which is the bell. So it never takes a valve or the slide away, or changes one. The valves stay down, the slide stays out, and a note that's held goes on. A stroke is abandoned first, even if the trim is then refused, but a refused trim doesn't stop Listen or start a tune over.
 
@@ -40,6 +40,15 @@ It's written in Stet, whose pages are experimental. It has only been tried in Ch
     stet test --thorough --scripts
     stet release                      # writes the site to site/dist
 
+## Limits
+
+- Keys go by their place on a US keyboard, whatever is printed on them.
+- A second finger may not work a valve or count as a new breath, and still trims if it slides off the button.
+- On a phone, the first touch only wakes the sound.
+- The slide is dragged by its handle, since a pull on its silver tubing adds a valve, and its ring for a tune can be outside the picture.
+- A valve that the chart pressed stays down for the keys.
+- Each click on a × removes a valve, even in a double click.
+
 ## Tunes
 
 **Fitting.** A note is playable if the horn sounds it within 30 cents, as the chart rounds them, with any valves and the slide at any whole millimeter. The whole tune moves to where the fewest pitches are missing. Ties go to the fewest that need the slide, then the smallest move, then the downward one. Of several ways to play a note, one with the slide in comes first, then the fewest cents off, then the least slide, then the chart's leftmost. Any change to the horn fits the tune again and starts it over, even a stroke that's then abandoned. The tune isn't saved, linked or undone.
@@ -52,7 +61,7 @@ It's written in Stet, whose pages are experimental. It has only been tried in Ch
 
 ## The rules, and how they're kept
 
-The proofs are about the page's calculations, in site/src/rules. For every rule below, these are only tested: reading the keys and the pointer, bending a stroke into a tube, the widths that a flare gives, turning a frequency into a note's name and cents, all that's drawn or heard, links, saving and Undo. test/sound.mjs listens to the built page in Chromium, and plays a tune on it. REVIEWS.md lists the known bugs.
+The proofs are about the page's calculations, in site/src/rules. For every rule below, these are only tested: reading the keys and the pointer, bending a stroke into a tube, the widths that a flare gives, turning a frequency into a note's name and cents, all that's drawn or heard, links, saving and Undo. test/sound.mjs listens to the built page in Chromium, plays a tune on it, and cuts and restores its connection.
 
 **Pressing a valve adds exactly its detour's length.** A detour comes back to the place that it left, even if you let go somewhere else, so it bypasses nothing. It's proved that the column of air that gives the notes grows by exactly that length, whatever else is held. That the loop in the picture ends under its valve, and is in front of the tube all the way round, is only tested. Where two loops share a stretch, the later one is in front.
 
@@ -108,6 +117,8 @@ How ties are broken, between moves and between ways to play a note, is only test
 **A tune moves on only for its next note.** It's proved that a wrong note, or the same note in the same breath, changes nothing, that the right one moves on by one, and that just the missing notes are skipped. Telling one breath from the next, starting over and all of listening are only tested.
 
 **Cattle come closer as the horn plays.** It's proved that while a cow hears a note she never moves away, that she comes closer until she's as near as she dares, and that only her own note calls her past there. It's also proved that holding her note for 450 ms calls her, and that she then keeps coming until she's home. That she hears the note that's playing, for as long as it's held, is only tested. So is her drifting back to graze.
+
+**Scrolling the page never changes your horn.** This is only tested, with emulated touch: that the picture fits and a band is clear in 77 windows, swipes on phones on their side, and touches on Flare and Slide that are taken over in four ways.
 
 **A reload takes away no horn that Undo could have brought back,** while there's room to keep it, in the tab that was changed last. The exception is a friend's horn that was only looked at before another link was opened. That's only tested, on mixed sessions and against Chromium's own limit on storage.
 

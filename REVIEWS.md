@@ -1,5 +1,7 @@
 # Reviews
 
+Nothing below is open. Each finding has been fixed, or else the owner has let it stand and README.md gives it as a limit.
+
 ## 2027-01-09, of 850517d
 
 I tried the built page in Chromium, from 320 to 1,280 pixels wide, by mouse, keys and emulated touch: trims, Undo, reloads, two tabs, Back, damaged links, horns of 0.4 and 12 m, and 40 quick trims during a lesson. I played all four tunes on eight horns (640 notes), and accepted 20 offered valves, which each kept their promises. On the rules alone, I ran 2,000 random sessions of 14 changes. Every horn read back from its link, no note went the wrong way, and nothing panicked. I didn't listen to the sound, or use a real phone.
