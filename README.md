@@ -46,6 +46,8 @@ It's written in Stet, whose pages are experimental. It has only been tried in Ch
 - A second finger may not work a valve or count as a new breath, and still trims if it slides off the button.
 - On a phone, the first touch only wakes the sound.
 - The slide is dragged by its handle, since a pull on its silver tubing adds a valve, and its ring for a tune can be outside the picture.
+- A canceled drag of the slide's handle leaves it where it was dragged.
+- The first note after the server was down can start late.
 - A valve that the chart pressed stays down for the keys.
 - Each click on a × removes a valve, even in a double click.
 
