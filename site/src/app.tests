@@ -1,5 +1,7 @@
-import test_tabs { css, open_blank_tab, open_tab }
-import ./helpers { draw, draw_straight_horn, easel, number_in, start_stroke, text_of }
+import test_tabs { css, open_tab }
+import ./helpers {
+  draw, draw_straight_horn, easel, number_in, open_touch_screen, start_stroke, text_of,
+}
 
 with test_tabs
 
@@ -16,8 +18,8 @@ test "a stroke becomes a horn of its length, with its mouthpiece and bell at its
   tab = open_tab("/")
   draw_straight_horn(tab)
   expect text_of(tab, ".length") == "800 mm"
-  expect tab.attribute(css(".mouthpiece"), "transform") == "translate(100 50) rotate(0)"
-  expect tab.attribute(css(".bell"), "transform") == "translate(900 50) rotate(0)"
+  expect tab.attribute(css(".mouthpiece"), "transform") == "translate(100 60) rotate(0)"
+  expect tab.attribute(css(".bell"), "transform") == "translate(900 60) rotate(0)"
   expect tab.count(css(".casing")) == 0 and tab.count(css(".brace")) == 0
 }
 
@@ -51,28 +53,28 @@ test "a click or a short stroke keeps the old horn, and says why" {
 test "a loop that's pulled from the tube is a valve, and there's room for three" {
   tab = open_tab("/")
   draw_straight_horn(tab)
-  for x in [200, 350, 500] { draw(tab, [(x, 50), (x, 200), (x + 60, 200)]) }
+  for x in [200, 350, 500] { draw(tab, [(x, 60), (x, 200), (x + 60, 200)]) }
   expect tab.texts(css(".casing")) == ["1", "2", "3"] and text_of(tab, ".length") == "800 mm"
-  expect tab.attribute(css(".casing.valve-2"), "transform") == "translate(350 50) rotate(0)"
+  expect tab.attribute(css(".casing.valve-2"), "transform") == "translate(350 60) rotate(0)"
 
-  draw(tab, [(650, 50), (650, 600)])
+  draw(tab, [(650, 60), (650, 600)])
   expect tab.count(css(".casing")) == 3 and text_of(tab, ".length") == "800 mm"
   expect tab.is_visible("A horn has room for three valves. Remove one to draw another.")
 }
 
 test "pulling the bell draws more tube, and keeps the valves" {
   tab = open_tab("/")
-  draw(tab, [(100, 50), (600, 50)])
-  draw(tab, [(200, 50), (200, 200)])
-  draw(tab, [(580, 50), (880, 50)])
+  draw_straight_horn(tab, length: 500)
+  draw(tab, [(200, 60), (200, 200)])
+  draw(tab, [(580, 60), (880, 60)])
   expect text_of(tab, ".length") == "800 mm" and tab.count(css(".casing")) == 1
 }
 
 test "a click on the bell or the tube changes nothing" {
   tab = open_tab("/")
   draw_straight_horn(tab)
-  draw(tab, [(880, 50)])
-  draw(tab, [(300, 50)])
+  draw(tab, [(880, 60)])
+  draw(tab, [(300, 60)])
   tab.click("Undo")
   expect text_of(tab, ".length") == "2,530 mm" and tab.is_disabled("Undo")
   tab.click("Redo")
@@ -163,9 +165,7 @@ test "a click on the bell changes nothing, even if it was last pulled with the s
 }
 
 test "in a window 320 pixels wide, all of each button at the top and of each trim can be clicked" {
-  tab = open_blank_tab()
-  if each(false, true) { tab.add_touch_screen() }
-  tab.visit("/")
+  tab = if each(false, true) { open_touch_screen(320, 640) } else { open_tab("/") }
   tab.resize(320, 640)
   for box in tab.bounding_boxes(css("header button, .trims button")) {
     expect 0.0 <= box.x and box.x + box.width <= 320.0

@@ -1,6 +1,8 @@
 import test_tabs { css, open_tab }
-import ./helpers { Change, choose_two_valves, make }
-import ./helpers { draw, draw_straight_horn, easel, number_in, start_stroke, text_of }
+import ./helpers {
+  Change, choose_two_valves, corners, draw, draw_straight_horn, easel, make, middle_of, number_in,
+  start_stroke, text_of,
+}
 
 with test_tabs
 
@@ -20,7 +22,7 @@ test "each valve adds what its button says, by a click or a held key" {
 
 test "a drawn loop that crosses the tube adds its whole length, when its casing is pressed" {
   tab = open_tab("/")
-  draw(tab, [(100, 50), (900, 50)])
+  draw_straight_horn(tab)
   draw(tab, [(100, 300), (900, 300)])
 
   // That's a rectangle of 1,200 mm, less a little for each rounded corner. It closes by itself.
@@ -94,12 +96,11 @@ test "Escape abandons a stroke" {
 test "the slide is drawn further out by its pull, with steel tubes across the gap" {
   tab = open_tab("/")
   tab.click("Trombone")
-  millimeter = tab.bounding_box(easel()).width / 1000.0
-  before = tab.bounding_box(css(".brace"))
+  before = middle_of(tab, ".brace")
   tab.type("Slide", "120")
-  expect ((tab.bounding_box(css(".brace")).x - before.x) / millimeter).is_near(120.0, 1.0)
-  gaps = tab.bounding_boxes(css(".metal-steel .band-edge"))
-  expect gaps.size == 2 and gaps.all(gap => (gap.width / millimeter).is_near(120.0, 1.0))
+  expect (middle_of(tab, ".brace").x - before.x).is_near(120.0, 1.0)
+  gaps = corners(tab, ".metal-steel .band-edge").chunks(2).list().map(it => it[1].x - it[0].x)
+  expect gaps.size == 2 and gaps.all(gap => gap.is_near(120.0, 1.0))
 }
 
 test "a valve whose key is held comes up when the tab is left" {

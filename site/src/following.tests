@@ -1,7 +1,9 @@
 // Playing along with a tune.
 import test_tabs { BrowserTab, css, wait }
-import ./helpers { Change, choose, choose_two_valves, easel, lit_note, make, open_lesson, play }
-import ./helpers { point_at_note, start_stroke, text_of }
+import ./helpers {
+  Change, choose, choose_two_valves, easel, lit_note, make, open_lesson, play, point_at_note,
+  start_stroke, text_of,
+}
 
 with test_tabs
 

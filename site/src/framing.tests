@@ -1,19 +1,8 @@
 import test_tabs { BrowserTab, css, open_tab }
-import ./helpers { draw, draw_straight_horn, easel, number_in, start_stroke, text_of }
+import ./helpers { corners, draw, draw_straight_horn, middle_of, number_in, start_stroke, text_of }
 import ./rules/point { Point }
 
 with test_tabs
-
-// The top left and bottom right corners of what's shown, in the picture's millimeters.
-fn corners(tab: BrowserTab, selector: Str) -> List<Point> {
-  picture = tab.bounding_box(easel())
-  tab.bounding_boxes(css(selector)).flat_map(box => {
-    corner = Point { x: box.x - picture.x, y: box.y - picture.y }
-    [corner, corner + Point { x: box.width, y: box.height }].map(
-      it => it * (1000.0 / picture.width)
-    )
-  })
-}
 
 // The browser rounds its boxes a little.
 fn is_in_picture(tab: BrowserTab, selector: Str) -> Bool {
@@ -21,17 +10,12 @@ fn is_in_picture(tab: BrowserTab, selector: Str) -> Bool {
   not found.is_empty() and found.all(it => -0.1 < it.x < 1000.1 and -0.1 < it.y < 680.1)
 }
 
-fn middle(tab: BrowserTab, selector: Str) -> Point {
-  found = corners(tab, selector)
-  (found[0] + found[1]) / 2.0
-}
-
 fn place(point: Point) -> (Int, Int) {
   (point.x.round().to_int_clamped(-2000, 2000), point.y.round().to_int_clamped(-2000, 2000))
 }
 
 fn drag_from(tab: BrowserTab, selector: Str, offset: Point) {
-  from = middle(tab, selector)
+  from = middle_of(tab, selector)
   draw(tab, [place(from), place(from + offset)])
 }
 
@@ -93,7 +77,7 @@ test "wherever a slide points, it's in the picture, and each part answers where 
     drag_from(tab, ".casing", Point {})
     expect tab.count(css(".casing.down")) == 1
     drag_from(tab, ".casing", Point {})
-    start_stroke(tab, [place(middle(tab, ".mouthpiece"))])
+    start_stroke(tab, [place(middle_of(tab, ".mouthpiece"))])
     expect text_of(tab, ".sounding") == tab.texts(css(".note"))[0]
     tab.pointer_up()
     drag_from(tab, handle, Point.toward(F64(degrees)) * -255.0)
@@ -106,16 +90,16 @@ test "a loop and the bell follow the pen while the horn is shrunk, and stay in t
   tab = open_tab("/")
   draw_hairpin(tab, :right)
   tab.type("Slide", "250")
-  (x, y) = place(middle(tab, ".mouthpiece"))
+  (x, y) = place(middle_of(tab, ".mouthpiece"))
   start_stroke(tab, [(x + 150, y), (x + 150, 400), (x + 400, 400)])
-  expect middle(tab, ".casing").distance_to(Point { x: F64(x + 150), y: F64(y) }) < 4.0
+  expect middle_of(tab, ".casing").distance_to(Point { x: F64(x + 150), y: F64(y) }) < 4.0
 
   // The loop is about 16 mm wide.
   expect (corners(tab, ".detour .band-edge").map(it => it.y).max() else 0.0).is_near(408.0, 4.0)
   tab.pointer_up()
 
-  start_stroke(tab, [place(middle(tab, ".bell")), (40, 600), (960, 600)])
-  expect middle(tab, ".bell").distance_to(Point { x: 960.0, y: 600.0 }) < 4.0
+  start_stroke(tab, [place(middle_of(tab, ".bell")), (40, 600), (960, 600)])
+  expect middle_of(tab, ".bell").distance_to(Point { x: 960.0, y: 600.0 }) < 4.0
   tab.pointer_up()
   tab.type("Slide", "0")
   expect is_in_picture(tab, ".mouthpiece, .bell")
@@ -126,9 +110,9 @@ test "a new horn is where the pen drew it, though the old one had moved over" {
   draw_hairpin(tab, :right)
   tab.type("Slide", "250")
   start_stroke(tab, [(100, 500), (900, 500)])
-  expect place(middle(tab, ".bell")) == (900, 500)
+  expect place(middle_of(tab, ".bell")) == (900, 500)
   tab.pointer_up()
-  expect place(middle(tab, ".bell")) == (900, 500)
+  expect place(middle_of(tab, ".bell")) == (900, 500)
 }
 
 // A clip has no box on the page, so this follows its corners through the horn's own transform.

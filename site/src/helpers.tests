@@ -1,4 +1,6 @@
+// What the page's tests share. Places in the picture are in its millimeters.
 import test_tabs { BrowserTab, css, open_blank_tab, open_tab, role, wait }
+import ./rules/point { Point }
 
 pub fn easel() -> Text { role(:img, "Your horn") }
 
@@ -15,8 +17,47 @@ pub fn draw(tab: BrowserTab, points: [(Int, Int)]) {
   tab.pointer_up()
 }
 
-// A meter of straight tube is too wide for the picture, so this has 800 mm, from (100, 50).
-pub fn draw_straight_horn(tab: BrowserTab) { draw(tab, [(100, 50), (900, 50)]) }
+// It runs to the right from (100, 60), which is clear sky above each ready-made horn.
+pub fn draw_straight_horn(tab: BrowserTab, length: Int = 800) {
+  draw(tab, [(100, 60), (100 + length, 60)])
+}
+
+// The address of a straight horn, in the older form of link that doesn't give its size.
+pub fn straight_horn_link(length: Int) -> Text {
+  "/#horn=100.50.80.0." + "0".repeat(length / 5 - 1)
+}
+
+// Clicks "Copy link", and gives the address that it copied.
+pub fn copy_link(tab: BrowserTab) -> Text {
+  tab.click("Copy link")
+  fragment = tab.copied()?.cut('#').1 else panic("no link was copied")
+  "/#{fragment}"
+}
+
+// Opens an address in a browser that has nothing saved.
+pub fn open_as_friend(address: Str) -> BrowserTab { open_tab(address, browser: "friend") }
+
+fn pixels_per_millimeter(tab: BrowserTab) -> F64 { tab.bounding_box(easel()).width / 1000.0 }
+
+// The top left and bottom right corners of each element, as places in the picture.
+pub fn corners(tab: BrowserTab, selector: Str) -> List<Point> {
+  (picture, scale) = (tab.bounding_box(easel()), pixels_per_millimeter(tab))
+  tab.bounding_boxes(css(selector)).flat_map(box => {
+    corner = Point { x: box.x - picture.x, y: box.y - picture.y }
+    [corner, corner + Point { x: box.width, y: box.height }].map(it => it / scale)
+  })
+}
+
+pub fn middle_of(tab: BrowserTab, selector: Str) -> Point {
+  [first, last] = corners(tab, selector) else panic("there isn't just one {selector}")
+  (first + last) / 2.0
+}
+
+// Points at a place in the picture, and fails unless what's on top there is within `selector`.
+pub fn point_on(tab: BrowserTab, selector: Str, place: Point) {
+  offset = (place - corners(tab, selector)[0]) * pixels_per_millimeter(tab)
+  tab.point_at(css(selector), offset.x, offset.y)
+}
 
 pub fn text_of(tab: BrowserTab, selector: Str) -> Text { tab.texts(css(selector)).join(" | ") }
 

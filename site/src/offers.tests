@@ -1,7 +1,9 @@
 // The valve that the page offers for a tune.
 import test_tabs { BrowserTab, becomes_true, css, open_tab, wait }
-import ./helpers { choose, easel, lit_note, number_in, open_lesson, play, start_stroke }
-import ./helpers { text_of }
+import ./helpers {
+  choose, copy_link, easel, lit_note, number_in, open_as_friend, open_lesson, play, start_stroke,
+  text_of,
+}
 
 with test_tabs
 
@@ -38,8 +40,7 @@ test "the Hunting horn's valve for Twinkle is an ordinary one, which leaves noth
   tab.click("Valve 1")
   expect number_in(tab, ".length") == 3370.0 + length
 
-  tab.click("Copy link")
-  friend = open_tab("/#{tab.copied()?.cut('#').1 else ""}", browser: "friend")
+  friend = open_as_friend(copy_link(tab))
   tab.reload()
   expect friend.texts(css(".note")) == chart and tab.texts(css(".note")) == chart
   tab.click("Undo")

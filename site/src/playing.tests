@@ -1,7 +1,5 @@
-import test_tabs { css, open_tab, role, wait }
-import ./helpers {
-  dots, draw, draw_straight_horn, easel, number_in, point_at_note, start_stroke, text_of,
-}
+import test_tabs { css, open_tab, wait }
+import ./helpers { dots, draw, draw_straight_horn, easel, point_at_note, start_stroke, text_of }
 
 with test_tabs
 
@@ -19,10 +17,10 @@ test "the chart has a plain pipe's odd harmonics, and a flare raises them" {
 
 test "lengthening a plain pipe by a quarter lowers its notes by a fifth of their frequency" {
   tab = open_tab("/")
-  draw(tab, [(100, 50), (740, 50)])
+  draw_straight_horn(tab, length: 640)
   tab.type("Flare", "0")
   expect tab.texts(css(".hertz"))[..2] == ["134 Hz", "402 Hz"]
-  draw(tab, [(735, 50), (895, 50)])
+  draw(tab, [(735, 60), (895, 60)])
   expect tab.texts(css(".hertz"))[..2] == ["107 Hz", "322 Hz"]
 }
 

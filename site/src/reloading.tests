@@ -1,14 +1,14 @@
 import random
 import test_tabs { BrowserTab, open_blank_tab, open_tab }
-import ./helpers { Change, choose_two_valves, draw, make, text_of }
+import ./helpers {
+  Change, choose_two_valves, draw_straight_horn, make, straight_horn_link, text_of,
+}
 
 with test_tabs
 
-fn draw_line(tab: BrowserTab) { draw(tab, [(100, 60), (900, 60)]) }
-
 test "Undo brings a drawing back after a reload, and after another" {
   tab = open_tab("/")
-  draw_line(tab)
+  draw_straight_horn(tab)
   tab.click("Trumpet")
   tab.click("Trombone")
   tab.reload()
@@ -25,8 +25,8 @@ test "Undo brings a drawing back after a reload, and after another" {
 
 test "a later visit can undo a change to a friend's horn, and then get one's own back" {
   own = open_tab("/")
-  draw_line(own)
-  linked = open_tab("/#horn=100.50.80.0." + "0".repeat(99))
+  draw_straight_horn(own)
+  linked = open_tab(straight_horn_link(500))
   linked.type("Flare", "30")
   linked.close()
   own.close()
@@ -82,7 +82,7 @@ test "so can one after any session, however it ends" {
       :flare => tab.type("Flare", "{i}")
       :undo => tab.press("ctrl+z")
       :redo => tab.press("ctrl+shift+z")
-      :link => tab.visit("/#horn=100.50.80.0." + "0".repeat(99 + i))
+      :link => tab.visit(straight_horn_link(500 + 5 * i))
       :other_tab => {
         other = open_tab("/")
         other.click("Surprise me")
@@ -101,7 +101,7 @@ test "opening a friend's link saves nothing, and Undo there goes on through one'
   own.click("Trumpet")
   own.click("Trombone")
   before = (own.stored(:local, "horn"), own.stored(:local, "steps"))
-  linked = open_tab("/#horn=100.50.80.0." + "0".repeat(99))
+  linked = open_tab(straight_horn_link(500))
   linked.reload()
   expect (own.stored(:local, "horn"), own.stored(:local, "steps")) == before
   expect lengths_back(linked) == "500 mm | 1,895 mm | 2,255 mm | 2,530 mm"
@@ -147,7 +147,7 @@ test "when room is short, the horn is saved, and then each step that fits, from 
 
   tab = open_tab("/")
   leave_room(tab, room)
-  draw_line(tab)
+  draw_straight_horn(tab)
   tab.click("Trombone")
   tab.click("Hunting horn")
   expect not tab.is_visible(failure_notice)
@@ -159,7 +159,7 @@ test "a horn that can't be saved at all says so, and costs none of what was kept
   set_time_limit(120s)
   tab = open_tab("/")
   leave_room(tab, 650)
-  draw_line(tab)
+  draw_straight_horn(tab)
   tab.click("Trombone")
   tab.set_storage_full(each(false, true))
   tab.click("Hunting horn")

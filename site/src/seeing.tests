@@ -1,24 +1,13 @@
 // What's in front, where parts of the picture overlap.
 import test_tabs { BrowserTab, css, open_tab, wait }
-import ./helpers { draw, easel, number_in, text_of }
+import ./helpers { draw, draw_straight_horn, easel, middle_of, number_in, point_on, text_of }
 import ./rules/helpers as horns { points_of }
 import ./rules/point { Point }
 
 with test_tabs
 
-// Points at a place in the picture, and fails unless what's on top there is within `selector`.
-fn point_on(tab: BrowserTab, selector: Str, x: F64, y: F64) {
-  (picture, box) = (tab.bounding_box(easel()), tab.bounding_box(css(selector)))
-  millimeter = picture.width / 1000.0
-  tab.point_at(
-    css(selector),
-    picture.x + x * millimeter - box.x,
-    picture.y + y * millimeter - box.y,
-  )
-}
-
-fn click_on(tab: BrowserTab, selector: Str, x: F64, y: F64) {
-  point_on(tab, selector, x, y)
+fn click_on(tab: BrowserTab, selector: Str, place: Point) {
+  point_on(tab, selector, place)
   tab.pointer_down()
   tab.pointer_up()
 }
@@ -33,10 +22,10 @@ fn way_through(tab: BrowserTab, selector: Str) -> List<Point> {
 
 test "a loop's way back along the tube is in front of it, and presses the valve" {
   tab = open_tab("/")
-  draw(tab, [(100, 50), (900, 50)])
+  draw_straight_horn(tab)
   draw(tab, [(100, 200), (900, 200)])
   draw(tab, [(250, 200), (250, 80), (550, 80), (550, 200)])
-  click_on(tab, ".detour", 400.0, 200.0)
+  click_on(tab, ".detour", Point { x: 400.0, y: 200.0 })
   expect text_of(tab, ".casing.down") == "1" and text_of(tab, ".length") == "1,600 mm"
 
   way = way_through(tab, ".detour")
@@ -56,7 +45,7 @@ test "a loop is in front all the way round, whichever part of the horn it's let 
   way = way_through(tab, ".detour")
   for i in 0..way.size by 6 {
     is_under_casing = way[i].distance_to(way[0]) < 21.0
-    if not is_under_casing { point_on(tab, ".detour", way[i].x, way[i].y) }
+    if not is_under_casing { point_on(tab, ".detour", way[i]) }
   }
 
   expect way.size > 100
@@ -64,12 +53,10 @@ test "a loop is in front all the way round, whichever part of the horn it's let 
 
 // It fails if anything else is on top there.
 fn drag_handle_by(tab: BrowserTab, millimeters: F64) {
-  (picture, box) = (tab.bounding_box(easel()), tab.bounding_box(css(".brace circle")))
-  x = (box.x + box.width / 2.0 - picture.x) * 1000.0 / picture.width
-  y = (box.y + box.height / 2.0 - picture.y) * 1000.0 / picture.width
-  point_on(tab, ".brace", x, y)
+  handle = middle_of(tab, ".brace circle")
+  point_on(tab, ".brace", handle)
   tab.pointer_down()
-  tab.point_at(easel(), x + millimeters, y)
+  tab.point_at(easel(), handle.x + millimeters, handle.y)
   tab.pointer_up()
 }
 
@@ -110,14 +97,6 @@ test "nor does it in any window, wherever the slide takes the handle" {
   expect tab.bounding_box(css(".tally")).y == tab.bounding_box(easel()).y + 4.0
 }
 
-// The middle of an element, as a place in the picture.
-fn middle_of(tab: BrowserTab, selector: Str) -> (F64, F64) {
-  (picture, box) = (tab.bounding_box(easel()), tab.bounding_box(css(selector)))
-  millimeter = picture.width / 1000.0
-  x = (box.x + box.width / 2.0 - picture.x) / millimeter
-  (x, (box.y + box.height / 2.0 - picture.y) / millimeter)
-}
-
 test "the E is in front of the Trumpet's third loop, which still takes a click there" {
   set_time_limit(120s)
   tab = open_tab("/")
@@ -128,17 +107,17 @@ test "the E is in front of the Trumpet's third loop, which still takes a click t
   tab.key_down("q")
   wait(8s)
   tab.key_up("q")
-  (x, y) = middle_of(tab, ".wish.cow-elsie text")
+  letter = middle_of(tab, ".wish.cow-elsie text")
   expect text_of(tab, ".easel ~ svg .wish.cow-elsie") == "E"
-  expect (x - middle_of(tab, ".cow.cow-elsie .ground").0).abs() < 1.0
-  click_on(tab, ".detour ~ .detour ~ .detour", x, y)
+  expect (letter.x - middle_of(tab, ".cow.cow-elsie .ground").x).abs() < 1.0
+  click_on(tab, ".detour ~ .detour ~ .detour", letter)
   expect text_of(tab, ".casing.down") == "3"
 }
 
 test "a stroke can begin on a letter" {
   tab = open_tab("/")
   tab.click("Trumpet")
-  (x, y) = middle_of(tab, ".wish.cow-bella text")
+  Point { x, y } = middle_of(tab, ".wish.cow-bella text")
   tab.point_at(easel(), x, y)
   tab.pointer_down()
   tab.point_at(easel(), x - 600.0, y)
@@ -149,7 +128,7 @@ test "a stroke can begin on a letter" {
 // The handle is at (480, 462), where Elsie's letter is while she grazes.
 test "a letter doesn't hide a slide's handle" {
   tab = open_tab("/")
-  draw(tab, [(100, 50), (900, 50)])
+  draw_straight_horn(tab)
   draw(tab, [(130, 444), (630, 444), (630, 480), (130, 480)])
   handle = tab.bounding_box(css(".brace"))
   expect handle.overlaps(tab.bounding_box(css(".wish.cow-elsie text")))
@@ -162,7 +141,7 @@ test "a letter doesn't hide a slide's handle" {
 // Its bell is at (500, 350), and faces its first stretch.
 fn open_bell_facing_tube() -> BrowserTab {
   tab = open_tab("/")
-  draw(tab, [(100, 50), (900, 50)])
+  draw_straight_horn(tab)
   draw(tab, [(100, 400), (900, 400), (900, 100), (500, 100), (500, 350)])
   expect text_of(tab, ".length") == "1,710 mm"
   tab
@@ -172,7 +151,7 @@ test "a loop that's pulled from tubing in front of the bell is a valve" {
   (flare, x) = each(("80", 500), ("100", 450), ("100", 550))
   tab = open_bell_facing_tube()
   tab.type("Flare", flare)
-  point_on(tab, ".tube", F64(x), 400.0)
+  point_on(tab, ".tube", Point { x: F64(x), y: 400.0 })
   expect text_of(tab, ".hint") == "Pull a loop out of the tube to add a valve here."
   draw(tab, [(x, 400), (x, 560), (x + 60, 560)])
   expect text_of(tab, ".adds") == "+360 mm" and text_of(tab, ".length") == "1,710 mm"
@@ -187,7 +166,7 @@ test "the bell is pulled by its mouth, across that tubing" {
 test "the bell's mouth pulls it even where it covers tubing" {
   tab = open_bell_facing_tube()
   draw(tab, [(500, 350), (500, 390)])
-  point_on(tab, ".bell", 500.0, 400.0)
+  point_on(tab, ".bell", Point { x: 500.0, y: 400.0 })
   expect text_of(tab, ".hint") == "Pull the bell to draw more tube."
   draw(tab, [(500, 400), (500, 600)])
   expect text_of(tab, ".length") == "1,950 mm" and tab.count(css(".casing")) == 0

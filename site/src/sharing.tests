@@ -1,9 +1,10 @@
 import test_tabs { BrowserTab, open_blank_tab, open_tab }
-import ./helpers { Change, choose_two_valves, draw_straight_horn, make, text_of }
+import ./helpers {
+  Change, choose_two_valves, copy_link, draw_straight_horn, make, open_as_friend,
+  straight_horn_link, text_of,
+}
 
 with test_tabs
-
-const half_meter_link = "/#horn=100.50.80.0." + "0".repeat(99)
 
 test "the horn is still there after a reload, even when it was reached by Undo" {
   tab = open_tab("/")
@@ -19,16 +20,14 @@ test "a friend who follows the link gets the same horn" {
   tab = open_tab("/")
   tab.click("Trumpet")
   tab.type("Flare", "55")
-  tab.click("Copy link")
-  link = tab.copied() else panic("nothing was copied")
-  friend = open_tab("/#{link.cut('#').1 else ""}", browser: "friend")
+  friend = open_as_friend(copy_link(tab))
   expect text_of(friend, ".note") == text_of(tab, ".note") and friend.value("Flare") == "55"
 }
 
 test "a linked horn doesn't replace one's own until it's changed" {
   tab = open_tab("/")
   tab.click("Trombone")
-  tab.visit(half_meter_link)
+  tab.visit(straight_horn_link(500))
   expect text_of(tab, ".length") == "500 mm"
   expect text_of(open_tab("/"), ".length") == "1,895 mm"
 
@@ -40,7 +39,7 @@ test "a linked horn doesn't replace one's own until it's changed" {
 test "a damaged link or save leaves the first horn" {
   tab = open_blank_tab()
   tab.store(:local, "horn", `"1.2.3"`)
-  tab.visit(half_meter_link[..40])
+  tab.visit(straight_horn_link(500)[..40])
   expect text_of(tab, ".length") == "2,530 mm"
   expect tab.is_visible("That link’s horn is damaged. It may have been cut short.")
 }
@@ -48,7 +47,7 @@ test "a damaged link or save leaves the first horn" {
 test "Undo from a friend's horn goes to one's latest, though it was drawn in another tab" {
   own = open_tab("/")
   own.click("Trombone")
-  linked = open_tab(half_meter_link)
+  linked = open_tab(straight_horn_link(500))
   draw_straight_horn(own)
   own.close()
   linked.click("Undo")
@@ -111,9 +110,7 @@ test "a tab keeps showing its own horn, and Undo takes that back before another 
 test "a link that's cut short in its tube is refused, and isn't shown as a shorter horn" {
   tab = open_tab("/")
   tab.click("Trumpet")
-  tab.click("Copy link")
-  link = tab.copied() else panic("nothing was copied")
-  friend = open_tab("/#{(link.cut('#').1 else "")[..300]}", browser: "friend")
+  friend = open_as_friend(copy_link(tab)[..302])
   expect text_of(friend, ".length") == "2,530 mm"
   expect friend.is_visible("That link’s horn is damaged. It may have been cut short.")
 }

@@ -1,5 +1,5 @@
 import test_tabs { BrowserTab, css, open_tab }
-import ./helpers { dots, draw, easel, number_in, start_stroke, text_of }
+import ./helpers { copy_link, dots, draw, easel, number_in, open_as_friend, start_stroke, text_of }
 
 with test_tabs
 
@@ -25,10 +25,9 @@ test "a slide that was in while the bell was pulled gives lower notes, as if it 
   expect notes[0].starts_with("B♭1 +26¢") and after.size == 10
   expect every i in 0..10 { after[i] < before[i] }
 
-  tab.click("Copy link")
-  link = tab.copied() else panic("nothing was copied")
+  link = copy_link(tab)
   tab.reload()
-  for reopened in [tab, open_tab("/#{link.cut('#').1 else ""}", browser: "friend")] {
+  for reopened in [tab, open_as_friend(link)] {
     reopened.type("Slide", "250")
     expect reopened.texts(css(".note")) == notes
   }

@@ -1,14 +1,11 @@
 // Trimming the bell.
-import test_tabs { BrowserTab, css, open_blank_tab, open_tab, wait }
-import ./helpers { choose, draw, easel, lit_note, open_lesson, play, start_stroke, text_of }
+import test_tabs { BrowserTab, css, open_tab, wait }
+import ./helpers {
+  choose, copy_link, draw, draw_straight_horn, easel, lit_note, open_as_friend, open_lesson,
+  open_touch_screen, play, start_stroke, straight_horn_link, text_of,
+}
 
 with test_tabs
-
-fn open_line(to_x: Int) -> BrowserTab {
-  tab = open_tab("/")
-  draw(tab, [(100, 60), (to_x, 60)])
-  tab
-}
 
 fn open_sample(label: Str) -> BrowserTab {
   tab = open_tab("/")
@@ -30,12 +27,6 @@ fn start_of_horn(tab: BrowserTab) -> List<Text?> {
   [place_of(tab, ".horn"), place_of(tab, ".mouthpiece"), first_coil]
 }
 
-fn open_copied_link(tab: BrowserTab) -> BrowserTab {
-  tab.click("Copy link")
-  link = tab.copied() else panic("nothing was copied")
-  open_tab("/#{link.cut('#').1 else ""}", browser: "friend")
-}
-
 test "10 mm off the Hunting horn sharpens it, moves nothing else, and is saved and shared" {
   tab = open_sample("Hunting horn")
   before = start_of_horn(tab)
@@ -46,7 +37,8 @@ test "10 mm off the Hunting horn sharpens it, moves nothing else, and is saved a
 
   notes = text_of(tab, ".note")
   tab.reload()
-  expect text_of(tab, ".note") == notes and text_of(open_copied_link(tab), ".note") == notes
+  expect text_of(tab, ".note") == notes
+    and text_of(open_as_friend(copy_link(tab)), ".note") == notes
 }
 
 test "a trim fits the tune again and starts it over, and so does its Undo" {
@@ -72,7 +64,8 @@ test "a trim stops Listen" {
 }
 
 test "a trim that's refused leaves the tune's place, and Listen, as they were" {
-  tab = open_line(500)
+  tab = open_tab("/")
+  draw_straight_horn(tab, length: 400)
   tab.set_frame_rate(4)
   choose(tab, "Taps")
   play(tab, text_of(tab, ".tune-note[aria-current] kbd"))
@@ -107,7 +100,8 @@ test "a trim between two changes of flare keeps them apart" {
 }
 
 test "a held note follows a trim, and the bell can be pulled from its new place" {
-  tab = open_line(900)
+  tab = open_tab("/")
+  draw_straight_horn(tab)
   tab.key_down("r")
   expect text_of(tab, ".playing") == "A♭5" and text_of(tab, ".detail").ends_with("8 cents flat")
   tab.click("Trim 100 mm")
@@ -124,7 +118,8 @@ test "a held note follows a trim, and the bell can be pulled from its new place"
 }
 
 test "half the tube is an octave higher, and 400 mm can't be trimmed" {
-  tab = open_line(900)
+  tab = open_tab("/")
+  draw_straight_horn(tab)
   octave_up = tunings(tab).map(note => {
     (name, some(cents)) = note.cut(' ') else panic("a note has no cents")
     "{name[..name.size - 1]}{Char(name[name.size - 1] + 1)} {cents}"
@@ -143,7 +138,8 @@ test "half the tube is an octave higher, and 400 mm can't be trimmed" {
 }
 
 test "a trim isn't made in part, and the keyboard can make one after another" {
-  tab = open_line(550)
+  tab = open_tab("/")
+  draw_straight_horn(tab, length: 450)
   tab.click("Trim 100 mm")
   expect length(tab) == "450 mm"
   expect tab.is_visible("There isn’t 100 mm to spare. A horn needs 40 cm of tube.")
@@ -156,7 +152,8 @@ test "a trim isn't made in part, and the keyboard can make one after another" {
 }
 
 test "a trim that would put a valve in the bell is refused, and Redo is still there" {
-  tab = open_line(900)
+  tab = open_tab("/")
+  draw_straight_horn(tab)
   draw(tab, [(200, 60), (200, 200), (260, 200)])
   draw(tab, [(700, 60), (700, 200), (640, 200)])
   tab.click("Trim 10 mm")
@@ -190,7 +187,7 @@ test "the valves and the slide stay as they're held, and Undo, a reload and a li
   expect text_of(tab, ".note") == trimmed and length(tab) == "2,875 mm"
 
   tab.reload()
-  for reopened in [tab, open_copied_link(tab)] {
+  for reopened in [tab, open_as_friend(copy_link(tab))] {
     reopened.type("Slide", "120")
     expect text_of(reopened, ".note") == trimmed
   }
@@ -206,7 +203,8 @@ test "a trim abandons a stroke, even if it's then refused" {
   (button, trimmed, undone) =
     each(("Trim 10 mm", "440 mm", "450 mm"), ("Trim 100 mm", "450 mm", "2,530 mm"))
 
-  tab = open_line(550)
+  tab = open_tab("/")
+  draw_straight_horn(tab, length: 450)
   start_stroke(tab, stroke)
   tab.press_in(button, "enter")
   tab.point_at(easel(), 900.0, 500.0)
@@ -217,24 +215,17 @@ test "a trim abandons a stroke, even if it's then refused" {
 }
 
 test "a note that's held at the mouthpiece goes on, and follows the trim" {
-  tab = open_line(900)
+  tab = open_tab("/")
+  draw_straight_horn(tab)
   start_stroke(tab, [(72, 60), (72, 190)])
   expect text_of(tab, ".playing") == "A♭5"
   tab.press_in("Trim 100 mm", "enter")
   expect text_of(tab, ".playing") == "B♭5"
 }
 
-fn open_phone() -> BrowserTab {
-  tab = open_blank_tab()
-  tab.add_touch_screen()
-  tab.visit("/")
-  tab.resize(320, 640)
-  tab.click("Hunting horn")
-  tab
-}
-
 test "on a phone a tap trims once, even while another finger holds a note, and a scroll doesn't" {
-  tab = open_phone()
+  tab = open_touch_screen(320, 640)
+  tab.click("Hunting horn")
   tab.tap("Trim 100 mm")
   expect length(tab) == "3,270 mm"
   tab.finger_down(css(".pad"), 20.0, tab.bounding_box(css(".pad")).height * 0.85)
@@ -251,8 +242,9 @@ test "on a phone a tap trims once, even while another finger holds a note, and a
 }
 
 test "on a phone, the notices that refuse one trim don't cover the other" {
-  tab = open_phone()
-  tab.visit("/#horn=100.50.80.0." + "0".repeat(89))
+  tab = open_touch_screen(320, 640)
+  tab.click("Hunting horn")
+  tab.visit(straight_horn_link(450))
   for _ in 0..3 { tab.tap("Trim 100 mm") }
   expect tab.count(css(".toast")) == 3
   expect tab.bounding_boxes(css(".toast"))

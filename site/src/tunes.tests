@@ -1,6 +1,8 @@
 // Choosing a tune, and the row that shows how to play it.
 import test_tabs { BrowserTab, css, open_tab, wait }
-import ./helpers { choose, draw, easel, open_lesson, start_stroke, text_of }
+import ./helpers {
+  choose, copy_link, draw_straight_horn, easel, open_lesson, start_stroke, text_of,
+}
 
 with test_tabs
 
@@ -24,8 +26,7 @@ test "there's no tune at first, and one isn't saved, linked or undone" {
   expect tab.count(css(".lesson")) == 0
 
   choose(tab, "Taps")
-  tab.click("Copy link")
-  tab.visit("/#{tab.copied()?.cut('#').1 else ""}")
+  tab.visit(copy_link(tab))
   tab.reload()
   expect tab.count(css(".lesson")) == 0
 }
@@ -40,7 +41,7 @@ test "on Curly, Taps stays as written, all open and with the slide in" {
 
 test "on a line of 800 mm, Taps moves up 20 semitones, and its C6 is missing" {
   tab = open_lesson("Curly", "Taps")
-  draw(tab, [(100, 60), (900, 60)])
+  draw_straight_horn(tab)
   wait(50ms)
   expect ways(tab) == "E♭5 E | A♭5 R | C6 missing | E♭6 Y" and tab.count(css(".is-missing")) == 6
   expect text_of(tab, ".fitting") == "Moved up 20 semitones. 1 pitch is missing: C6."
