@@ -1,15 +1,14 @@
-type Coordinate = Int where 0 <= it <= 1000
-type Stroke = List<(Coordinate, Coordinate)> where it.size <= 12
+import ./helpers { Place, Stroke, pen_places }
 
 const origin = Point { x: 500.0, y: 300.0 }
 
-fn traced(stroke: [(Int, Int)], most_steps: Int = 5000) -> Bender {
+fn traced(stroke: [(Place, Place)], most_steps: Int = 5000) -> Bender {
   var bender = Bender(origin, most_steps)
-  for (x, y) in stroke { bender.follow(Point { x: F64(x), y: F64(y) }) }
+  for place in pen_places(stroke) { bender.follow(place) }
   bender
 }
 
-fn pipe_along(stroke: [(Int, Int)]) -> Pipe {
+fn pipe_along(stroke: [(Place, Place)]) -> Pipe {
   traced(stroke).open_pipe() else panic("the stroke made no pipe")
 }
 
@@ -28,7 +27,7 @@ test "a circle's pipe is as long as its circumference, and stays on it" {
 }
 
 test "a shaky hand adds no length" {
-  shaky = List.filled_by(100, i => (504 + 4 * i, 298 + 4 * (i % 2)))
+  shaky: List<(Place, Place)> = List.filled_by(100, i => (504 + 4 * i, 298 + 4 * (i % 2)))
   expect 395 <= pipe_along(shaky).length() <= 405
 }
 
@@ -51,13 +50,13 @@ test "a pipe that's continued keeps what it had" {
 }
 
 test "an open pipe ends near the pen" (stroke: Stroke) {
-  bender = traced(stroke.map(((x, y)) => (Int(x), Int(y))))
+  bender = traced(stroke)
   pipe = bender.open_pipe() else return
   expect pipe.end(origin).distance_to(bender.pen) <= lead
 }
 
 test "a closed pipe ends within a step of its start" (stroke: Stroke) {
-  pipe = traced(stroke.map(((x, y)) => (Int(x), Int(y)))).closed_pipe() else return
+  pipe = traced(stroke).closed_pipe() else return
   expect pipe.end(origin).distance_to(origin) <= 5.001
 }
 

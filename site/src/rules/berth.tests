@@ -1,3 +1,4 @@
+import ./helpers { Place, Stroke, followed, pen_places }
 import ./horn_code
 import ./samples { Sample }
 import ./sketch { Sketch }
@@ -60,15 +61,8 @@ test "so has a surprise" (seed: u16, first: LoopSteps, second: LoopSteps, third:
   for steps in [first, second, third] { expect add_checked(edit horn, steps) }
 }
 
-type Across = Int where 0 <= it <= 1000
-type Down = Int where 0 <= it <= 680
-type Stroke = List<(Across, Down)> where 2 <= it.size <= 24
-
-fn drawn(stroke: [(Across, Down)]) -> Horn? {
-  points = stroke.map(((x, y)) => Point { x: F64(x), y: F64(y) })
-  var sketch = Sketch.new_horn(Sample.curly.horn(), points[0])
-  for point in points { sketch.follow(point) }
-  sketch.horn()
+fn drawn(stroke: [(Place, Place)]) -> Horn? {
+  followed(Sketch.new_horn(Sample.curly.horn(), try pen_places(stroke).first()), stroke).horn()
 }
 
 test "a valve that's placed on any drawing is clear, and in the picture" (

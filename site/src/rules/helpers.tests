@@ -1,16 +1,18 @@
-// Horns for generated tests, which reach every length, flare and place for a valve or a slide.
+// What the tests of the rules share: generated horns and strokes, and the slow models.
 import ./chart { columns_of }
 import ./flare { Flare }
 import ./horn { Fingering, Horn, TubeSteps }
 import ./pipe { Pipe }
 import ./point { Point }
+import ./sketch { Sketch }
 import ./tunes { Tune }
 
 pub type DetourSteps = Int where 19 <= it <= 1000
 pub type Percent = Int where 0 <= it < 84
 pub type Loops = List<(Percent, DetourSteps)> where it.size <= 3
 
-// `hairpin` and the first of each of `loops` are places along the tube.
+// A horn of any length and flare, with a valve or a slide anywhere. `hairpin` and the first of each
+// of `loops` are places along the tube.
 pub data Plan { steps: TubeSteps, flare: Flare, hairpin: Percent?, loops: Loops }
 
 pub fn straight(steps: Int) -> Pipe { Pipe(0).then(steps - 1) }
@@ -35,6 +37,20 @@ pub fn every_fingering(slide: Size) -> List<Fingering> {
   List.filled_by(8, i => Fingering { valves: [i % 2 == 1, i / 2 % 2 == 1, i >= 4], slide })
 }
 
+// The places that a pen goes through, which may be outside the picture.
+pub type Place = Int where -100 <= it <= 1100
+pub type Stroke = List<(Place, Place)> where it.size <= 24
+
+pub fn pen_places(stroke: [(Place, Place)]) -> List<Point> {
+  stroke.map(((x, y)) => Point { x: F64(x), y: F64(y) })
+}
+
+pub fn followed(take begun: Sketch, stroke: [(Place, Place)]) -> Sketch {
+  var sketch = begun
+  for place in pen_places(stroke) { sketch.follow(place) }
+  sketch
+}
+
 // The corners of an SVG path that's made of straight lines.
 pub fn points_of(path: Str) -> List<Point> {
   path[1..].split('L').list().map(place => {
@@ -43,7 +59,8 @@ pub fn points_of(path: Str) -> List<Point> {
   })
 }
 
-// A way to play a note, and its place in the order that the ticket gives. Less is better.
+// A way to play a note, and its rank among the ways, where less is better. The slide in comes
+// first, then the fewest cents off, the least slide and the chart's leftmost.
 pub data Tried { fingering: Fingering, partial: Int, cents: Int, rank: (Bool, Int, Int, Int) }
 
 // The slow model: it reads the chart at every millimeter of the slide, and keeps each key's best.

@@ -1,27 +1,18 @@
-import ./helpers { Plan }
+import ./helpers { Plan, Stroke, followed }
 import ./layout { Layout }
 import ./samples { Sample }
 import ./sketch { Sketch }
 import ./slide { find_slide }
-
-type Place = Int where -100 <= it <= 1100
-type Stroke = List<(Place, Place)> where it.size <= 6
-
-fn followed(take sketch: Sketch, stroke: Stroke) -> Horn? {
-  var moving = sketch
-  for (x, y) in stroke { moving.follow(Point { x: F64(x), y: F64(y) }) }
-  moving.horn()
-}
 
 test "each sample reads back the same" (sample: Sample) {
   expect decode(encode(sample.horn())) == sample.horn()
 }
 
 test "whatever is drawn reads back the same" (tube: Stroke, detour: Stroke, more: Stroke, at: u8) {
-  var horn =
-    followed(Sketch.new_horn(Sample.curly.horn(), Point { x: 400.4, y: 299.7 }), tube) else return
-  horn = followed(Sketch.detour(horn, Layout.of(horn, 0), Int(at) / 4), detour) else horn
-  horn = followed(Sketch.longer(horn, Point {}, 0), more) else horn
+  begun = Sketch.new_horn(Sample.curly.horn(), Point { x: 400.4, y: 299.7 })
+  var horn = followed(begun, tube).horn() else return
+  horn = followed(Sketch.detour(horn, Layout.of(horn, 0), Int(at) / 4), detour).horn() else horn
+  horn = followed(Sketch.longer(horn, Point {}, 0), more).horn() else horn
   expect decode(encode(horn)) == horn
 }
 

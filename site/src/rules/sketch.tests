@@ -1,12 +1,7 @@
+import ./helpers { Stroke, followed }
 import ./samples { Sample }
 
-type Place = Int where -100 <= it <= 1100
-type Stroke = List<(Place, Place)> where 1 <= it.size <= 5
 type Station = Int where 0 <= it < 320
-
-fn follow_all(edit sketch: Sketch, stroke: Stroke) {
-  for (x, y) in stroke { sketch.follow(Point { x: F64(x), y: F64(y) }) }
-}
 
 test "any stroke that's out of brass gives a horn, and the same one wherever the pen goes next" (
   at: Station,
@@ -21,13 +16,11 @@ test "any stroke that's out of brass gives a horn, and the same one wherever the
   ] {
     var sketch = copy begun
     while not sketch.is_out_of_brass() {
-      follow_all(edit sketch, [(0, 0), (1000, 680)])
-      follow_all(edit sketch, scribble)
+      sketch = followed(followed(sketch, [(0, 0), (1000, 680)]), scribble)
     }
 
     horn = sketch.horn()
-    follow_all(edit sketch, afterward)
-    expect horn is not none and sketch.horn() == horn
+    expect horn is not none and followed(sketch, afterward).horn() == horn
   }
 }
 
@@ -35,13 +28,13 @@ test "any stroke that's out of brass gives a horn, and the same one wherever the
 test "all through a pull of the bell, a slide only gives way when it's in, to one with more travel" (
   sample: Sample,
   stroke: Stroke,
-  pulls: [Bool; 5],
+  pulls: [Bool; 24],
 ) {
   var last = sample.horn()
   var sketch = Sketch.longer(last, last.tube.end(last.mouthpiece), 0)
   for i, place in stroke {
     sketch.set_pull(if pulls[i] { 30 } else { 0 })
-    follow_all(edit sketch, [place])
+    sketch = followed(sketch, [place])
     next = sketch.horn() else panic("the horn was lost")
     if next.tube.steps() >= last.tube.steps() and last.slide is some(slide) {
       expect next.slide == slide
