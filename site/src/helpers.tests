@@ -150,3 +150,15 @@ pub fn open_touch_screen(width: Int, height: Int) -> BrowserTab {
 }
 
 pub fn scrolled(tab: BrowserTab) -> F64 { -tab.bounding_box(css("main")).y }
+
+// What's shown of the horn, and then of each that Undo brings back.
+pub fn undo_all(tab: BrowserTab, selector: Str = ".length, .adds, .note") -> List<Text> {
+  var horns = List<Text>()
+  loop {
+    horns.push(text_of(tab, selector))
+    if tab.is_disabled("Undo") { return horns }
+    tab.press("ctrl+z")
+  }
+}
+
+pub fn lengths_back(tab: BrowserTab) -> Text { undo_all(tab, selector: ".length").join(" | ") }

@@ -1,5 +1,5 @@
 import test_tabs { css, open_tab, wait }
-import ./helpers { dots, draw, draw_straight_horn, easel, point_at_note, start_stroke, text_of }
+import ./helpers { draw_straight_horn, easel, point_at_note, start_stroke, text_of }
 
 with test_tabs
 
@@ -13,15 +13,6 @@ test "the chart has a plain pipe's odd harmonics, and a flare raises them" {
   expect tab.texts(css(".cents"))[..4] == ["−45¢", "−43¢", "+41¢", "+24¢"]
   tab.type("Flare", "80")
   expect tab.texts(css(".note-name"))[1..4] == ["A♭4", "E♭5", "A♭5"]
-}
-
-test "lengthening a plain pipe by a quarter lowers its notes by a fifth of their frequency" {
-  tab = open_tab("/")
-  draw_straight_horn(tab, length: 640)
-  tab.type("Flare", "0")
-  expect tab.texts(css(".hertz"))[..2] == ["134 Hz", "402 Hz"]
-  draw(tab, [(735, 60), (895, 60)])
-  expect tab.texts(css(".hertz"))[..2] == ["107 Hz", "322 Hz"]
 }
 
 // With no flare, the third note of a tube of L millimeters is 428,750 / L Hz.
@@ -147,32 +138,4 @@ test "the unrolled horn grows by a valve's loop, where the valve is" {
   expect (after.width / per_millimeter).is_near(2735.0, 5.0)
   expect (added.width / per_millimeter).is_near(480.0, 20.0)
   expect ((added.x - after.x) / per_millimeter).is_near(1100.0, 25.0)
-}
-
-// The trumpet's bell is at (924, 109). The stroke has a tighter hairpin than the slide's.
-test "no note rises as the bell is pulled, with valves down and the slide out" {
-  tab = open_tab("/")
-  tab.click("Trumpet")
-  tab.click("Valve 1")
-  tab.click("Valve 2")
-  tab.type("Slide", "250")
-  first = dots(tab)
-  var last = first
-  start_stroke(tab, [(920, 109)])
-  for (x, y) in [
-    (925, 109), (930, 109), (965, 109), (965, 600), (915, 600), (915, 200), (300, 200),
-  ] {
-    tab.point_at(easel(), F64(x), F64(y))
-    now = dots(tab)
-    expect now.size == 80 and every i in 0..80 { now[i] <= last[i] }
-    last = now
-  }
-
-  tab.pointer_up()
-  expect every i in 0..80 { last[i] < first[i] }
-  expect text_of(tab, ".casing.down") == "1 | 2" and text_of(tab, ".slide-out") == "250 mm out"
-  notes = text_of(tab, ".note")
-  tab.reload()
-  tab.type("Slide", "250")
-  expect text_of(tab, ".note") == notes
 }

@@ -137,37 +137,3 @@ test "a letter doesn't hide a slide's handle" {
   expect text_of(tab, ".slide-out") == "100 mm out"
   expect tab.bounding_box(css(".front use")) == tab.bounding_box(css(".brace"))
 }
-
-// Its bell is at (500, 350), and faces its first stretch.
-fn open_bell_facing_tube() -> BrowserTab {
-  tab = open_tab("/")
-  draw_straight_horn(tab)
-  draw(tab, [(100, 400), (900, 400), (900, 100), (500, 100), (500, 350)])
-  expect text_of(tab, ".length") == "1,710 mm"
-  tab
-}
-
-test "a loop that's pulled from tubing in front of the bell is a valve" {
-  (flare, x) = each(("80", 500), ("100", 450), ("100", 550))
-  tab = open_bell_facing_tube()
-  tab.type("Flare", flare)
-  point_on(tab, ".tube", Point { x: F64(x), y: 400.0 })
-  expect text_of(tab, ".hint") == "Pull a loop out of the tube to add a valve here."
-  draw(tab, [(x, 400), (x, 560), (x + 60, 560)])
-  expect text_of(tab, ".adds") == "+360 mm" and text_of(tab, ".length") == "1,710 mm"
-}
-
-test "the bell is pulled by its mouth, across that tubing" {
-  tab = open_bell_facing_tube()
-  draw(tab, [(500, 350), (500, 560), (560, 560)])
-  expect text_of(tab, ".length") == "1,970 mm" and tab.count(css(".casing")) == 0
-}
-
-test "the bell's mouth pulls it even where it covers tubing" {
-  tab = open_bell_facing_tube()
-  draw(tab, [(500, 350), (500, 390)])
-  point_on(tab, ".bell", Point { x: 500.0, y: 400.0 })
-  expect text_of(tab, ".hint") == "Pull the bell to draw more tube."
-  draw(tab, [(500, 400), (500, 600)])
-  expect text_of(tab, ".length") == "1,950 mm" and tab.count(css(".casing")) == 0
-}

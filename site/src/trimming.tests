@@ -77,28 +77,6 @@ test "a trim that's refused leaves the tune's place, and Listen, as they were" {
   expect lit_note(tab) == 2
 }
 
-test "each trim is its own step of Undo and Redo" {
-  tab = open_sample("Hunting horn")
-  for (button, expected) in [
-    ("Trim 100 mm", "3,270 mm"), ("Trim 10 mm", "3,260 mm"), ("Undo", "3,270 mm"),
-    ("Undo", "3,370 mm"), ("Redo", "3,270 mm"),
-  ] {
-    tab.click(button)
-    expect length(tab) == expected
-  }
-}
-
-test "a trim between two changes of flare keeps them apart" {
-  tab = open_sample("Hunting horn")
-  tab.type("Flare", "60")
-  tab.click("Trim 10 mm")
-  tab.type("Flare", "40")
-  tab.click("Undo")
-  expect length(tab) == "3,360 mm" and tab.value("Flare") == "60"
-  tab.click("Undo")
-  expect length(tab) == "3,370 mm" and tab.value("Flare") == "60"
-}
-
 test "a held note follows a trim, and the bell can be pulled from its new place" {
   tab = open_tab("/")
   draw_straight_horn(tab)

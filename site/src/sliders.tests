@@ -1,8 +1,17 @@
-// Touches on Flare and Slide, which the browser may take over.
-import test_tabs { BrowserTab, css, wait }
+// The Flare control, and touches on Flare and Slide that the browser takes over.
+import test_tabs { BrowserTab, css, open_tab, wait }
 import ./helpers { choose, open_touch_screen, scrolled, text_of }
 
 with test_tabs
+
+test "the flare widens the bell, and can be undone" {
+  tab = open_tab("/")
+  expect text_of(tab, ".bell-width") == "120 mm bell"
+  tab.type("Flare", "0")
+  expect text_of(tab, ".bell-width") == "12 mm bell" and tab.attribute(css(".rim"), "ry") == "10"
+  tab.click("Undo")
+  expect text_of(tab, ".bell-width") == "120 mm bell" and tab.value("Flare") == "80"
+}
 
 // `along` goes from 0 at the left end of the track to 1 at its right end.
 fn touch(tab: BrowserTab, slider: Str, along: F64) {
