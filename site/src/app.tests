@@ -1,5 +1,6 @@
+// The first screen, and the horns that it offers. Each other subject has a file beside this one.
 import test_tabs { css, open_tab }
-import ./helpers { number_in, open_touch_screen }
+import ./helpers { number_in }
 
 with test_tabs
 
@@ -27,34 +28,9 @@ test "each surprise is a different tangle" {
   expect first > 1200.0 and number_in(tab, ".length") != first
 }
 
-test "the page fits a phone, with three valves and a note playing" {
-  tab = open_tab("/")
-  tab.resize(360, 740)
-  tab.click("Trumpet")
-  tab.key_down("p")
-  expect not tab.overflows_horizontally(css("html"))
-  for selector in ["header", ".panel", ".controls", ".note"] {
-    expect not tab.overflows_horizontally(css(selector))
-  }
-}
-
 test "nothing that's done at random makes the page panic" {
   set_time_limit(120s)
   tab = open_tab("/")
   tab.set_frame_rate(4)
   tab.run_random_steps(60)
-}
-
-test "in a window 320 pixels wide, all of each button at the top and of each trim can be clicked" {
-  tab = if each(false, true) { open_touch_screen(320, 640) } else { open_tab("/") }
-  tab.resize(320, 640)
-  for box in tab.bounding_boxes(css("header button, .trims button")) {
-    expect 0.0 <= box.x and box.x + box.width <= 320.0
-  }
-
-  expect not tab.overflows_horizontally(css("header, header button, .trims button"))
-  tab.click("Surprise me")
-  surprise = number_in(tab, ".length")
-  for trim in ["Trim 10 mm", "Trim 100 mm"] { tab.click(trim) }
-  expect surprise != 2530.0 and number_in(tab, ".length") == surprise - 110.0
 }

@@ -1,3 +1,4 @@
+// The cattle, as they hear the horn.
 import test_tabs { BrowserTab, css, open_tab, wait }
 import ./helpers { text_of }
 

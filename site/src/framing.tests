@@ -1,3 +1,4 @@
+// How the horn moves over and shrinks to keep its slide in the picture.
 import test_tabs { BrowserTab, css, open_tab }
 import ./helpers { corners, draw, draw_straight_horn, middle_of, number_in, start_stroke, text_of }
 import ./rules/point { Point }

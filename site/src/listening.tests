@@ -1,5 +1,5 @@
-// Listening to a tune.
-import test_tabs { BrowserTab, css, wait }
+// The page's own playing: Listen and the call.
+import test_tabs { BrowserTab, css, open_tab, wait }
 import ./helpers { choose, lit_note, open_lesson, play, point_at_note, start_stroke, text_of }
 
 with test_tabs
@@ -145,4 +145,18 @@ test "the cattle hear it" {
   tab.click("Listen")
   wait(2s)
   expect tab.count(css(".cow-clover.is-trotting")) == 1
+}
+
+test "the call plays by itself, and can be stopped" {
+  tab = open_tab("/")
+  tab.set_frame_rate(10)
+  tab.click("Play a call")
+  expect text_of(tab, ".playing") == "G3"
+  wait(500ms)
+  expect text_of(tab, ".playing") == "C4"
+  tab.click("Stop")
+  expect tab.count(css(".playing")) == 0
+  tab.click("Play a call")
+  wait(6s)
+  expect tab.count(css(".playing")) == 0 and tab.is_visible("Play a call")
 }

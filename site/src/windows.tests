@@ -1,6 +1,6 @@
-// Scrolling the page with a finger.
-import test_tabs { BoundingBox, BrowserTab, css }
-import ./helpers { choose, easel, open_touch_screen, scrolled, text_of }
+// How the page fits small windows, and scrolls under a finger.
+import test_tabs { BoundingBox, BrowserTab, css, open_tab }
+import ./helpers { choose, easel, number_in, open_touch_screen, scrolled, text_of }
 
 with test_tabs
 
@@ -97,4 +97,29 @@ test "a swipe beside the picture scrolls, even where the bell sticks out" {
   swipe(tab, if x == 28 { picture.x - 5.0 } else { picture.x + picture.width + 5.0 }, y, y - 100.0)
   expect scrolled(tab) > top + 50.0 and text_of(tab, ".length") == "400 mm"
   expect bell.x < picture.x - 20.0 or bell.x + bell.width > picture.x + picture.width + 20.0
+}
+
+test "the page fits a phone, with three valves and a note playing" {
+  tab = open_tab("/")
+  tab.resize(360, 740)
+  tab.click("Trumpet")
+  tab.key_down("p")
+  expect not tab.overflows_horizontally(css("html"))
+  for selector in ["header", ".panel", ".controls", ".note"] {
+    expect not tab.overflows_horizontally(css(selector))
+  }
+}
+
+test "in a window 320 pixels wide, all of each button at the top and of each trim can be clicked" {
+  tab = if each(false, true) { open_touch_screen(320, 640) } else { open_tab("/") }
+  tab.resize(320, 640)
+  for box in tab.bounding_boxes(css("header button, .trims button")) {
+    expect 0.0 <= box.x and box.x + box.width <= 320.0
+  }
+
+  expect not tab.overflows_horizontally(css("header, header button, .trims button"))
+  tab.click("Surprise me")
+  surprise = number_in(tab, ".length")
+  for trim in ["Trim 10 mm", "Trim 100 mm"] { tab.click(trim) }
+  expect surprise != 2530.0 and number_in(tab, ".length") == surprise - 110.0
 }
