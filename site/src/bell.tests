@@ -162,7 +162,7 @@ test "a loop that's pulled from tubing in front of the bell is a valve" {
   expect text_of(tab, ".adds") == "+360 mm" and text_of(tab, ".length") == "1,710 mm"
 }
 
-test "the bell is pulled by its mouth, across that tubing" {
+test "the bell is pulled by its mouth, across tubing that's in front of it" {
   tab = open_bell_facing_tube()
   draw(tab, [(500, 350), (500, 560), (560, 560)])
   expect text_of(tab, ".length") == "1,970 mm" and tab.count(css(".casing")) == 0

@@ -46,7 +46,7 @@ test "Listen plays Twinkle on Curly, working the valve and the slide, and then p
   expect_as_it_was(tab)
 }
 
-test "it stops at a second click, or when the window is left" {
+test "Listen stops at a second click, or when the window is left" {
   tab = listen_on_curly()
   wait(1200ms)
   expect sounding(tab) == "C5//0 mm out" and text_of(tab, ".is-heard .pitch") == "C5"
@@ -62,7 +62,7 @@ test "it stops at a second click, or when the window is left" {
   expect_as_it_was(tab)
 }
 
-test "a click on a valve or a move of the slide does nothing meanwhile" {
+test "a click on a valve or a move of the slide does nothing during Listen" {
   tab = listen_on_curly()
   wait(1200ms)
   tab.click("Valve 1")
@@ -72,14 +72,14 @@ test "a click on a valve or a move of the slide does nothing meanwhile" {
   expect_as_it_was(tab)
 }
 
-test "missing notes are rests" {
+test "Listen plays missing notes as rests" {
   set_time_limit(120s)
   tab = open_lesson("Hunting horn", "Twinkle, Twinkle")
   tab.click("Listen")
   expect hear_twinkle(tab).join("").replace("//", ",") == "D4,D4,A4,A4,B4,B4,A4,A4,G4,G4,,,,,D4,D4,"
 }
 
-test "it keeps the player's place, and a key that was held doesn't sound in its rests" {
+test "Listen keeps the player's place, and a key that was held doesn't sound in its rests" {
   set_time_limit(120s)
   tab = open_lesson("Hunting horn", "Twinkle, Twinkle")
   play(tab, "YY")
@@ -88,7 +88,7 @@ test "it keeps the player's place, and a key that was held doesn't sound in its 
   expect hear_twinkle(tab).count(it => it == "//") == 4 and lit_note(tab) == 4
 }
 
-test "blowing stops it, and the note is played with the player's own valves and slide" {
+test "blowing stops Listen, and the note is played with the player's own valves and slide" {
   tab = listen_on_curly()
   wait(1200ms)
   if each(true, false) { tab.key_down("r") } else { start_stroke(tab, [(62, 348), (62, 220)]) }
@@ -97,7 +97,7 @@ test "blowing stops it, and the note is played with the player's own valves and 
   expect sounding(tab) == "A3/1/60 mm out"
 }
 
-test "a press on the chart stops it, and counts with that column's valves" {
+test "a press on the chart stops Listen, and moves the tune on with that column's valves" {
   tab = open_lesson("Curly", "Twinkle, Twinkle")
   tab.click("Listen")
   wait(1200ms)
@@ -106,14 +106,14 @@ test "a press on the chart stops it, and counts with that column's valves" {
   expect sounding(tab) == "F4/1/0 mm out" and lit_note(tab) == 2 and tab.is_visible("Listen")
 }
 
-test "another tune stops it, and so does none" {
+test "choosing another tune, or none, stops Listen" {
   tab = listen_on_curly()
   choose(tab, each("Taps", "None"))
   wait(1s)
   expect sounding(tab) == "/1/60 mm out" and not tab.is_visible("Stop")
 }
 
-test "a change to the horn stops it, and the valves and slide go back unless it resets them" {
+test "a change to the horn stops Listen, and the valves and slide go back unless it resets them" {
   tab = listen_on_curly()
   wait(1200ms)
   tab.type("Flare", "70")
@@ -127,7 +127,7 @@ test "a change to the horn stops it, and the valves and slide go back unless it 
   expect sounding(tab) == "//0 mm out" and tab.is_visible("Listen")
 }
 
-test "a call and the tune each stop the other" {
+test "the call and Listen each stop the other" {
   tab = listen_on_curly()
   tab.click("Play a call")
   expect sounding(tab).ends_with("/1/60 mm out") and text_of(tab, ".playing") == "E3"
@@ -138,7 +138,7 @@ test "a call and the tune each stop the other" {
   expect sounding(tab) == "F4/1/0 mm out"
 }
 
-test "the cattle hear it" {
+test "the cattle hear the tune that Listen plays" {
   set_time_limit(120s)
   tab = open_lesson("Curly", "Taps")
   expect tab.count(css(".is-trotting")) == 0

@@ -20,7 +20,7 @@ fn offered(tab: BrowserTab) -> (F64, Int) {
 
 fn missing_count(tab: BrowserTab) -> Int { Set.of(tab.texts(css(".is-missing .pitch"))).size }
 
-test "nothing is offered when nothing is missing" {
+test "no valve is offered when no note is missing" {
   tab = open_lesson("Curly", "Taps")
   expect text_of(tab, ".offer") == "" and not tab.is_visible(accept)
 }
@@ -69,7 +69,7 @@ test "the valves for Happy Birthday each leave fewer missing, and can be seen an
   }
 }
 
-test "an offer goes as soon as the horn or the tune changes" {
+test "the offer of a valve goes as soon as the horn or the tune changes" {
   tab = open_lesson("Hunting horn", "Twinkle, Twinkle")
   expect tab.is_visible(accept)
   if each(true, false) { tab.click("Happy Birthday") } else { tab.type("Flare", "60") }
@@ -84,7 +84,7 @@ test "an offer goes as soon as the horn or the tune changes" {
   expect missing_count(tab) == promised
 }
 
-test "the offer is for the last of several quick changes" {
+test "the valve on offer is for the last of several quick changes" {
   set_time_limit(120s)
   tab = open_lesson("Hunting horn", "Happy Birthday")
   for label in ["Twinkle, Twinkle", "Surprise me", "Taps", "Undo", "Twinkle, Twinkle"] {
@@ -96,7 +96,7 @@ test "the offer is for the last of several quick changes" {
   expect offered(tab).0.is_near(660.0, 25.0)
 }
 
-test "nothing is offered in the middle of a stroke" {
+test "no valve is offered in the middle of a stroke" {
   tab = open_lesson("Curly", "Taps")
   start_stroke(tab, [(100, 60), (900, 60)])
   wait(1s)

@@ -81,7 +81,7 @@ test "the count of cows doesn't hide a slide's handle on a phone" {
   expect is_clear_of_tally(tab)
 }
 
-test "nor does it in any window, wherever the slide takes the handle" {
+test "the count of cows doesn't hide a slide's handle in any window, however far out it is" {
   set_time_limit(120s)
   tab = open_tab("/")
   draw(tab, [(100, 33), (620, 33), (620, 70), (100, 70)])
@@ -114,7 +114,7 @@ test "the E is in front of the Trumpet's third loop, which still takes a click t
   expect text_of(tab, ".casing.down") == "3"
 }
 
-test "a stroke can begin on a letter" {
+test "a stroke can begin on a cow's letter" {
   tab = open_tab("/")
   tab.click("Trumpet")
   Point { x, y } = middle_of(tab, ".wish.cow-bella text")
@@ -126,7 +126,7 @@ test "a stroke can begin on a letter" {
 }
 
 // The handle is at (480, 462), where Elsie's letter is while she grazes.
-test "a letter doesn't hide a slide's handle" {
+test "a cow's letter doesn't hide a slide's handle" {
   tab = open_tab("/")
   draw_straight_horn(tab)
   draw(tab, [(130, 444), (630, 444), (630, 480), (130, 480)])

@@ -24,7 +24,7 @@ test "the keys of Hot Cross Buns finish it on the Hunting horn, and it starts ov
   expect lit_note(tab) == 2 and text_of(tab, ".fitting").starts_with("Moved up 7 semitones.")
 }
 
-test "a key that's held counts once, even if it repeats or a wrong note comes between" {
+test "a held key moves the tune on once, even if it repeats or a wrong note comes between" {
   tab = open_lesson("Hunting horn", "Hot Cross Buns")
   play(tab, "POI PO")
   tab.key_down("i")
@@ -37,7 +37,7 @@ test "a key that's held counts once, even if it repeats or a wrong note comes be
   expect lit_note(tab) == 8
 }
 
-test "a pointer that moves about on a note counts once, and so does a key that it was covering" {
+test "a pointer that moves about on a note is one breath, and so is a key that it was covering" {
   tab = open_lesson("Hunting horn", "Hot Cross Buns")
   play(tab, "POI PO")
   tab.key_down("i")
@@ -69,7 +69,7 @@ test "any way to play a note moves the tune on, but not another octave" {
 }
 
 // The Trumpet's Y is F♯4 36 cents flat with valve 3, and 26 flat with 1 and 2.
-test "a note that's more than 30 cents off doesn't count" {
+test "a note that's more than 30 cents off doesn't move the tune on" {
   tab = open_lesson("Trumpet", "Twinkle, Twinkle")
   tab.key_down("3")
   play(tab, "RR")
@@ -77,7 +77,7 @@ test "a note that's more than 30 cents off doesn't count" {
   expect lit_note(tab) == 3 and text_of(tab, ".playing") == "F♯4"
 }
 
-test "the slide's place is marked, and sliding into a note counts" {
+test "the slide's place for the next note is marked, and sliding into it moves the tune on" {
   tab = open_lesson("Trombone", "Happy Birthday")
   play(tab, "EE")
   tab.key_down("r")
@@ -92,7 +92,7 @@ test "the slide's place is marked, and sliding into a note counts" {
   expect (handle.y + handle.height / 2.0).is_near(ring.y + ring.height / 2.0, 0.5)
 }
 
-test "the mouthpiece plays along too" {
+test "a note that's blown at the mouthpiece moves the tune on" {
   tab = open_lesson("Curly", "Taps")
   start_stroke(tab, [(62, 348), (62, 260)])
   tab.point_at(easel(), 64.0, 262.0)

@@ -12,7 +12,7 @@ test "a hairpin gets a slide, and a V doesn't" {
   expect tab.count(css(".brace")) == 0
 }
 
-test "the slide adds twice its pull, and is offered only where there is one" {
+test "the slide adds twice as much as it's out, and is offered only where there is one" {
   tab = open_tab("/")
   tab.click("Trombone")
   tab.type("Slide", "120")
@@ -34,7 +34,7 @@ test "the slide follows a drag along its legs, as far as its ends" {
   expect text_of(tab, ".slide-out") == "0 mm out"
 }
 
-test "the slide is drawn further out by its pull, with steel tubes across the gap" {
+test "the slide is drawn as far out as it's set, with steel tubes across the gap" {
   tab = open_tab("/")
   tab.click("Trombone")
   before = middle_of(tab, ".brace")

@@ -143,15 +143,17 @@ test "a trim that would put a valve in the bell is refused, and Redo is still th
   expect length(tab) == "800 mm" and text_of(tab, ".casing") == "1 | 2" and tab.is_enabled("Redo")
 }
 
-// The slide ends 870 mm along, so the tube needs 1,025 mm.
-test "so is one that would put the slide there" {
+// The slide ends 860 mm along, so the tube needs 1,015 mm.
+test "a trim that would put the slide in the bell is refused" {
   tab = open_sample("Trombone")
   for _ in 0..9 { tab.click("Trim 100 mm") }
   expect length(tab) == "1,095 mm" and tab.attribute("Slide", "max") == "250"
   expect tab.is_visible("There isn’t 100 mm to spare. The bell would reach the slide.")
+  for _ in 0..9 { tab.click("Trim 10 mm") }
+  expect length(tab) == "1,015 mm"
 }
 
-test "the valves and the slide stay as they're held, and Undo, a reload and a link keep every note" {
+test "a trim leaves the valves and slide as held, and Undo, a reload and a link keep every note" {
   set_time_limit(120s)
   tab = open_sample("Trumpet")
   tab.click("Valve 3")

@@ -126,7 +126,7 @@ test "after any change, a later visit can undo the same horns" {
 
 type Move = surprise | flare | undo | redo | link | other_tab | reload
 
-test "so can one after any session, however it ends" {
+test "after any session, however it ends, a later visit can undo the same horns" {
   set_time_limit(120s)
   last = each(Move.surprise, Move.flare, Move.undo, Move.redo)
   var moves = Move.all[..] + Move.all, dice = random.new(Int(last))
@@ -163,7 +163,7 @@ test "opening a friend's link saves nothing, and Undo there goes on through one'
   expect lengths_back(linked) == "500 mm | 1,895 mm | 2,255 mm | 2,530 mm"
 }
 
-test "the steps that last are those of the tab that was changed last" {
+test "the steps of Undo that outlast a reload are those of the tab that was changed last" {
   (first, second) = (open_tab("/"), open_tab("/"))
   first.click("Trumpet")
   first.click("Hunting horn")
@@ -211,7 +211,7 @@ test "no change loses a horn that another tab has kept" {
   expect can_get_back(tab, saved)
 }
 
-test "nor does Undo or Redo" {
+test "neither Undo nor Redo loses a horn that another tab has kept" {
   set_time_limit(120s)
   tab = open_tab("/")
   choose_two_valves(tab)

@@ -55,7 +55,12 @@ test "the ready-made horns have a clear place for each valve that they lack" {
   while horn.valves.size < 3 { expect add_checked(edit horn, steps) }
 }
 
-test "so has a surprise" (seed: u16, first: LoopSteps, second: LoopSteps, third: LoopSteps) {
+test "a surprise has a clear place for each of three valves" (
+  seed: u16,
+  first: LoopSteps,
+  second: LoopSteps,
+  third: LoopSteps,
+) {
   set_time_limit(120s)
   var horn = tangle(Sample.curly.horn(), seed)
   for steps in [first, second, third] { expect add_checked(edit horn, steps) }
@@ -85,13 +90,13 @@ test "a loop isn't hung over the mouthpiece, even in a corner" {
   expect find_berth(horn) is none
 }
 
-test "the shortest horn has room for three along an edge, from a corner" {
+test "the shortest horn has room for three valves along an edge, from a corner" {
   var horn =
     drawn(each([(0, 0), (430, 0)], [(1000, 680), (1000, 250)])) else panic("it's too short")
   for _ in 0..3 { expect add_checked(edit horn, 200) }
 }
 
-test "a horn that's all slide and bell has no place" {
+test "a horn that's all slide and bell has no place for a valve" {
   horn = Horn.of(Point { x: 300.0, y: 300.0 }, Pipe(0).then(33).then(12, 180).then(49))
     else panic("it's too short")
   expect horn.slide is not none and find_berth(horn) is none

@@ -13,7 +13,7 @@ test "each ready-made horn has the ways that trying every millimeter finds" {
   expect_best_ways(each(Sample.all).horn())
 }
 
-test "so has any other horn" (plan: Plan) {
+test "any horn has the ways to play its notes that trying every millimeter finds" (plan: Plan) {
   set_time_limit(120s)
   expect_best_ways(plan.horn())
 }
@@ -24,7 +24,7 @@ test "of two valves that give the same note, the chart's leftmost is used" {
 }
 
 // Curly's fifth note is E4, 30 cents flat. The Hunting horn's seventh is F4, 31 cents flat.
-test "thirty cents off counts, and thirty-one doesn't" {
+test "a note that's thirty cents off is playable, and one that's thirty-one off isn't" {
   expect Compass.of(Sample.curly.horn()).way_to(64)
     == Way { fingering: Fingering {}, partial: 5, cents: -30 }
   expect Compass.of(Sample.hunting_horn.horn()).way_to(65) is none

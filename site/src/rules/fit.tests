@@ -54,7 +54,7 @@ test "a tune is fitted to any horn as trying every move would fit it" (plan: Pla
   expect_best_fits(plan.horn())
 }
 
-test "and so it is to the ready-made horns, and to forty surprises" {
+test "a tune is fitted to the ready-made horns and forty surprises as trying every move would" {
   set_time_limit(120s)
   for sample in Sample.all { expect_best_fits(sample.horn()) }
   for seed in 0..40 { expect_best_fits(tangle(Sample.curly.horn(), seed)) }

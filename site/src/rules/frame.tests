@@ -53,7 +53,7 @@ test "each ready-made horn is shown where it's drawn" (sample: Sample) {
   expect Frame.around(Layout.of(sample.horn(), 0)) == Frame {}
 }
 
-test "so is a horn whose bell and mouthpiece stick out, while its slide fits" {
+test "a horn whose bell and mouthpiece stick out is shown where it's drawn, while its slide fits" {
   tube = Pipe(0).then(130).then(20, -180).then(130)
   horn = Horn.of(Point { x: 30.0, y: 110.0 }, tube) else panic("it doesn't fit")
   expect horn.slide?.travel() == 250 and Frame.around(Layout.of(horn, 250)) == Frame {}

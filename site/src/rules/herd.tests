@@ -12,7 +12,7 @@ test "a cow comes part of the way to another's note, waits, and goes back to gra
   expect cow == Cow(name)
 }
 
-test "half a second of her own note brings her home, and she stays until she's let out" (
+test "half a second of a cow's own note brings her home, and she stays until she's let out" (
   name: Name,
 ) {
   var cow = Cow(name)
@@ -24,7 +24,7 @@ test "half a second of her own note brings her home, and she stays until she's l
   expect cow == Cow(name)
 }
 
-test "touching on her note again and again doesn't call her" {
+test "touching on a cow's note again and again doesn't call her" {
   var cow = Cow(:elsie)
   for _ in 0..10 {
     hear(edit cow, 300, 4)

@@ -37,7 +37,7 @@ test "a horn takes three valves, and none in its bell" {
   expect horn.length(Fingering { valves: [true, false, true] }) == 1000 + 350
 }
 
-test "a slide adds twice its pull, as far as it goes" {
+test "a slide adds twice as much as it's out, as far as it goes" {
   horn = horn_of(Pipe(0).then(49).then(20, 180).then(130))
   expect horn.length(Fingering { slide: 70 }) == 1140
   expect horn.length(Fingering { slide: 900 }) == 1500
@@ -135,7 +135,7 @@ test "each step that the bell is pulled lowers every note, with any valves down"
   expect notes_that_stay(edit trumpet, 20, 0) == 0 and notes_that_stay(edit short, 20, 0) == 0
 }
 
-test "it lowers every note with the slide out, too" {
+test "each step that the bell is pulled lowers every note, with the slide out" {
   var trombone = Sample.trombone.horn()
   expect notes_that_stay(edit trombone, 20, 250) == 0
 }

@@ -4,11 +4,16 @@ import ./samples { Sample }
 import ./sketch { Sketch }
 import ./slide { find_slide }
 
-test "each sample reads back the same" (sample: Sample) {
+test "each sample reads back the same from its text" (sample: Sample) {
   expect decode(encode(sample.horn())) == sample.horn()
 }
 
-test "whatever is drawn reads back the same" (tube: Stroke, detour: Stroke, more: Stroke, at: u8) {
+test "whatever is drawn reads back the same from its text" (
+  tube: Stroke,
+  detour: Stroke,
+  more: Stroke,
+  at: u8,
+) {
   begun = Sketch.new_horn(Sample.curly.horn(), Point { x: 400.4, y: 299.7 })
   var horn = followed(begun, tube).horn() else return
   horn = followed(Sketch.detour(horn, Layout.of(horn, 0), Int(at) / 4), detour).horn() else horn
@@ -116,7 +121,7 @@ test "a horn reads back the same all through any trims, pulls and valves" (
   }
 }
 
-test "so does each sample, however far it's trimmed" (sample: Sample) {
+test "each sample reads back the same, however far it's trimmed" (sample: Sample) {
   var horn = sample.horn()
   while horn.trim(20) is none or horn.trim(2) is none { expect decode(encode(horn)) == horn }
 }

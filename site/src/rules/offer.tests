@@ -53,7 +53,7 @@ test "each valve for a surprise is the one that trying every loop finds" (seed: 
   for _ in 0..2 { expect_best_advice(edit horn, tune) }
 }
 
-test "and so it is for a horn with a slide" {
+test "the valve for a horn with a slide is the one that trying every loop finds" {
   set_time_limit(120s)
   tube = Pipe(0).then(60, 90).then(14).then(12, 180).then(14).then(560, 1900)
   var horn = Horn.of(Point { x: 200.0, y: 200.0 }, tube) else panic("the tube doesn't fit")
@@ -62,7 +62,7 @@ test "and so it is for a horn with a slide" {
   expect horn.valves.size == 1
 }
 
-test "nothing is offered for a horn with three valves, or no clear place" {
+test "no valve is offered for a horn with three valves, or no clear place" {
   loops: List<(Percent, DetourSteps)> = [(10, 20), (30, 20), (50, 20)]
   full = Plan { steps: 2000, flare: 80, hairpin: none, loops }.horn()
   expect advise(Fit.of(full, :happy_birthday)) is :all_valves_used
@@ -71,7 +71,7 @@ test "nothing is offered for a horn with three valves, or no clear place" {
   expect advise(Fit.of(hairpin, :happy_birthday)) is :no_clear_place
 }
 
-test "nor is anything offered if no loop helps" {
+test "no valve is offered if no loop helps" {
   var horn = Horn.of(Point { x: 100.0, y: 60.0 }, straight(1820), flare: 87) else panic("too long")
   expect Fit.of(horn, :taps).missing().size == 1 and advise(Fit.of(horn, :taps)) is :none_helps
   expect_best_advice(edit horn, :taps)

@@ -18,7 +18,9 @@ fn horns_in(text: Str) -> List<Horn> {
 
 type Plans = List<(Plan, u8)> where it.size <= 3
 
-test "each horn comes back whole and in order, even one whose bell was pulled" (plans: Plans) {
+test "saved steps give each horn back whole and in order, even one whose bell was pulled" (
+  plans: Plans,
+) {
   horns = plans.map(((plan, pulled_by)) => {
     var horn = plan.horn()
     horn.lengthen_to(horn.tube.then(Int(pulled_by)), 40)

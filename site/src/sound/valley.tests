@@ -42,7 +42,7 @@ test "blowing harder is brighter, and a plain pipe lacks even harmonics" {
   expect amount_of(400.0, blown(200.0, flare: 0.0)) < 0.25 * amount_of(400.0, blown(200.0))
 }
 
-test "it's silent until it's blown, and dies away after" {
+test "the horn is silent until it's blown, and dies away after" {
   var valley = Valley(rate)
   expect peak(listen(edit valley, 0.1)) == 0.0
   valley.blow(Tone { hertz: 300.0, strength: 1.0, flare: 0.8 })
