@@ -176,3 +176,15 @@ test "the bell's mouth pulls it even where it covers tubing" {
   draw(tab, [(500, 400), (500, 600)])
   expect text_of(tab, ".length") == "1,950 mm" and tab.count(css(".casing")) == 0
 }
+
+test "the clear sky just around the bell's mouth pulls it, and the sky beyond doesn't" {
+  tab = open_tab("/")
+  draw_straight_horn(tab, length: 500)
+  draw(tab, [(100, 300), (600, 300)])
+  draw(tab, [(640, 300), (840, 300)])
+  expect text_of(tab, ".length") == "700 mm"
+  tab.click("Undo")
+  draw(tab, [(700, 300), (900, 300)])
+  expect text_of(tab, ".length") == "500 mm"
+  expect tab.is_visible("Hold and draw a longer line. A horn needs 40 cm of tube.")
+}

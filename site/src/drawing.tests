@@ -51,6 +51,21 @@ test "Escape abandons a stroke" {
   expect text_of(tab, ".length") == "800 mm"
 }
 
+test "an abandoned stroke lifts the valves and closes the slide, if it was long enough for a horn" {
+  tab = open_tab("/")
+  tab.click("Valve 1")
+  tab.type("Slide", "60")
+  for (end, length) in [(300, "2,990 mm"), (900, "2,530 mm")] {
+    start_stroke(tab, [(100, 40), (end, 40)])
+    tab.press("escape")
+    tab.pointer_up()
+    expect text_of(tab, ".length") == length
+  }
+
+  expect tab.count(css(".casing.down")) == 0 and text_of(tab, ".slide-out") == "0 mm out"
+  expect tab.is_disabled("Undo")
+}
+
 test "a second finger doesn't spoil a stroke, and an interrupted one is dropped" {
   tab = open_tab("/")
   tab.finger_down(easel(), 100.0, 50.0)

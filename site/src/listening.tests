@@ -160,3 +160,23 @@ test "the call plays by itself, and can be stopped" {
   wait(6s)
   expect tab.count(css(".playing")) == 0 and tab.is_visible("Play a call")
 }
+
+test "the call takes the player's valves, outlasts a breath or a new horn, and stops with the tab" {
+  tab = open_lesson("Curly", "None")
+  tab.key_down("q")
+  tab.click("Play a call")
+  tab.click("Valve 1")
+  expect sounding(tab) == "F3/1/0 mm out"
+  play(tab, "W")
+  choose(tab, "Trombone")
+  wait(400ms)
+  expect text_of(tab, ".playing") == "F4" and tab.is_visible("Stop")
+
+  // The key has been held all along.
+  tab.click("Stop")
+  expect text_of(tab, ".playing") == tab.texts(css(".note-name"))[0]
+  tab.click("Play a call")
+  tab.hide()
+  tab.show()
+  expect text_of(tab, ".playing") == "" and tab.is_visible("Play a call")
+}

@@ -1,6 +1,7 @@
 // Getting a slide, and moving it by its control or its handle.
 import test_tabs { css, open_tab }
-import ./helpers { corners, draw, easel, middle_of, start_stroke, text_of }
+import ./helpers { corners, draw, easel, middle_of, open_touch_screen, start_stroke, text_of }
+import ./rules/point { Point }
 
 with test_tabs
 
@@ -58,4 +59,24 @@ test "a slide that begins at the mouthpiece leaves the mouthpiece behind" {
   tab.type("Slide", "170")
   expect text_of(tab, ".slide-out") == "170 mm out"
   expect tab.attribute(css(".mouthpiece"), "transform") == "translate(300 100) rotate(0)"
+}
+
+test "a drag from the slide's silver tubing adds a valve, and leaves the slide in" {
+  tab = open_tab("/")
+  tab.click("Trombone")
+  draw(tab, [(650, 380), (650, 540), (710, 540)])
+  expect text_of(tab, ".adds") == "+360 mm" and text_of(tab, ".slide-out") == "0 mm out"
+  tab.type("Slide", "100")
+  tab.click("Valve 1")
+  expect text_of(tab, ".length") == "2,455 mm"
+}
+
+test "a canceled drag of the slide's handle leaves it where it was dragged" {
+  tab = open_touch_screen(390, 844)
+  tab.click("Trombone")
+  Point { x, y } = middle_of(tab, ".brace circle")
+  tab.finger_down(easel(), x, y)
+  tab.finger_move(easel(), x + 100.0, y)
+  tab.cancel_touch()
+  expect text_of(tab, ".slide-out") == "100 mm out" and text_of(tab, ".length") == "2,095 mm"
 }

@@ -1,6 +1,6 @@
 // The Flare control, and touches on Flare and Slide that the browser takes over.
 import test_tabs { BrowserTab, css, open_tab, wait }
-import ./helpers { choose, open_touch_screen, scrolled, text_of }
+import ./helpers { choose, lit_note, open_touch_screen, play, scrolled, text_of }
 
 with test_tabs
 
@@ -63,6 +63,18 @@ test "a scroll that starts on Slide leaves it in" {
     scroll_from(tab, "Slide", along)
     expect text_of(tab, ".slide-out") == "0 mm out"
   }
+}
+
+test "a scroll that starts on Slide keeps a tune's place, and one on Flare starts it over" {
+  tab = open_touch_screen(390, 844)
+  choose(tab, "Taps")
+  play(tab, "EE")
+  scroll_from(tab, "Slide", 0.3)
+  wait(300ms)
+  expect lit_note(tab) == 3 and text_of(tab, ".slide-out") == "0 mm out"
+  scroll_from(tab, "Flare", 0.3)
+  wait(300ms)
+  expect lit_note(tab) == 1 and bell(tab) == "120 mm bell" and tab.is_disabled("Undo")
 }
 
 test "a drag of Flare that's canceled is dropped, and the tune and the trims go by the old bell" {

@@ -2,8 +2,8 @@
 import random
 import test_tabs { BrowserTab, open_blank_tab, open_tab }
 import ./helpers {
-  Change, choose_two_valves, draw_straight_horn, lengths_back, make, straight_horn_link, text_of,
-  undo_all,
+  Change, choose_two_valves, draw_straight_horn, lengths_back, make, start_stroke,
+  straight_horn_link, text_of, undo_all,
 }
 
 with test_tabs
@@ -19,6 +19,20 @@ test "each change is one step of Undo and of Redo" {
   expect after != before and tab.stored(:local, "horn") == before
   tab.click("Redo")
   expect tab.stored(:local, "horn") == after and tab.is_disabled("Redo")
+}
+
+test "Ctrl+Z abandons a stroke and undoes the change before it, whose Redo a reload loses" {
+  tab = open_tab("/")
+  draw_straight_horn(tab, length: 700)
+  start_stroke(tab, [(100, 160), (600, 160)])
+  tab.press("ctrl+z")
+  tab.pointer_up()
+  expect text_of(tab, ".length") == "2,530 mm"
+  tab.click("Redo")
+  expect text_of(tab, ".length") == "700 mm"
+  tab.click("Undo")
+  tab.reload()
+  expect text_of(tab, ".length") == "2,530 mm" and tab.is_disabled("Redo")
 }
 
 test "each trim is its own step of Undo and Redo" {
@@ -233,4 +247,21 @@ test "a tab keeps showing its own horn, and Undo takes that back before another 
   }
 
   expect tab.is_disabled("Undo")
+}
+
+test "another tab's change turns Redo off, and keeps two changes of flare apart" {
+  tab = open_tab("/")
+  tab.click("Trumpet")
+  tab.click("Undo")
+  other = open_tab("/")
+  other.click("Trombone")
+  expect tab.is_disabled("Redo") and tab.is_enabled("Undo")
+
+  tab.type("Flare", "0")
+  other.click("Hunting horn")
+  tab.type("Flare", "100")
+  expect undo_all(tab, selector: ".bell-width, .length") == [
+    "2,530 mm | 213 mm bell", "2,530 mm | 12 mm bell", "3,370 mm | 120 mm bell",
+    "2,530 mm | 120 mm bell", "1,895 mm | 120 mm bell",
+  ]
 }

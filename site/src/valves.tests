@@ -1,6 +1,8 @@
 // Adding, pressing and removing valves.
 import test_tabs { css, open_tab }
-import ./helpers { draw, draw_straight_horn, easel, number_in, start_stroke, text_of }
+import ./helpers {
+  draw, draw_straight_horn, easel, number_in, point_at_note, start_stroke, text_of,
+}
 
 with test_tabs
 
@@ -90,4 +92,18 @@ test "removing a valve that's down doesn't leave the next one down, and Undo bri
   expect text_of(tab, ".adds") == "+300 mm | +160 mm | +480 mm"
   tab.press("ctrl+shift+z")
   expect text_of(tab, ".adds") == "+160 mm | +480 mm"
+}
+
+test "a valve that the chart pressed stays down for the keys, until it's clicked" {
+  tab = open_tab("/")
+  point_at_note(tab, 1, 4)
+  tab.pointer_down()
+  expect text_of(tab, ".playing") == "B♭3"
+  tab.pointer_up()
+  tab.key_down("e")
+  expect text_of(tab, ".playing") == "F3" and text_of(tab, ".length") == "2,870 mm"
+  tab.key_up("e")
+  tab.click("Valve 1")
+  tab.key_down("e")
+  expect text_of(tab, ".playing") == "G3" and text_of(tab, ".length") == "2,530 mm"
 }
