@@ -1,7 +1,7 @@
 // Where the page puts a valve of its own, and the loop that it bends for it.
 import ./frame { Frame }
 import ./horn { Horn, shortest_detour }
-import ./layout { Layout, Station, handle_radius, picture_height, picture_width }
+import ./layout { Layout, Station, cup_room_radius, handle_radius, picture_height, picture_width }
 import ./pipe { Heading, Pipe, sharpest_turn }
 import ./point { Point }
 
@@ -32,7 +32,7 @@ data Disc { at: Point, radius: F64 }
 
 fn Disc.touches(self, other: Disc) -> Bool { @at.distance_to(other.at) < @radius + other.radius }
 fn disc_of(station: Station) -> Disc { Disc { at: station.at, radius: station.width / 2.0 } }
-fn cup_of(layout: Layout) -> Disc { Disc { at: layout.cup(), radius: 26.0 } }
+fn cup_of(layout: Layout) -> Disc { Disc { at: layout.cup(), radius: cup_room_radius } }
 
 // What a new valve has to fit among, with the slide in. Its casing never touches `parts`. Its loop
 // may have to cross those, or `loops` or `tube`, and that's their order of importance.

@@ -1,5 +1,6 @@
 import ./helpers { Place, Stroke, followed, pen_places }
 import ./horn_code
+import ./press { part_at }
 import ./samples { Sample }
 import ./sketch { Sketch }
 import ./tangle { tangle }
@@ -36,13 +37,13 @@ fn add_checked(edit horn: Horn, steps: LoopSteps) -> Bool {
     gap > added[0].casing_radius() or not (is_in_slide or i >= horn.bell_start())
   })
 
-  expect is_clear and layout.part_at(layout.cup(), 0.0) != :valve(horn.valves.size - 1)
+  expect is_clear and part_at(layout, layout.cup(), 0.0) != :valve(horn.valves.size - 1)
   for i, detour in layout.detours[..horn.valves.size - 1] {
     expect detour[0].at.distance_to(added[0].at) > 38.0
   }
 
   for pull in [0, horn.slide?.travel() else 0] {
-    expect Layout.of(horn, pull).part_at(added[0].at, 0.0) == :valve(horn.valves.size - 1)
+    expect part_at(Layout.of(horn, pull), added[0].at, 0.0) == :valve(horn.valves.size - 1)
   }
 
   true

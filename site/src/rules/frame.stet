@@ -1,10 +1,12 @@
 // How a horn is moved over and shrunk, so that its slide stays in the picture.
-import ./layout { Layout, Station, handle_radius, picture_height, picture_width }
+import ./layout { Layout, Station, cup_room_radius, handle_radius, picture_height, picture_width }
 import ./point { Point }
 
-// How far these stick out from the tubing or the handle, in millimeters.
+// How far these stick out from the tubing or from a part, in millimeters. `lip` is the side of the
+// bell's rim with its outline, and all of the tubing is allowed that much.
 const shadow = 7.0
 const outline = 1.0
+const lip = 3.0
 
 // The default shows a horn where it was drawn.
 pub data Frame { scale: F64 = 1.0, offset: Point = Point {} }
@@ -40,15 +42,15 @@ fn must_show(layout: Layout) -> List<Point> {
   bell = layout.bell()
 
   // The rim is an ellipse, which bulges past the end of the tube.
-  rim = Station { ..bell, at: bell.at + Point.toward(bell.heading) * (bell.width * 0.135 + 2.0) }
-  rest = (tubing + [rim]).flat_map(station => sides(station, 3.0))
+  rim = Station { ..bell, at: bell.at + Point.toward(bell.heading) * (bell.rim().0 + outline) }
+  rest = (tubing + [rim]).flat_map(station => sides(station, lip))
     + layout.detours.flat_map(detour => square(detour[0].at, detour[0].casing_radius() + outline))
-    + square(layout.cup(), 26.0)
+    + square(layout.cup(), cup_room_radius)
 
   var points = tubing.map(station => station.at) + rest.map(nearest_in_picture)
 
   // A bell that was pulled while the horn had moved over can end up well outside.
-  if bell.at != nearest_in_picture(bell.at) { points += sides(bell, 3.0) + sides(rim, 3.0) }
+  if bell.at != nearest_in_picture(bell.at) { points += sides(bell, lip) + sides(rim, lip) }
   if (layout.slide, layout.handle()) is (some(slide), some(handle)) {
     points += layout.tube[slide.start()..slide.end() + 1].flat_map(it => sides(it, shadow))
     points += square(handle, handle_radius + outline)

@@ -2,8 +2,9 @@
 import widgets/toasts
 import ../rules/frame { Frame }
 import ../rules/horn { most_valves }
-import ../rules/layout { Layout, Part, picture_width }
+import ../rules/layout { Layout, picture_width }
 import ../rules/point { Point }
+import ../rules/press { Part, part_at }
 import ../rules/resonance { partial_count }
 import ../rules/sketch { Sketch }
 import ./breath
@@ -42,7 +43,7 @@ fn point_of(event: PointerEvent) -> Point {
 fn part_under(event: PointerEvent) -> Part {
   pixels = if event.touch { finger_reach } else { mouse_reach }
   reach = pixels * picture_width / event.width / @frame.scale
-  @layout.part_at(@frame.to_horn(point_of(event)), reach)
+  part_at(@layout, @frame.to_horn(point_of(event)), reach)
 }
 
 pub fn press(event: PointerEvent) {

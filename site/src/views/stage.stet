@@ -1,6 +1,7 @@
 // The picture, with the horn in front of the pasture.
 import ../rules/horn { most_valves }
-import ../rules/layout { Layout, Part, handle_radius, picture_height, picture_width }
+import ../rules/layout { Layout, handle_radius, picture_height, picture_width }
+import ../rules/press { Part }
 import ../rules/resonance { partial_count }
 import ../state/breath
 import ../state/hand

@@ -1,5 +1,6 @@
 // Turns a line of stations into the shapes that make it look like polished metal.
-import ../rules/layout { Layout, Station, piece_ends }
+import ../rules/layout { Layout, Station }
+import ../rules/pieces { after_slide, piece_ends }
 import ../rules/point { Point }
 
 pub type Metal = brass | copper | silver | steel
@@ -21,21 +22,17 @@ const light_from = -115.0
 // `bands` has an SVG path for each Band, and `middle` is the path that the air takes.
 pub data Piece { metal: Metal, bands: List<Text>, middle: Text }
 
-// The main tube. Its slide is silver, and shows the steel tubes inside it when it's pulled out.
+// The main tube. Its slide is silver, and shows the steel tubes inside it when it's out.
 pub fn tube_pieces(layout: Layout) -> List<Piece> {
   tube = layout.tube
   slide = layout.slide else return pieces(tube, :brass)
   (out, back) = (tube[slide.start()], tube[slide.end()])
-  (out_home, back_home) = (pushed_in(out, layout), pushed_in(back, layout))
+  (out_home, back_home) = (layout.pushed_in(out), layout.pushed_in(back))
   pieces(tube[..slide.start()] + [out_home], :brass)
     + pieces([inner(out_home, slide.axis), inner(out, slide.axis)], :steel)
     + pieces(tube[slide.start()..slide.end() + 1], :silver)
     + pieces([inner(back, slide.axis + 180), inner(back_home, slide.axis + 180)], :steel)
-    + pieces(layout.after_slide(), :brass)
-}
-
-fn pushed_in(station: Station, layout: Layout) -> Station {
-  Station { ..station, at: station.at - layout.pull }
+    + pieces(after_slide(layout), :brass)
 }
 
 fn inner(station: Station, heading: Int) -> Station {

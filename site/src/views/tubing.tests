@@ -3,6 +3,7 @@ import random
 import ../rules/flare { Flare }
 import ../rules/helpers { Plan, points_of, ring }
 import ../rules/horn { Fingering, Horn }
+import ../rules/press { part_at }
 import ../rules/samples { Sample }
 import ../rules/sketch { Sketch }
 
@@ -21,7 +22,7 @@ test "nothing that's drawn as part of the horn is taken for sky" (
   for line in lines {
     i = (line.size - 1) * share / 100
     point = line[i] + (line[i + 1] - line[i]) * (F64(share) / 100.0)
-    expect layout.part_at(point, 0.0) != :sky
+    expect part_at(layout, point, 0.0) != :sky
   }
 }
 
@@ -52,7 +53,7 @@ test "a press anywhere on a loop is for a valve, unless it's on the slide's hand
   layout = Layout.of(horn, horn.pull(Fingering { slide }))
   for station in layout.detours.flat_map(detour => detour) {
     is_on_handle = layout.handle() is some(handle) and handle.distance_to(station.at) <= 13.0
-    expect is_on_handle or layout.part_at(station.at, 6.0) is :valve(_)
+    expect is_on_handle or part_at(layout, station.at, 6.0) is :valve(_)
   }
 }
 
@@ -68,7 +69,7 @@ test "a press anywhere on the slide's handle is for the slide, whatever is near 
   layout = Layout.of(horn, horn.pull(Fingering { slide }))
   handle = layout.handle() else panic("the slide has no handle")
   for distance in [0.0, 12.9] {
-    expect layout.part_at(handle + Point.toward(F64(degrees)) * distance, F64(reach)) == :slide
+    expect part_at(layout, handle + Point.toward(F64(degrees)) * distance, F64(reach)) == :slide
   }
 }
 
@@ -152,7 +153,7 @@ test "a press on tubing pulls the bell only where the bell is drawn over it, and
       is_on_rim(layout.bell(), near) or shapes.any(shape => fills(shape, near))
     })
 
-    part = layout.part_at(place, F64(reach) / 2.0)
+    part = part_at(layout, place, F64(reach) / 2.0)
     if covered == 0 { expect part != :bell and part != :sky }
 
     // Valves, the mouthpiece and the slide's handle come before any tubing.
@@ -166,5 +167,6 @@ test "a press on tubing pulls the bell only where the bell is drawn over it, and
 test "the steel of a slide that ends just where the bell begins isn't part of the bell" {
   layout = Layout.of(crowded_horn(1376256, 0), 100)
   expect layout.slide?.end() == layout.bell_start
-  expect layout.part_at(layout.tube[layout.bell_start].at - layout.pull / 2.0, 0.0) == :slide
+  expect part_at(layout, layout.tube[layout.bell_start].at - layout.slide_offset / 2.0, 0.0)
+    == :slide
 }
