@@ -120,13 +120,13 @@ fn draw_short_slide(tab: BrowserTab) {
 }
 
 test "a hairpin with more travel takes over from a slide that's in, and not one that's out" {
-  (pull, expected) = each(("0", "250"), ("30", "90"))
+  (slide_out, expected) = each(("0", "250"), ("30", "90"))
   tab = open_tab("/")
   draw_short_slide(tab)
   expect travel(tab) == "90"
-  tab.type("Slide", pull)
+  tab.type("Slide", slide_out)
   draw(tab, [(200, 250), (700, 250), (700, 330), (150, 330), (150, 430), (400, 430)])
-  expect travel(tab) == expected and tab.value("Slide") == pull
+  expect travel(tab) == expected and tab.value("Slide") == slide_out
 }
 
 // A second finger, or the keyboard, can work the slide's control in the middle of a stroke.

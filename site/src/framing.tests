@@ -37,7 +37,7 @@ fn draw_hairpin(tab: BrowserTab, edge: Edge) {
   draw(tab, ([edge.start] + bend + [edge.start + across * 80.0 - along * 100.0]).map(place))
 }
 
-test "a slide that's pulled toward an edge stays in the picture, and can be dragged back" {
+test "a slide that's dragged toward an edge stays in the picture, and can be dragged back" {
   set_time_limit(120s)
   edge = each(Edge.all)
   tab = open_tab("/")
@@ -70,8 +70,8 @@ test "wherever a slide points, it's in the picture, and each part answers where 
   tab.set_frame_rate(4)
   for degrees in first..180 by 90 {
     tab.visit(hairpin_link(degrees, if degrees % 180 == 0 { 150 } else { 60 }))
-    for pull in ["0", "250"] {
-      tab.type("Slide", pull)
+    for slide_out in ["0", "250"] {
+      tab.type("Slide", slide_out)
       expect is_in_picture(tab, ".metal-silver, {handle}")
     }
 

@@ -85,8 +85,8 @@ test "the count of cows doesn't hide a slide's handle in any window, however far
   set_time_limit(120s)
   tab = open_tab("/")
   draw(tab, [(100, 33), (620, 33), (620, 70), (100, 70)])
-  for pull in 0..=250 by 125 {
-    tab.type("Slide", "{pull}")
+  for slide_out in 0..=250 by 125 {
+    tab.type("Slide", "{slide_out}")
     for (width, height) in [(1280, 800), (320, 640), (620, 400)] {
       tab.resize(width, height)
       expect is_clear_of_tally(tab)

@@ -130,7 +130,7 @@ test "every change to the horn starts the tune over, but the valves and the slid
   tab.click("Valve 1")
   play(tab, "E")
   tab.click("Valve 1")
-  for pull in ["40", "0"] { tab.type("Slide", pull) }
+  for slide_out in ["40", "0"] { tab.type("Slide", slide_out) }
   expect lit_note(tab) == 2
   make(tab, each(Change.all))
   wait(300ms)

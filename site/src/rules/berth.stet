@@ -48,8 +48,8 @@ fn Room.of(horn: Horn) -> Room {
   if (horn.slide, layout.handle()) is (some(slide), some(handle)) {
     moving = every_other(layout.tube[slide.start()..slide.end() + 1])
       + [Disc { at: handle, radius: handle_radius }]
-    for pull in 0..=slide.travel() by 10 {
-      offset = Point.toward(F64(slide.axis)) * F64(pull)
+    for slide_out in 0..=slide.travel() by 10 {
+      offset = Point.toward(F64(slide.axis)) * F64(slide_out)
       parts += moving.map(disc => Disc { ..disc, at: disc.at + offset })
     }
   }

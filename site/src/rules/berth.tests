@@ -42,8 +42,8 @@ fn add_checked(edit horn: Horn, steps: LoopSteps) -> Bool {
     expect detour[0].at.distance_to(added[0].at) > 38.0
   }
 
-  for pull in [0, horn.slide?.travel() else 0] {
-    expect part_at(Layout.of(horn, pull), added[0].at, 0.0) == :valve(horn.valves.size - 1)
+  for slide_out in [0, horn.slide?.travel() else 0] {
+    expect part_at(Layout.of(horn, slide_out), added[0].at, 0.0) == :valve(horn.valves.size - 1)
   }
 
   true

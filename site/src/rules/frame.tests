@@ -13,7 +13,7 @@ data Hairpin { x: Across, y: Down, heading: i16, leg: Leg, flare: Flare }
 fn Hairpin.layout(self, slide: Size) -> Layout {
   tube = Pipe(@heading).then(@leg).then(20, 180).then(@leg + 30)
   horn = Horn.of(Point { x: F64(@x), y: F64(@y) }, tube, flare: @flare) else panic("it doesn't fit")
-  Layout.of(horn, horn.pull(Fingering { slide }))
+  Layout.of(horn, horn.slide_out(Fingering { slide }))
 }
 
 // How far inside the picture a point is shown.
@@ -24,9 +24,9 @@ fn depth(frame: Frame, point: Point) -> F64 {
 
 test "the whole slide, its handle and the middle of the tube are in the picture" (
   hairpin: Hairpin,
-  pull: u8,
+  slide_out: u8,
 ) {
-  layout = hairpin.layout(pull)
+  layout = hairpin.layout(slide_out)
   frame = Frame.around(layout)
   (some(slide), some(handle)) = (layout.slide, layout.handle()) else panic("there's no slide")
   expect 0.0 < frame.scale <= 1.0 and depth(frame, handle) >= 13.0 * frame.scale
@@ -39,9 +39,9 @@ test "the whole slide, its handle and the middle of the tube are in the picture"
 
 test "a horn only moves if something is at an edge, and it never jumps" (
   hairpin: Hairpin,
-  pull: u8,
+  slide_out: u8,
 ) {
-  (layout, next) = (hairpin.layout(pull), hairpin.layout(Int(pull) + 1))
+  (layout, next) = (hairpin.layout(slide_out), hairpin.layout(Int(slide_out) + 1))
   frame = Frame.around(layout)
   is_at_edge = layout.tube.any(it => depth(frame, it.at) <= it.width / 2.0 + 8.0)
   expect frame == Frame {} or is_at_edge

@@ -1,4 +1,4 @@
-// What makes a run of tubing a hairpin, which could be pulled out like a trombone's slide.
+// What makes a run of tubing a hairpin, which could slide out like a trombone's slide.
 //
 // A run is the headings of its steps. It has a leg of `leg` steps at each end, with the bend
 // between them. The first leg goes along `axis`, and the bend turns through `swing`.

@@ -1,4 +1,7 @@
 // A horn, with its valves and its slide, and the column of air that they make.
+//
+// A pull is a stroke that lengthens the tube from its bell. The slide isn't pulled, but is some
+// millimeters out.
 part horn_proofs
 
 import ./flare { Flare, usual_flare, width_at }
@@ -70,12 +73,15 @@ pub fn Horn.set_flare(edit self, flare: Flare) {
   @flare = flare
 }
 
-// Pulls the bell while the slide is out by `pull`. A tube that doesn't go on from this one, or is
-// too long, is ignored.
-pub fn Horn.lengthen_to(edit self, tube: Pipe, pull: Size) {
+// What becomes of a horn's slide if a pull of the bell draws a hairpin with more travel. A horn
+// that has no slide gains one either way.
+pub type SlideChoice = keep_slide | best_slide
+
+// Pulls the bell. A tube that doesn't go on from this one, or is too long, is ignored.
+pub fn Horn.lengthen_to(edit self, tube: Pipe, choice: SlideChoice) {
   spec is_longer = tube.headings.starts_with(old @tube.headings) and tube.length() <= 12_000
   claim if is_longer { @tube == tube } else { identical(self, old self) }
-  claim is_lengthened(old self, self, pull)
+  claim is_lengthened(old self, self, choice)
 
   // If the tube hasn't grown, nothing has changed.
   claim @tube.steps() > old @tube.steps() or identical(self, old self)
@@ -83,9 +89,8 @@ pub fn Horn.lengthen_to(edit self, tube: Pipe, pull: Size) {
   is_grown = @tube.steps() < tube.steps() <= longest_tube
   if not (is_grown and tube.headings.starts_with(@tube.headings)) { return }
 
-  // A slide that's out would close if another took its place, and the notes would jump up.
-  is_in = @pull(Fingering { slide: pull }) == 0
-  if is_in and find_better_slide(tube, @tube.steps(), @slide?.leg else 0) is some(better) {
+  may_change = choice == :best_slide or @slide is none
+  if may_change and find_better_slide(tube, @tube.steps(), @slide?.leg else 0) is some(better) {
     (@slide, @is_cut_since_slide) = (better, false)
   }
 
@@ -93,15 +98,15 @@ pub fn Horn.lengthen_to(edit self, tube: Pipe, pull: Size) {
 }
 
 // The tube goes on from where it ended, and the rest is as it was. But a horn may gain a slide, and
-// one that's in may give way to one with more travel.
-pub spec fn is_lengthened(short: Horn, long: Horn, pull: Size) -> Bool {
+// one that isn't to be kept may give way to one with more travel.
+pub spec fn is_lengthened(short: Horn, long: Horn, choice: SlideChoice) -> Bool {
   long.tube.headings.starts_with(short.tube.headings)
     and identical(long.mouthpiece, short.mouthpiece)
     and long.flare == short.flare
     and long.valves == short.valves
     and (long.slide == short.slide
       or short.slide is none
-      or (pull == 0 and travels_further(short, long)))
+      or (choice == :best_slide and travels_further(short, long)))
 }
 
 spec fn travels_further(short: Horn, long: Horn) -> Bool {
@@ -215,7 +220,7 @@ pub spec fn has_one_more_valve(fewer: Horn, more: Horn, index: Size) -> Bool {
 }
 
 // How far out the slide really is, in millimeters.
-pub fn Horn.pull(self, fingering: Fingering) -> Int {
+pub fn Horn.slide_out(self, fingering: Fingering) -> Int {
   claim 0 <= result <= 250
   claim result == if @slide is some(slide) { min(fingering.slide, 5 * slide.leg) } else { 0 }
 
@@ -243,17 +248,18 @@ fn Horn.detour_in(self, section: Int, valve: Int, fingering: Fingering) -> Int {
 }
 
 // The slide adds the same length where each of its legs begins.
-fn Horn.slide_in(self, section: Int, fingering: Fingering) -> Int {
+fn Horn.legs_in(self, section: Int, fingering: Fingering) -> Int {
   claim 0 <= result <= 500
 
   slide = @slide else return 0
-  out = if section_at(slide.start(), slide.tube_steps) == section { @pull(fingering) } else { 0 }
-  back = if section_at(slide.end() - 1, slide.tube_steps) == section { @pull(fingering) } else { 0 }
+  added = @slide_out(fingering)
+  out = if section_at(slide.start(), slide.tube_steps) == section { added } else { 0 }
+  back = if section_at(slide.end() - 1, slide.tube_steps) == section { added } else { 0 }
   out + back
 }
 
 fn Horn.section(self, index: Int, fingering: Fingering) -> Section {
-  added = @slide_in(index, fingering)
+  added = @legs_in(index, fingering)
     + @detour_in(index, 0, fingering)
     + @detour_in(index, 1, fingering)
     + @detour_in(index, 2, fingering)

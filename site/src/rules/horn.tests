@@ -47,7 +47,7 @@ test "a slide adds twice as much as it's out, as far as it goes" {
 test "a lengthened horn keeps its valves, and may gain a slide" {
   var horn = horn_of(Pipe(0).then(99))
   expect horn.add_valve(20, ring(40)) and horn.slide is none
-  horn.lengthen_to(horn.tube.then(20, 180).then(100), 0)
+  horn.lengthen_to(horn.tube.then(20, 180).then(100), each(SlideChoice.all))
   expect horn.length(Fingering { valves: [true, false, false] }) == 1300 and horn.slide is not none
 }
 
@@ -80,7 +80,7 @@ test "whatever else is held, the notes rise, and a valve or the slide lowers eac
   (horn, held) = (plan.horn(), Fingering { valves, slide })
   notes = horn.notes(held)
   expect every i in 1..partial_count { notes[i - 1] < notes[i] }
-  if horn.pull(held) >= 50 { expect is_all_lower(horn, held, Fingering { valves }) }
+  if horn.slide_out(held) >= 50 { expect is_all_lower(horn, held, Fingering { valves }) }
   for i in 0..horn.valves.size {
     var lifted = copy held
     lifted.valves[i] = false
@@ -105,19 +105,19 @@ test "tubing is added as far along as it was fitted, even once the bell is pulle
   expect horn.add_valve(150, ring(40))
   held = Fingering { valves: [true, false, false], slide: 30 }
   expect longer_sections(horn, held) == [(1, 30), (55, 30), (75, 200)]
-  horn.lengthen_to(horn.tube.then(200), 30)
+  horn.lengthen_to(horn.tube.then(200), :keep_slide)
   expect horn.add_valve(150, ring(60))
   expect longer_sections(horn, Fingering { ..held, valves: [true, true, false] })
     == [(1, 30), (37, 300), (55, 30), (75, 200)]
 }
 
 // Pulls the bell a step at a time, and returns how many times any note failed to fall.
-fn notes_that_stay(edit horn: Horn, steps: Int, pull: Size) -> Int {
+fn notes_that_stay(edit horn: Horn, steps: Int, slide_out: Size) -> Int {
   var count = 0
   for _ in 0..steps {
     before = copy horn
-    horn.lengthen_to(horn.tube.then(1), pull)
-    for fingering in every_fingering(pull) {
+    horn.lengthen_to(horn.tube.then(1), if slide_out > 0 { :keep_slide } else { :best_slide })
+    for fingering in every_fingering(slide_out) {
       (was, now) = (before.notes(fingering), horn.notes(fingering))
       for i in 0..partial_count {
         if now[i] >= was[i] { count += 1 }
@@ -140,19 +140,19 @@ test "each step that the bell is pulled lowers every note, with the slide out" {
   expect notes_that_stay(edit trombone, 20, 250) == 0
 }
 
-test "a longer hairpin takes over from a slide that's in, but not from one that's out" {
+test "a longer hairpin takes over as the slide, unless the old one is to be kept" {
   first = horn_of(straight(20).then(20, 180).then(20).then(30, -90))
   tube = first.tube.then(50).then(20, 180).then(50).then(60, 200)
-  var closed = copy first, pulled = copy first
-  closed.lengthen_to(tube, 0)
-  pulled.lengthen_to(tube, 1)
-  expect closed.slide?.travel() == 250 and pulled.slide?.travel() == 90 and pulled.tube == tube
+  var best = copy first, kept = copy first
+  best.lengthen_to(tube, :best_slide)
+  kept.lengthen_to(tube, :keep_slide)
+  expect best.slide?.travel() == 250 and kept.slide?.travel() == 90 and kept.tube == tube
 }
 
 test "a hairpin with the same travel doesn't take over, though its bend is tighter" {
   first = horn_of(straight(60).then(30, 180).then(100))
   var horn = copy first
-  horn.lengthen_to(first.tube.then(10, -180).then(160), 0)
+  horn.lengthen_to(first.tube.then(10, -180).then(160), :best_slide)
   expect horn.slide == first.slide and find_slide(horn.tube)?.bend_start != first.slide?.bend_start
 }
 
@@ -174,7 +174,7 @@ test "a horn gets a slide, or one with more travel, as soon as its tube offers i
     if (offered?.travel() else 0) > (expected?.travel() else 0) { expected = offered }
   }
 
-  horn.lengthen_to(tube, 0)
+  horn.lengthen_to(tube, :best_slide)
   expect horn.slide == expected
 }
 
@@ -213,6 +213,6 @@ test "a trim of 10 mm raises every note, and pulling the bell back gives the sam
   if horn.trim(2) is not none { return }
   (was, now) = (before.notes(held), horn.notes(held))
   expect every i in 0..partial_count { now[i] > was[i] }
-  horn.lengthen_to(before.tube, 0)
+  horn.lengthen_to(before.tube, :best_slide)
   expect Horn { ..horn, is_cut_since_slide: false } == before and horn.notes(held) == was
 }

@@ -75,7 +75,9 @@ pub fn decode(text: Str) -> Horn? {
     [] => {}
     [pulled] => {
       if horn.slide is none { return none }
-      horn.lengthen_to(try decode_pipe(heading, turns + pulled), 1)
+
+      // The slide is the one from before the dot, even if the tube has a better hairpin after it.
+      horn.lengthen_to(try decode_pipe(heading, turns + pulled), :keep_slide)
     }
     else => if not horn.restore_slide(try decode_slide(fields[5..])) { return none }
   }

@@ -1,4 +1,5 @@
 import ./helpers { Plan, Stroke, followed }
+import ./horn { SlideChoice }
 import ./layout { Layout }
 import ./samples { Sample }
 import ./sketch { Sketch }
@@ -21,10 +22,13 @@ test "whatever is drawn reads back the same from its text" (
   expect decode(encode(horn)) == horn
 }
 
-test "a horn whose bell was pulled reads back the same" (sample: Sample, pulls: List<(u8, Bool)>) {
+test "a horn whose bell was pulled reads back the same" (
+  sample: Sample,
+  pulls: List<(u8, SlideChoice)>,
+) {
   var horn = sample.horn()
-  for (steps, is_slide_out) in pulls {
-    horn.lengthen_to(horn.tube.then(Int(steps), Int(steps)), if is_slide_out { 40 } else { 0 })
+  for (steps, choice) in pulls {
+    horn.lengthen_to(horn.tube.then(Int(steps), Int(steps)), choice)
     _ = horn.add_valve(Size(steps), Pipe(0).then(17, 340))
   }
 
@@ -37,7 +41,7 @@ test "a link gives its horn when it's whole, and none when any part is missing" 
   gap: u16,
 ) {
   var horn = plan.horn()
-  horn.lengthen_to(horn.tube.then(Int(pulled_by)), 40)
+  horn.lengthen_to(horn.tube.then(Int(pulled_by)), :keep_slide)
   link = to_link(horn)
   expect from_link(link) == horn
   for size in 0..link.size { expect from_link(link[..size]) is none }
@@ -84,7 +88,10 @@ test "a link has its size, though an older one without it still opens" {
 
 test "a horn that got its slide from a pull of the bell reads back the same" (leg: u8, more: u8) {
   var horn = decode(straight) else panic("there's no horn")
-  horn.lengthen_to(horn.tube.then(20, 180).then(Int(leg)).then(12, -180).then(Int(more)), 0)
+  horn.lengthen_to(
+    horn.tube.then(20, 180).then(Int(leg)).then(12, -180).then(Int(more)),
+    :best_slide,
+  )
   expect decode(encode(horn)) == horn
 }
 
@@ -92,8 +99,8 @@ type Few = Int where 1 <= it <= 60
 
 type Edit =
   | trim(steps: Few)
-  | pull(steps: Few, is_slide_out: Bool)
-  | hairpin(bend: Few, leg: Few, is_slide_out: Bool)
+  | pull(steps: Few, choice: SlideChoice)
+  | hairpin(bend: Few, leg: Few, choice: SlideChoice)
   | add_valve(at: u8)
   | remove_valve
 
@@ -102,9 +109,9 @@ type Edits = List<Edit> where it.size <= 12
 fn make(edit horn: Horn, change: Edit) {
   match change {
     :trim(steps) => _ = horn.trim(steps)
-    :pull(steps, is_out) => horn.lengthen_to(horn.tube.then(steps, steps), Int(is_out))
-    :hairpin(bend, leg, is_out) =>
-      horn.lengthen_to(horn.tube.then(leg).then(8 + bend, 180).then(2 * leg), Int(is_out))
+    :pull(steps, choice) => horn.lengthen_to(horn.tube.then(steps, steps), choice)
+    :hairpin(bend, leg, choice) =>
+      horn.lengthen_to(horn.tube.then(leg).then(8 + bend, 180).then(2 * leg), choice)
     :add_valve(at) => _ = horn.add_valve(horn.tube.steps() * Int(at) / 256, Pipe(0).then(17, 340))
     :remove_valve => horn.remove_valve(0)
   }
@@ -131,7 +138,7 @@ test "a slide reads back though the tube that it was found in now has a better h
   var horn = Horn.of(Point {}, start.then(200, 400)) else panic("there's no horn")
   found = copy horn.slide
   expect horn.trim(200) is none
-  horn.lengthen_to(start.then(50).then(20, 180).then(each(129, 130, 131)), 1)
+  horn.lengthen_to(start.then(50).then(20, 180).then(each(129, 130, 131)), :keep_slide)
   expect horn.slide == found and find_slide(horn.tube)?.leg == 50
   expect decode(encode(horn)) == horn
 }

@@ -28,7 +28,7 @@ spec fn detour_length(horn: Horn, valve: Int, fingering: Fingering) -> Int {
 pub proof fn length_is_its_parts(horn: Horn, fingering: Fingering) {
   claim horn.length(fingering)
     == horn.tube.length()
-      + 2 * horn.pull(fingering)
+      + 2 * horn.slide_out(fingering)
       + detour_length(horn, 0, fingering)
       + detour_length(horn, 1, fingering)
       + detour_length(horn, 2, fingering)
@@ -52,9 +52,9 @@ spec fn detour_before(horn: Horn, valve: Int, fingering: Fingering, count: Int) 
 
 spec fn slide_before(horn: Horn, fingering: Fingering, count: Int) -> Int {
   slide = horn.slide else return 0
-  pull = horn.pull(fingering)
-  passed(slide.start(), slide.tube_steps, count, pull)
-    + passed(slide.end() - 1, slide.tube_steps, count, pull)
+  slide_out = horn.slide_out(fingering)
+  passed(slide.start(), slide.tube_steps, count, slide_out)
+    + passed(slide.end() - 1, slide.tube_steps, count, slide_out)
 }
 
 proof fn first_sections_add_up(horn: Horn, fingering: Fingering, count: Int) {
@@ -78,19 +78,20 @@ pub proof fn longer_horn_is_lower(short: Horn, long: Horn, partial: Partial) {
 }
 
 // Pulling the bell never raises a note, whichever valves are down, wherever the slide is, and
-// wherever it was during the pull. If another slide took over, that's so while it's in. It lowers
+// whether or not it was to be kept. If another slide took over, that's so while it's in. It lowers
 // every note once the tube has grown by 4 mm and a thirtieth of the valves' and slide's tubing.
 // Less than that may be lost in rounding to a millihertz.
 pub proof fn pulling_the_bell_lowers(
   short: Horn,
   long: Horn,
-  pull: Size,
+  choice: SlideChoice,
   held: Fingering,
   partial: Partial,
 ) {
-  require is_lengthened(short, long, pull)
+  require is_lengthened(short, long, choice)
 
-  spec is_taken_over = pull == 0 and short.slide is not none and travels_further(short, long)
+  spec is_taken_over =
+    choice == :best_slide and short.slide is not none and travels_further(short, long)
 
   require held.slide == 0 or not is_taken_over
 
@@ -127,7 +128,9 @@ pub proof fn trimming_sharpens(
 
   length_is_its_parts(long, held)
   length_is_its_parts(short, held)
-  pulling_the_bell_lowers(short, long, 1, held, partial)
+
+  // Run backward, a trim is a pull of the bell that keeps the slide.
+  pulling_the_bell_lowers(short, long, :keep_slide, held, partial)
 }
 
 // Adding or removing a valve changes no length or note that's played without it. The valves after
@@ -160,7 +163,7 @@ pub proof fn harder_is_never_lower(horn: Horn, held: Fingering, soft: Partial, h
   partials_keep_order(horn.bore(held), soft, hard)
 }
 
-// Pressing more valves, or pulling the slide further, never raises a note.
+// Pressing more valves, or moving the slide further out, never raises a note.
 pub proof fn more_tubing_is_never_higher(
   horn: Horn,
   less: Fingering,
@@ -183,9 +186,9 @@ pub proof fn crossings_change_nothing(tangled: Horn, straight: Horn, partial: Pa
   longer_is_never_higher(straight.bore(Fingering {}), tangled.bore(Fingering {}), partial)
 }
 
-// A valve that the horn lacks changes no note, and nor does pulling the slide past its end.
+// A valve that the horn lacks changes no note, and nor does a slide that goes past its end.
 pub proof fn what_it_lacks_is_ignored(horn: Horn, a: Fingering, b: Fingering, partial: Partial) {
-  require horn.pull(a) == horn.pull(b)
+  require horn.slide_out(a) == horn.slide_out(b)
   require every i in 0..horn.valves.size { a.valves[i] == b.valves[i] }
   claim horn.note(a, partial) == horn.note(b, partial)
 

@@ -12,10 +12,10 @@ fn is_as_wide_as(station: Station, bore: [Section], index: Int) -> Bool {
 
 test "the tube and its loops are drawn as wide as the bore that gives the notes" (
   plan: Plan,
-  pulled_out: u8,
+  pulled_by: u8,
 ) {
   var horn = plan.horn()
-  horn.lengthen_to(horn.tube.then(Int(pulled_out)), 0)
+  horn.lengthen_to(horn.tube.then(Int(pulled_by)), :best_slide)
   (layout, bore) = (Layout.of(horn, 0), horn.bore(Fingering {}))
   for i in 0..horn.tube.steps() {
     expect is_as_wide_as(layout.tube[i], bore, i * 100 / horn.tube.steps())

@@ -1,7 +1,7 @@
 // What a stroke does to a horn, which depends on where it starts.
 import ./bender { Bender }
 import ./frame { Frame }
-import ./horn { Fingering, Horn, has_one_more_valve, is_lengthened, longest_tube }
+import ./horn { Fingering, Horn, SlideChoice, has_one_more_valve, is_lengthened, longest_tube }
 import ./layout { Layout, picture_height, picture_width }
 import ./point { Point }
 
@@ -11,9 +11,8 @@ const longest_detour_stroke = 600
 // Tubing keeps this far inside the picture.
 const margin = 28.0
 
-// For the bell, `offset` goes from the pen to the tube's end, so it can be pulled by any part, and
-// `pull` is how far out the slide is.
-pub type Purpose = new_horn | detour(at: Size) | longer(offset: Point, pull: Size)
+// For the bell, `offset` goes from the pen to the tube's end, so it can be pulled by any part.
+pub type Purpose = new_horn | detour(at: Size) | longer(offset: Point, choice: SlideChoice)
 
 // The pen is in the picture. `frame` holds still all through a stroke, so the tubing stays under
 // it.
@@ -40,13 +39,25 @@ pub fn Sketch.detour(base: Horn, layout: Layout, at: Size) -> Sketch {
   Sketch { purpose: :detour(at), frame, base, start, bender: Bender(start, longest_detour_stroke) }
 }
 
-pub fn Sketch.longer(base: Horn, pen: Point, pull: Size) -> Sketch {
-  claim result.purpose is :longer(_, held) and held == pull and identical(result.base, base)
+// A slide that's out would close if another took its place, and the notes would jump up.
+fn choice_for(slide_out: Size) -> SlideChoice {
+  if slide_out > 0 { :keep_slide } else { :best_slide }
+}
 
-  frame = Frame.around(Layout.of(base, base.pull(Fingering { slide: pull })))
+pub fn Sketch.longer(base: Horn, pen: Point, slide_out: Size) -> Sketch {
+  claim result.purpose is :longer(_, choice) and (choice == :best_slide) == (slide_out == 0)
+  claim identical(result.base, base)
+
+  frame = Frame.around(Layout.of(base, base.slide_out(Fingering { slide: slide_out })))
   offset = frame.to_picture(base.tube.end(base.mouthpiece)) - pen
   bender = Bender.continuing(base.tube, base.mouthpiece, longest_tube)
-  Sketch { purpose: :longer(offset, pull), frame, base, start: base.mouthpiece, bender }
+  Sketch {
+    purpose: :longer(offset, choice_for(slide_out)),
+    frame,
+    base,
+    start: base.mouthpiece,
+    bender,
+  }
 }
 
 pub fn Sketch.follow(edit self, pen: Point) {
@@ -58,16 +69,16 @@ pub fn Sketch.follow(edit self, pen: Point) {
 
 // Says how far out the slide is now. If it has gone in or out during a pull of the bell, the pull
 // starts afresh from the horn that's shown.
-pub fn Sketch.set_pull(edit self, pull: Size) {
+pub fn Sketch.set_slide_out(edit self, slide_out: Size) {
   claim match old @purpose {
     :longer(_, was) => @purpose is :longer(_, _) and is_lengthened(old @base, @base, was)
     else => identical(self, old self)
   }
 
-  :longer(offset, held) = @purpose else return
-  if (pull == 0) == (held == 0) { return }
+  :longer(offset, choice) = @purpose else return
+  if choice == choice_for(slide_out) { return }
   @base = @horn() else return
-  @purpose = :longer(offset, pull)
+  @purpose = :longer(offset, choice_for(slide_out))
   @bender = Bender.continuing(@base.tube, @start, longest_tube)
 }
 
@@ -79,7 +90,7 @@ pub fn Sketch.horn(self) -> Horn? {
   claim if result is some(next) {
     match @purpose {
       :new_horn => next.valves.is_empty() and next.flare == @base.flare
-      :longer(_, pull) => is_lengthened(@base, next, pull)
+      :longer(_, choice) => is_lengthened(@base, next, choice)
       :detour(at) =>
         has_one_more_valve(@base, next, @base.valves.size) and next.valves.last()?.at == at
     }
@@ -88,7 +99,7 @@ pub fn Sketch.horn(self) -> Horn? {
   var horn = @base
   match @purpose {
     :new_horn => return Horn.of(@start, try @bender.open_pipe(), flare: horn.flare)
-    :longer(_, pull) => horn.lengthen_to(try @bender.open_pipe(), pull)
+    :longer(_, choice) => horn.lengthen_to(try @bender.open_pipe(), choice)
     :detour(at) => if not horn.add_valve(at, try @bender.closed_pipe()) { return none }
   }
 

@@ -28,17 +28,17 @@ test "any stroke that's out of brass gives a horn, and the same one wherever the
 test "all through a pull of the bell, a slide only gives way when it's in, to one with more travel" (
   sample: Sample,
   stroke: Stroke,
-  pulls: [Bool; 24],
+  is_out: [Bool; 24],
 ) {
   var last = sample.horn()
   var sketch = Sketch.longer(last, last.tube.end(last.mouthpiece), 0)
   for i, place in stroke {
-    sketch.set_pull(if pulls[i] { 30 } else { 0 })
+    sketch.set_slide_out(if is_out[i] { 30 } else { 0 })
     sketch = followed(sketch, [place])
     next = sketch.horn() else panic("the horn was lost")
     if next.tube.steps() >= last.tube.steps() and last.slide is some(slide) {
       expect next.slide == slide
-        or (not pulls[i] and (next.slide?.travel() else 0) > slide.travel())
+        or (not is_out[i] and (next.slide?.travel() else 0) > slide.travel())
     }
 
     last = next

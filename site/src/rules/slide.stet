@@ -1,4 +1,4 @@
-// Finds the place in a tube, if there is one, that can be pulled out like a trombone's slide.
+// Finds the place in a tube, if there is one, that can move out like a trombone's slide.
 import ./hairpin { Axis, Leg, Swing, fits, is_hairpin, longest_bend, most_splay, most_wobble }
 import ./pipe { Pipe, step_length }
 

@@ -23,7 +23,7 @@ test "saved steps give each horn back whole and in order, even one whose bell wa
 ) {
   horns = plans.map(((plan, pulled_by)) => {
     var horn = plan.horn()
-    horn.lengthen_to(horn.tube.then(Int(pulled_by)), 40)
+    horn.lengthen_to(horn.tube.then(Int(pulled_by)), :keep_slide)
     horn
   })
 

@@ -14,8 +14,8 @@ var trial_pull: Size? = none
 // were, apart from the keys that are held.
 var lent: Fingering? = none
 
-pub live own_pull = workshop.horn.pull(Fingering { slide: @trial_pull else @slide_out })
-pub live pull = if @lent is some(held) { workshop.horn.pull(held) } else { @own_pull }
+pub live own_pull = workshop.horn.slide_out(Fingering { slide: @trial_pull else @slide_out })
+pub live pull = if @lent is some(held) { workshop.horn.slide_out(held) } else { @own_pull }
 pub live fingering = Fingering { valves: [is_down(0), is_down(1), is_down(2)], slide: @pull }
 
 fn is_down(valve: Size) -> Bool {

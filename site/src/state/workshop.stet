@@ -112,9 +112,9 @@ pub fn trim(steps: Size) {
 
 pub fn begin_sketch(take begun: Sketch) { @sketch = begun }
 
-pub fn follow(pen: Point, pull: Size) {
+pub fn follow(pen: Point, slide_out: Size) {
   if edit @sketch is some(current) {
-    current.set_pull(pull)
+    current.set_slide_out(slide_out)
     current.follow(pen)
   }
 }

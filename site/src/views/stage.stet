@@ -56,7 +56,7 @@ pub view Stage() {
       // Not even a letter may hide the slide's handle, so it's shown again here.
       <g transform={@framing}>
         if hand.handle is not none and not @is_starting_over { <use href="#handle"/> }
-        if lesson.next_way is some(way) { <SlidePlace pull={way.fingering.slide}/> }
+        if lesson.next_way is some(way) { <SlidePlace slide_out={way.fingering.slide}/> }
       </g>
     </svg>
     <Tally/>
@@ -75,8 +75,8 @@ view Invitation() {
 }
 
 // A ring around the place where the slide's handle should be for a tune's next note.
-view SlidePlace(pull: Int) {
-  if Layout.of(workshop.horn, pull).handle() is some(place) {
+view SlidePlace(slide_out: Int) {
+  if Layout.of(workshop.horn, slide_out).handle() is some(place) {
     <circle class="slide-place" cx={place.x} cy={place.y} r={handle_radius + 5.0}/>
   }
 }

@@ -15,7 +15,7 @@ test "nothing that's drawn as part of the horn is taken for sky" (
   share: Hundredths,
 ) {
   horn = plan.horn()
-  layout = Layout.of(horn, horn.pull(Fingering { slide }))
+  layout = Layout.of(horn, horn.slide_out(Fingering { slide }))
   tubing = tube_pieces(layout) + layout.detours.flat_map(detour => pieces(detour, :copper))
   var lines = tubing.map(it => points_of(it.middle))
   if layout.brace() is some((from, to)) { lines.push([from, to]) }
@@ -32,7 +32,7 @@ test "the tube is drawn unbroken from the mouthpiece to the bell, as long as the
   slide: u8,
 ) {
   (horn, held) = (plan.horn(), Fingering { slide })
-  layout = Layout.of(horn, horn.pull(held))
+  layout = Layout.of(horn, horn.slide_out(held))
   var end = layout.mouthpiece.at, length = 0.0
   for it in tube_pieces(layout) {
     line = points_of(it.middle)
@@ -50,7 +50,7 @@ test "a press anywhere on a loop is for a valve, unless it's on the slide's hand
   slide: u8,
 ) {
   horn = plan.horn()
-  layout = Layout.of(horn, horn.pull(Fingering { slide }))
+  layout = Layout.of(horn, horn.slide_out(Fingering { slide }))
   for station in layout.detours.flat_map(detour => detour) {
     is_on_handle = layout.handle() is some(handle) and handle.distance_to(station.at) <= 13.0
     expect is_on_handle or part_at(layout, station.at, 6.0) is :valve(_)
@@ -66,7 +66,7 @@ test "a press anywhere on the slide's handle is for the slide, whatever is near 
   var horn = plan.horn()
   fitted = horn.slide else return
   _ = horn.add_valve(fitted.start() + fitted.leg / 2, ring(20))
-  layout = Layout.of(horn, horn.pull(Fingering { slide }))
+  layout = Layout.of(horn, horn.slide_out(Fingering { slide }))
   handle = layout.handle() else panic("the slide has no handle")
   for distance in [0.0, 12.9] {
     expect part_at(layout, handle + Point.toward(F64(degrees)) * distance, F64(reach)) == :slide
@@ -143,7 +143,7 @@ test "a press on tubing pulls the bell only where the bell is drawn over it, and
   reach: Hundredths,
 ) {
   horn = crowded_horn(Int(seed), flare)
-  layout = Layout.of(horn, horn.pull(Fingering { slide }))
+  layout = Layout.of(horn, horn.slide_out(Fingering { slide }))
   bell = layout.tube[layout.bell_start..]
   shapes = bell_shapes(layout)
   for place in places_on_tubing(layout) {

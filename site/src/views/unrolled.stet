@@ -1,4 +1,4 @@
-// The horn pulled out straight, drawn from the same sections that give its notes.
+// The horn laid out straight, drawn from the same sections that give its notes.
 import ../rules/horn { Fingering }
 import ../rules/resonance { Section }
 import ../state/breath
