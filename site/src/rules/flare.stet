@@ -6,6 +6,9 @@ pub const usual_flare = 80
 
 const pipe_width = 12.0
 
+// The step where the bell starts. That last part of a tube is too wide for a valve or a slide.
+pub fn bell_start_in(tube_steps: Size) -> Int { tube_steps * 85 / 100 }
+
 // In millimeters. `along` goes from 0 at the mouthpiece to 1 at the rim of the bell, so a longer
 // horn with the same flare has the same shape.
 pub fn width_at(flare: Flare, along: F64) -> F64 {

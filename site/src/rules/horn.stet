@@ -4,7 +4,7 @@
 // millimeters out.
 part horn_proofs
 
-import ./flare { Flare, usual_flare, width_at }
+import ./flare { Flare, bell_start_in, usual_flare, width_at }
 import ./pipe { Pipe, step_length }
 import ./point { Point }
 import ./resonance { Extent, Millihertz, Partial, Section, partial_count, resonance }
@@ -39,8 +39,10 @@ pub type Horn {
   pub readonly valves: List<Valve>,
   pub readonly slide: Slide?,
 
-  // Whether a trim has taken some of the tube that the slide was found in.
-  pub readonly is_cut_since_slide: Bool = false,
+  // This chooses how horn_code.stet writes a link, and changes no note. A link usually leaves the
+  // slide to be found in the tube again, but has to write it out once a trim has cut into the tube
+  // that it was found in.
+  pub readonly is_slide_written_out: Bool = false,
 }
   claim shortest_tube <= @tube.steps() <= longest_tube
   claim @valves.size <= most_valves
@@ -49,7 +51,7 @@ pub type Horn {
       and valve.detour.steps() <= longest_detour
   }
   claim if @slide is some(slide) { is_slide(@tube, slide) and slide.tube_steps <= longest_tube }
-  claim if @slide is some(slide) { @is_cut_since_slide or slide.tube_steps <= @tube.steps() }
+  claim if @slide is some(slide) { @is_slide_written_out or slide.tube_steps <= @tube.steps() }
 
 // This is none if the tube is too short or too long.
 pub fn Horn.of(mouthpiece: Point, tube: Pipe, flare: Flare = usual_flare) -> Horn? {
@@ -73,6 +75,25 @@ pub fn Horn.set_flare(edit self, flare: Flare) {
   @flare = flare
 }
 
+// All that can happen to a slide: it's found in the tube, it's read from a link that wrote it out,
+// or the tube is about to be trimmed.
+type SlideEvent = found(Slide) | restored(Slide) | trimming_to(TubeSteps)
+
+// Only this changes a horn's slide, or how a link gives it.
+fn Horn.record_for_slide(edit self, event: SlideEvent) {
+  proved require match event {
+    :found(slide) => is_slide(@tube, slide) and slide.tube_steps <= @tube.steps()
+    :restored(slide) => is_slide(@tube, slide) and slide.tube_steps <= longest_tube
+    :trimming_to(_) => true
+  }
+
+  (@slide, @is_slide_written_out) = match event {
+    :found(slide) => (slide, false)
+    :restored(slide) => (slide, true)
+    :trimming_to(steps) => (@slide, @is_slide_written_out or steps < (@slide?.tube_steps else 0))
+  }
+}
+
 // What becomes of a horn's slide if a pull of the bell draws a hairpin with more travel. A horn
 // that has no slide gains one either way.
 pub type SlideChoice = keep_slide | best_slide
@@ -89,12 +110,12 @@ pub fn Horn.lengthen_to(edit self, tube: Pipe, choice: SlideChoice) {
   is_grown = @tube.steps() < tube.steps() <= longest_tube
   if not (is_grown and tube.headings.starts_with(@tube.headings)) { return }
 
-  may_change = choice == :best_slide or @slide is none
-  if may_change and find_better_slide(tube, @tube.steps(), @slide?.leg else 0) is some(better) {
-    (@slide, @is_cut_since_slide) = (better, false)
-  }
-
+  old_steps = @tube.steps()
   @tube = tube
+  if choice == :keep_slide and @slide is not none { return }
+  if find_better_slide(tube, old_steps, @slide?.leg else 0) is some(better) {
+    @record_for_slide(:found(better))
+  }
 }
 
 // The tube goes on from where it ended, and the rest is as it was. But a horn may gain a slide, and
@@ -113,8 +134,6 @@ spec fn travels_further(short: Horn, long: Horn) -> Bool {
   (long.slide?.leg else 0) > (short.slide?.leg else 0)
 }
 
-// The bell is too wide for a valve.
-fn bell_start_in(tube_steps: TubeSteps) -> Int { tube_steps * 85 / 100 }
 pub fn Horn.bell_start(self) -> Int { bell_start_in(@tube.steps()) }
 
 pub type TrimRefusal = too_short | valve_in_bell(index: Size) | slide_in_bell
@@ -145,8 +164,8 @@ pub fn Horn.trim(edit self, steps: Size) -> TrimRefusal? {
   // A valve can be removed, but that's no help if the slide is in the way too.
   if @slide is some(slide) and slide.end() > room { return :slide_in_bell }
   if @valves.find_where(valve => valve.at >= room) is some(index) { return :valve_in_bell(index) }
+  @record_for_slide(:trimming_to(kept))
   @tube = @tube.first(kept)
-  if @slide is some(slide) and slide.tube_steps > kept { @is_cut_since_slide = true }
   none
 }
 
@@ -186,10 +205,10 @@ pub fn Horn.restore_valve(edit self, valve: Valve) -> Bool {
   true
 }
 
-// Puts back the slide that a horn had when it was trimmed. Returns false if it isn't a slide here.
+// Puts back a slide that a link wrote out. Returns false if it isn't a slide here.
 pub fn Horn.restore_slide(edit self, slide: Slide) -> Bool {
   claim if result {
-    identical(self, Horn { ..old self, slide, is_cut_since_slide: true })
+    identical(self, Horn { ..old self, slide, is_slide_written_out: true })
   }
 
   claim if not result { identical(self, old self) }
@@ -198,7 +217,7 @@ pub fn Horn.restore_slide(edit self, slide: Slide) -> Bool {
     return false
   }
 
-  (@slide, @is_cut_since_slide) = (slide, true)
+  @record_for_slide(:restored(slide))
   true
 }
 

@@ -214,5 +214,5 @@ test "a trim of 10 mm raises every note, and pulling the bell back gives the sam
   (was, now) = (before.notes(held), horn.notes(held))
   expect every i in 0..partial_count { now[i] > was[i] }
   horn.lengthen_to(before.tube, :best_slide)
-  expect Horn { ..horn, is_cut_since_slide: false } == before and horn.notes(held) == was
+  expect Horn { ..horn, is_slide_written_out: false } == before and horn.notes(held) == was
 }

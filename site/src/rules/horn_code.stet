@@ -9,6 +9,7 @@
 //
 // A trim can take away some of the tube that the slide was found in, and a pull can then put other
 // tubing there. The slide might not be found again, so then its six numbers follow the turns.
+// `Horn.is_slide_written_out` says when.
 import ./flare { Flare }
 import ./hairpin { Axis, Leg, Swing }
 import ./horn { Horn, TubeSteps, Valve, longest_tube }
@@ -48,7 +49,7 @@ pub fn encode(horn: Horn) -> Text {
 
 fn encode_tube(horn: Horn) -> Text {
   slide = horn.slide else return encode_pipe(horn.tube, none)
-  if not horn.is_cut_since_slide { return encode_pipe(horn.tube, slide.tube_steps) }
+  if not horn.is_slide_written_out { return encode_pipe(horn.tube, slide.tube_steps) }
   Slide { bend_start, bend_end, leg, axis, swing, tube_steps } = slide
   "{encode_pipe(horn.tube, none)}.{bend_start}.{bend_end}.{leg}.{axis}.{swing}.{tube_steps}"
 }

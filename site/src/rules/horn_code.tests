@@ -170,3 +170,17 @@ test "a slide that's written out has to keep the rule for slides" {
   // The hairpin would be in this tube's bell.
   expect decode(with_slide[..with_slide.size - 20] + ".100.109.50.0.180.300") is none
 }
+
+fn field_count(horn: Horn) -> Int { encode(horn).split('.').list().size }
+
+test "a slide is written out once a trim cuts into its tube, until a better one is found" {
+  short_slide = Pipe(0).then(19).then(20, 180).then(20).then(30, -90).then(200, 400)
+  var horn = Horn.of(Point {}, short_slide) else panic("there's no horn")
+  horn.lengthen_to(horn.tube.then(20), :best_slide)
+  expect horn.trim(20) is none and field_count(horn) == 5
+  expect horn.trim(2) is none and field_count(horn) == 11
+  horn.lengthen_to(horn.tube.then(20), :best_slide)
+  expect field_count(horn) == 11
+  horn.lengthen_to(horn.tube.then(50).then(20, 180).then(200), :best_slide)
+  expect horn.slide?.travel() == 250 and field_count(horn) == 6
+}

@@ -1,4 +1,5 @@
 // Finds the place in a tube, if there is one, that can move out like a trombone's slide.
+import ./flare { bell_start_in }
 import ./hairpin { Axis, Leg, Swing, fits, is_hairpin, longest_bend, most_splay, most_wobble }
 import ./pipe { Pipe, step_length }
 
@@ -35,7 +36,7 @@ pub fn Slide.lies_in(self, tube: Pipe) -> Bool {
   claim if result { is_slide(tube, self) }
 
   leg_sizes.has(@leg)
-    and 0 <= @start() < @end() <= min(@tube_steps, tube.steps()) * 85 / 100
+    and 0 <= @start() < @end() <= bell_start_in(min(@tube_steps, tube.steps()))
     and fits(tube.headings[@start()..@end()], @leg, @axis, @swing)
 }
 
@@ -80,8 +81,7 @@ fn find_with_leg(tube: Pipe, tube_steps: Size, leg: Leg, stretches: [Int?]) -> S
   require tube_steps <= tube.steps()
   claim if result is some(slide) { is_found_in(tube, slide) and slide.leg == leg }
 
-  // The last part of a tube is its bell, which is too wide to slide.
-  room = tube_steps * 85 / 100
+  room = bell_start_in(tube_steps)
   for bend in 1..=longest_bend {
     for start in 0..=room - 2 * leg - bend {
       out = stretches[start] else continue
