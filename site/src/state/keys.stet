@@ -46,8 +46,8 @@ pub fn release(event: KeyEvent) {
 fn run(command: Command) {
   hand.let_go()
   match command {
-    :undo => workshop.go_back()
-    :redo => workshop.go_forward()
+    :undo => workshop.undo()
+    :redo => workshop.redo()
     :abandon => {}
   }
 }

@@ -61,7 +61,7 @@ task open_link {
 
   code = @linked_code else return
   if horn_code.from_link(code) is some(horn) {
-    workshop.show(horn)
+    workshop.keep_without_saving(horn)
   } else {
     toasts.show("That link’s horn is damaged. It may have been cut short.", kind: :warning)
   }

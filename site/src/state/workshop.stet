@@ -1,6 +1,7 @@
 // The horn that's on the page, and the changes that are made to it.
 import widgets/toasts
 import ../rules/flare { Flare }
+import ../rules/history { History }
 import ../rules/horn { Horn }
 import ../rules/pipe { step_length }
 import ../rules/point { Point }
@@ -10,27 +11,34 @@ import ./sharing
 
 const first_horn = Sample.curly.horn()
 
-var finished = sharing.saved_horn() else first_horn
-var history = sharing.saved_steps()
-var is_last_step_flare = false
+// This tab's horn, and its steps of Undo.
+var own_history = History(sharing.saved_horn() else first_horn, sharing.saved_steps())
+live kept = @own_history.horn
 
-// These are changes that are still being made. They show at once, and are kept when they end.
+// Each tab goes on showing its own horn. But only one is saved, so another tab's counts as the
+// latest step here, where Undo can find it. A change that's saved starts from `history`, so it
+// isn't lost.
+live other_tabs_horn = if sharing.other_tabs_horn == @kept { none } else { sharing.other_tabs_horn }
+live history = with_step(@own_history, @other_tabs_horn)
+
+pub live can_undo = @history.steps.can_undo()
+pub live can_redo = @history.steps.can_redo()
+
+// These are changes that are still being made. They show at once, and are then kept or dropped.
 pub var sketch: Sketch? = none
 var trial_flare: Flare? = none
 
 pub live sketched = @sketch?.horn()
-pub live horn = @sketched else with_flare(@finished, @trial_flare)
-pub live is_changing = @horn != @finished
-pub live is_untouched = @sketch is none and @finished == first_horn
 
-// Each tab goes on showing its own horn. But only one is saved, so another tab's counts as a step
-// of this tab's history, where Undo can find it.
-live missed = if sharing.other_tabs_horn == @finished { none } else { sharing.other_tabs_horn }
-pub live can_undo = @history.can_undo() or @missed is not none
-pub live can_redo = @history.can_redo() and @missed is none
+// The horn that's seen and heard.
+pub live horn = @sketched else with_flare(@kept, @trial_flare)
+pub live is_changing = @horn != @kept
+pub live is_untouched = @sketch is none and @kept == first_horn
 
-fn record_missed() {
-  if @missed is some(other) { @history.record(other) }
+fn with_step(take base: History, step: Horn?) -> History {
+  var longer = base
+  if step is some(other) { longer.add_step(other) }
+  longer
 }
 
 fn with_flare(take base: Horn, flare: Flare?) -> Horn {
@@ -39,67 +47,59 @@ fn with_flare(take base: Horn, flare: Flare?) -> Horn {
   changed
 }
 
-pub fn keep(take next: Horn) {
-  if next == @finished { return drop_unfinished() }
-  record_missed()
-  show(next)
-  sharing.save(@finished, @history)
-}
-
-// Changes the horn without saving it.
-pub fn show(take next: Horn) {
-  drop_unfinished()
-  if next == @finished { return }
-  @history.record(@finished)
-  @finished = next
-  @is_last_step_flare = false
-}
-
 pub fn drop_unfinished() {
   @sketch = none
   @trial_flare = none
 }
 
-pub fn go_back() {
+// Drops what's unfinished, and then makes a change and saves it. `make` returns false if there's
+// nothing to change, and so does this.
+fn change(make: fn(edit History) -> Bool) -> ignorable Bool {
   drop_unfinished()
-  @is_last_step_flare = false
-  if @missed is not none {
+  var next = @history
+  if not make(edit next) { return false }
+  @own_history = next
+  sharing.save(@own_history.horn, @own_history.steps)
+  true
+}
+
+pub fn keep(next: Horn) { change((edit it) => it.change_to(next)) }
+pub fn redo() { change((edit it) => it.redo()) }
+
+pub fn undo() {
+  if @other_tabs_horn is not none {
     toasts.show("This is the horn that you made in another tab.")
   }
 
-  record_missed()
-  @finished = @history.undo(@finished) else return
-  sharing.save(@finished, @history)
+  change((edit it) => it.undo())
 }
 
-pub fn go_forward() {
+// It's a step of Undo like any other, but what's saved stays as it is until the next change.
+pub fn keep_without_saving(take next: Horn) {
   drop_unfinished()
-  if not @can_redo { return }
-  @finished = @history.redo(@finished) else return
-  sharing.save(@finished, @history)
+  _ = @own_history.change_to(next)
 }
 
 pub fn try_flare(flare: Flare) { @trial_flare = flare }
 pub fn drop_flare() { @trial_flare = none }
 
-// Changes of flare in a row are one step, or a held arrow key would soon fill the history.
 pub fn keep_flare() {
   flare = @trial_flare else return
-  if @is_last_step_flare and @missed is none { go_back() }
-  is_changed = flare != @finished.flare
-  keep(with_flare(@finished, flare))
-  @is_last_step_flare = is_changed
+  is_saved = change((edit it) => it.change_flare(flare))
+
+  // The next flare has no step to join, since this one made none.
+  if not is_saved { @own_history.end_run_of_flares() }
 }
 
 pub fn remove_valve(index: Size) {
-  var next = @finished
+  var next = copy @kept
   next.remove_valve(index)
   keep(next)
 }
 
 pub fn trim(steps: Size) {
   drop_unfinished()
-  var next = @finished
+  var next = copy @kept
   refusal = next.trim(steps) else return keep(next)
   reason = match refusal {
     :too_short => "A horn needs 40 cm of tube."

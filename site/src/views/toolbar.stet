@@ -25,7 +25,7 @@ pub view Toolbar() {
         aria-label="Undo"
         data-tip="Undo"
         disabled={not workshop.can_undo}
-        on.click={workshop.go_back()}
+        on.click={workshop.undo()}
       >
         <Icon name={icons.undo_2}/>
       </button>
@@ -34,7 +34,7 @@ pub view Toolbar() {
         aria-label="Redo"
         data-tip="Redo"
         disabled={not workshop.can_redo}
-        on.click={workshop.go_forward()}
+        on.click={workshop.redo()}
       >
         <Icon name={icons.redo_2}/>
       </button>
