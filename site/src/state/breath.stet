@@ -14,7 +14,7 @@ data Breath { source: Source, strength: Partial, number: Int }
 var blowing: List<Breath> = []
 var breath_count = 0
 
-pub live columns = columns_of(workshop.horn, player.pull)
+pub live columns = columns_of(workshop.horn, player.slide_out)
 
 pub live column = @columns.first_where(it => it.valves == player.fingering.valves)
   else panic("the chart has every fingering")

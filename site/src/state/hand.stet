@@ -19,13 +19,14 @@ const finger_reach = 10.0
 pub const breath_step = 36.0
 
 // Only one pointer works the picture at a time, so a second finger can't spoil a stroke.
-// `from`, `pull` and `scale` are from the press: the pointer, the slide and the size of the horn.
-data Grip { pointer: Int, part: Part, from: Point, pull: Int, scale: F64 }
+// `from`, `slide_out` and `scale` are from the press: the pointer, the slide and the size of the
+// horn.
+data Grip { pointer: Int, part: Part, from: Point, slide_out: Int, scale: F64 }
 
 var grip: Grip? = none
 var hovered = Part.sky
 
-pub live layout = Layout.of(workshop.horn, player.pull)
+pub live layout = Layout.of(workshop.horn, player.slide_out)
 
 // The old horn stays where it is until a stroke has made a new one.
 live stroke_frame = if workshop.sketched is none { none } else { workshop.sketch?.frame }
@@ -53,13 +54,13 @@ pub fn press(event: PointerEvent) {
     pointer: event.id,
     part: pressed,
     from,
-    pull: player.own_pull,
+    slide_out: player.own_slide_out,
     scale: @frame.scale,
   }
 
   match pressed {
     :sky => workshop.begin_sketch(Sketch.new_horn(workshop.horn, from))
-    :bell => workshop.begin_sketch(Sketch.longer(workshop.horn, from, player.own_pull))
+    :bell => workshop.begin_sketch(Sketch.longer(workshop.horn, from, player.own_slide_out))
     :tube(_) if workshop.horn.valves.size == most_valves =>
       toasts.show("A horn has room for three valves. Remove one to draw another.")
     :tube(at) => workshop.begin_sketch(Sketch.detour(workshop.horn, @layout, at))
@@ -79,7 +80,7 @@ pub fn move(event: PointerEvent) {
   match held.part {
     :mouthpiece => blow_from(point_of(event))
     :slide => drag_slide(held, point_of(event))
-    else => workshop.follow(point_of(event), player.own_pull)
+    else => workshop.follow(point_of(event), player.own_slide_out)
   }
 }
 
@@ -91,7 +92,7 @@ fn blow_from(point: Point) {
 fn drag_slide(held: Grip, to: Point) {
   slide = workshop.horn.slide else return
   moved = ((to - held.from) / held.scale).along(F64(slide.axis)).round().to_int_clamped(-1000, 1000)
-  player.pull_slide(held.pull + moved)
+  player.move_slide(held.slide_out + moved)
 }
 
 pub fn release(event: PointerEvent) {

@@ -5,18 +5,24 @@ import ./workshop
 // A click leaves a valve down, since one pointer can't hold it and blow too. A key holds it.
 var latched = [false; most_valves]
 var keyed = [false; most_valves]
-var slide_out: Size = 0
 
-// Where the Slide control has the slide, during a touch that may yet turn out to be a scroll.
-var trial_pull: Size? = none
+// Where the player has put the slide, in millimeters out. A touch on the Slide control may yet turn
+// out to be a scroll, so until it ends, `before_trial` is where the slide would go back to.
+data SlidePlace { out: Size = 0, before_trial: Size? = none }
+
+var own_slide = SlidePlace {}
 
 // While the page plays a tune, it works the valves and the slide. The player's own stay as they
 // were, apart from the keys that are held.
 var lent: Fingering? = none
 
-pub live own_pull = workshop.horn.slide_out(Fingering { slide: @trial_pull else @slide_out })
-pub live pull = if @lent is some(held) { workshop.horn.slide_out(held) } else { @own_pull }
-pub live fingering = Fingering { valves: [is_down(0), is_down(1), is_down(2)], slide: @pull }
+// How far out the player has the slide, and how far out it's seen and heard. Both are within its
+// travel, and they differ only while the page has the horn.
+pub live own_slide_out = within_travel(@own_slide.out)
+pub live slide_out = within_travel(@lent?.slide else @own_slide.out)
+pub live fingering = Fingering { valves: [is_down(0), is_down(1), is_down(2)], slide: @slide_out }
+
+fn within_travel(slide: Size) -> Int { workshop.horn.slide_out(Fingering { slide }) }
 
 fn is_down(valve: Size) -> Bool {
   is_held = if @lent is some(held) { held.valves[valve] } else { @latched[valve] or @keyed[valve] }
@@ -33,17 +39,23 @@ pub fn toggle_valve(valve: Size) {
 pub fn set_valves(valves: [Bool; most_valves]) { @latched = valves }
 pub fn key_valve(valve: Size, is_held: Bool) { @keyed[valve] = is_held }
 
-pub fn pull_slide(millimeters: Int) {
-  try_pull(millimeters)
-  keep_pull()
+// A move by the slide's handle is final, and so leaves nothing to go back to.
+pub fn move_slide(millimeters: Int) {
+  @own_slide = SlidePlace { out: if @lent is none { max(0, millimeters) } else { @own_slide.out } }
 }
 
-pub fn try_pull(millimeters: Int) {
-  if @lent is none { @trial_pull = max(0, millimeters) }
+// A move by the Slide control is a trial, which is then kept or dropped.
+pub fn try_slide(millimeters: Int) {
+  if @lent is not none { return }
+  before_trial = @own_slide.before_trial else @own_slide.out
+  @own_slide = SlidePlace { out: max(0, millimeters), before_trial }
 }
 
-pub fn keep_pull() { @slide_out = @trial_pull.take() else @slide_out }
-pub fn drop_pull() { @trial_pull = none }
+pub fn keep_slide() { @own_slide.before_trial = none }
+
+pub fn drop_slide() {
+  @own_slide = SlidePlace { out: @own_slide.before_trial else return }
+}
 
 // Valves and a slide that are new to the horn start at rest.
 task lift_valves {
@@ -55,7 +67,7 @@ task lift_valves {
 task close_slide {
   restart on workshop.horn.slide
 
-  (@slide_out, @trial_pull) = (0, none)
+  @own_slide = SlidePlace {}
 }
 
 pub fn release_keys() { @keyed = [false; most_valves] }

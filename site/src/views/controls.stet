@@ -108,14 +108,16 @@ view ValveButton(index: Size, valve: Valve) {
 view SlideControl() {
   if workshop.horn.slide is some(slide) {
     <label class="slide">
-      <span class="name">"Slide" <output class="slide-out">"{player.pull} mm out"</output></span>
+      <span class="name">
+        "Slide" <output class="slide-out">"{player.slide_out} mm out"</output>
+      </span>
       <Slider
         label="Slide"
         most={slide.travel()}
-        shown={player.pull}
-        on.move={player.try_pull(value)}
-        on.keep={player.keep_pull()}
-        on.abandon={player.drop_pull()}
+        shown={player.slide_out}
+        on.move={player.try_slide(value)}
+        on.keep={player.keep_slide()}
+        on.abandon={player.drop_slide()}
       />
       if lesson.next_way is some(way) {
         along = F64(way.fingering.slide) / F64(slide.travel())

@@ -18,7 +18,7 @@ import ./tubing
 live is_starting_over = workshop.sketch?.purpose == :new_horn and workshop.sketched is none
 
 // The invitation gives way to the slide and to the herd's homecoming, which need its room.
-live is_inviting = workshop.is_untouched and player.pull == 0 and not pasture.is_all_home
+live is_inviting = workshop.is_untouched and player.slide_out == 0 and not pasture.is_all_home
 
 pub view Stage() {
   live framing = "translate({hand.frame.offset.x} {hand.frame.offset.y}) scale({hand.frame.scale})"
