@@ -86,7 +86,7 @@ pub fn move(event: PointerEvent) {
 
 fn blow_from(point: Point) {
   steps = @cup.distance_to(point) / breath_step
-  breath.blow(:mouthpiece, 1 + steps.to_int_clamped(0, partial_count - 1))
+  player.blow(:mouthpiece, 1 + steps.to_int_clamped(0, partial_count - 1))
 }
 
 fn drag_slide(held: Grip, to: Point) {

@@ -4,6 +4,7 @@ import ../rules/resonance { Partial }
 import ./breath
 import ./hand
 import ./player
+import ./recital
 import ./workshop
 
 const valve_codes: List<Text> = ["Digit1", "Digit2", "Digit3"]
@@ -29,7 +30,7 @@ pub fn press(event: KeyEvent) {
   if @listener.press(event, @commands) is some(command) { return run(command) }
   if event.ctrl or event.meta or event.alt or event.repeat { return }
   if valve_codes.find(event.code) is some(valve) { player.key_valve(valve, true) }
-  if partial_for(event) is some(partial) { breath.blow(:key(partial), partial) }
+  if partial_for(event) is some(partial) { player.blow(:key(partial), partial) }
 }
 
 pub fn release(event: KeyEvent) {
@@ -57,6 +58,7 @@ task let_go_on_leaving {
   loop {
     await Window.wait_for(["blur"])
     player.release_keys()
+    recital.stop()
     breath.rest_all()
     hand.let_go()
   }

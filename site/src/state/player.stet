@@ -1,5 +1,8 @@
-// What the player's fingers are doing.
+// What the player is doing to the horn: blowing, and working the valves and the slide.
 import ../rules/horn { Fingering, most_valves }
+import ../rules/resonance { Partial }
+import ./breath { Source }
+import ./recital
 import ./workshop
 
 // A click leaves a valve down, since one pointer can't hold it and blow too. A key holds it.
@@ -14,26 +17,28 @@ var own_slide = SlidePlace {}
 
 // While the page plays a tune, it works the valves and the slide. The player's own stay as they
 // were, apart from the keys that are held.
-var lent: Fingering? = none
+live is_lent = recital.fingering is not none
 
 // How far out the player has the slide, and how far out it's seen and heard. Both are within its
 // travel, and they differ only while the page has the horn.
 pub live own_slide_out = within_travel(@own_slide.out)
-pub live slide_out = within_travel(@lent?.slide else @own_slide.out)
+pub live slide_out = within_travel(recital.fingering?.slide else @own_slide.out)
 pub live fingering = Fingering { valves: [is_down(0), is_down(1), is_down(2)], slide: @slide_out }
 
 fn within_travel(slide: Size) -> Int { workshop.horn.slide_out(Fingering { slide }) }
 
 fn is_down(valve: Size) -> Bool {
-  is_held = if @lent is some(held) { held.valves[valve] } else { @latched[valve] or @keyed[valve] }
+  is_held = recital.fingering?.valves[valve] else (@latched[valve] or @keyed[valve])
   valve < workshop.horn.valves.size and is_held
 }
 
-pub fn lend(held: Fingering) { @lent = held }
-pub fn take_back() { @lent = none }
+pub fn blow(source: Source, strength: Partial) {
+  recital.give_way()
+  breath.blow(source, strength)
+}
 
 pub fn toggle_valve(valve: Size) {
-  if @lent is none { @latched[valve] = not @latched[valve] }
+  if not @is_lent { @latched[valve] = not @latched[valve] }
 }
 
 pub fn set_valves(valves: [Bool; most_valves]) { @latched = valves }
@@ -41,12 +46,12 @@ pub fn key_valve(valve: Size, is_held: Bool) { @keyed[valve] = is_held }
 
 // A move by the slide's handle is final, and so leaves nothing to go back to.
 pub fn move_slide(millimeters: Int) {
-  @own_slide = SlidePlace { out: if @lent is none { max(0, millimeters) } else { @own_slide.out } }
+  @own_slide = SlidePlace { out: if @is_lent { @own_slide.out } else { max(0, millimeters) } }
 }
 
 // A move by the Slide control is a trial, which is then kept or dropped.
 pub fn try_slide(millimeters: Int) {
-  if @lent is not none { return }
+  if @is_lent { return }
   before_trial = @own_slide.before_trial else @own_slide.out
   @own_slide = SlidePlace { out: max(0, millimeters), before_trial }
 }

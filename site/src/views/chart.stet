@@ -31,7 +31,7 @@ fn blow_at(event: PointerEvent, last_column: Int?) {
   // The valves are only set on the way into a column, so they can still be worked meanwhile.
   if last_column != column { player.set_valves(breath.columns[column].valves) }
   @held = (event.id, column)
-  breath.blow(:chart, partial_count - row)
+  player.blow(:chart, partial_count - row)
 }
 
 fn release(event: PointerEvent) {

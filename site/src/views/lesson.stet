@@ -10,7 +10,6 @@ import ../state/adviser
 import ../state/keys
 import ../state/lesson
 import ../state/recital
-import ../state/speaker
 
 pub view Tunes() {
   <div class="tunes" role="group" aria-label="Tunes">
@@ -37,14 +36,8 @@ pub view Lesson(tune: Tune) {
 }
 
 view ListenButton() {
-  <button
-    class="listen small"
-    on.click={
-      speaker.wake()
-      if recital.is_playing { recital.stop() } else { recital.start() }
-    }
-  >
-    if recital.is_playing {
+  <button class="listen small" on.click={recital.toggle(:tune)}>
+    if recital.playing == :tune {
       <Icon name={icons.square}/>"Stop"
     } else {
       <Icon name={icons.ear}/>"Listen"
@@ -102,10 +95,10 @@ fn wording_of(advice: Advice) -> Text {
 view Row() {
   // A phone has room for only a few notes. Only the row scrolls, so the chart stays under a finger.
   task follow_the_tune {
-    restart on lesson.next, recital.place
+    restart on lesson.next, recital.place_in_tune
 
     await next_draw()
-    place = (recital.place else lesson.next) else return
+    place = (recital.place_in_tune else lesson.next) else return
     (some(row), some(first), some(note)) = (
       page.rect("#row"),
       page.rect(".tune-note"),
@@ -117,7 +110,7 @@ view Row() {
 
   <ol id="row" class="tune-notes" aria-label="The tune's notes" tabindex="0">
     for i, note in lesson.row key i {
-      <Note note={note} is_next={lesson.next == i} is_heard={recital.place == i}/>
+      <Note note={note} is_next={lesson.next == i} is_heard={recital.place_in_tune == i}/>
     }
   </ol>
 }

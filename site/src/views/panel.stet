@@ -1,7 +1,7 @@
 // What the horn can play, and what it's playing.
 import icons { Icon }
 import ../state/breath
-import ../state/speaker
+import ../state/recital
 import ./chart { Chart }
 import ./keyboard { Keyboard }
 import ./unrolled { Unrolled }
@@ -24,16 +24,8 @@ pub view Panel() {
 }
 
 view CallButton() {
-  live is_calling = breath.play_call.running
-
-  <button
-    class="primary"
-    on.click={
-      speaker.wake()
-      if @is_calling { breath.stop_call() } else { breath.play_call() }
-    }
-  >
-    if @is_calling {
+  <button class="primary" on.click={recital.toggle(:call)}>
+    if recital.playing == :call {
       <Icon name={icons.square}/>"Stop"
     } else {
       <Icon name={icons.play}/>"Play a call"
