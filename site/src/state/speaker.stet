@@ -1,6 +1,7 @@
 // Sends what's played to the browser's audio thread.
 import browser
 import sound
+import worker { Kept }
 import widgets/toasts
 import ../rules/resonance { partial_count }
 import ../sound/brass { Tone }
@@ -43,6 +44,67 @@ action resume() {
   }
 }
 
+task play {
+  await until @audio is not none
+  valley = await load() else return warn_of_address()
+  await send_to(valley)
+}
+
+// Sends each change of tone, and each cue, for as long as the page is open.
+fn send_to(take kept: Kept<Valley>) {
+  var valley = kept
+  loop {
+    (sent, answers) = (@tone, replace(edit @cues, []))
+    await valley.run((edit it) => {
+      it.blow(sent)
+      for answer in answers { it.answer(answer) }
+    })
+
+    await until @tone != sent or not @cues.is_empty()
+  }
+}
+
+// Tries until the synthesizer is loaded. This is none if the address is insecure, where it never
+// will be.
+fn load() -> Kept<Valley>? {
+  loop {
+    attempt = Attempt { breath: breath.number, reconnections: @reconnections }
+    if await try_to_load() is some(valley) { return valley }
+    if not window.is_secure_context { return none }
+    warn_of_silence()
+    await replace_context()
+    await until is_time_to_retry(attempt)
+
+    // It's too late for the answers that the cattle gave meanwhile.
+    @cues = []
+  }
+}
+
+// Fetches the synthesizer, and connects it to the speakers.
+fn try_to_load() -> Kept<Valley>? {
+  context = try @audio
+  rate = F64(context.sample_rate)
+  (node, valley) = try await sound.keep(context, () => Valley(rate), Valley.fill)
+  node.connect(context.destination)
+  valley
+}
+
+// A context remembers that its script failed to load, and won't fetch it again.
+fn replace_context() {
+  failed = @audio else return
+  @audio = AudioContext()
+  await failed.close() catch _ {}
+}
+
+// How things stood when a load began.
+data Attempt { breath: Int?, reconnections: Int }
+
+// That's at each new breath, and whenever the browser sees the connection come back.
+fn is_time_to_retry(last: Attempt) -> Bool {
+  @reconnections != last.reconnections
+    or (breath.number is not none and breath.number != last.breath)
+}
+
 var reconnections = 0
 
 task count_reconnections {
@@ -52,30 +114,11 @@ task count_reconnections {
   }
 }
 
-// The synthesizer is fetched when it's first needed. If that fails, it's tried again at each new
-// breath, and whenever the browser sees the connection come back.
-task play {
-  await until @audio is not none
-  while @audio is some(context) {
-    (tried_breath, tried_connection) = (breath.number, @reconnections)
-    await play_through(context)
-    if not window.is_secure_context {
-      return toasts.show(
-        "This browser won't make the horn's sound. It needs an https address.",
-        kind: :warning,
-      )
-    }
-
-    warn_of_silence()
-
-    // A context remembers that its script failed to load, and won't fetch it again.
-    @audio = AudioContext()
-    await context.close() catch _ {}
-    await until @reconnections != tried_connection
-      or (breath.number is not none and breath.number != tried_breath)
-
-    @cues = []
-  }
+fn warn_of_address() {
+  toasts.show(
+    "This browser won't make the horn's sound. It needs an https address.",
+    kind: :warning,
+  )
 }
 
 // There's one notice at a time, however many notes go unheard.
@@ -90,20 +133,4 @@ action warn_of_silence() {
   )
 
   await sleep(duration)
-}
-
-// This only returns if the synthesizer couldn't be loaded.
-fn play_through(context: AudioContext) {
-  rate = F64(context.sample_rate)
-  var (node, valley) = await sound.keep(context, () => Valley(rate), Valley.fill) else return
-  node.connect(context.destination)
-  loop {
-    (sent, answers) = (@tone, replace(edit @cues, []))
-    await valley.run((edit it) => {
-      it.blow(sent)
-      for answer in answers { it.answer(answer) }
-    })
-
-    await until @tone != sent or not @cues.is_empty()
-  }
 }
