@@ -2,8 +2,8 @@
 import ./helpers { ring, straight }
 import ./horn { Horn }
 
-// The tube runs along the x axis to 800. Its cup is at -28. Its
-// valve is at 100, and has a loop of 75 mm across that hangs below.
+// The tube runs along the x axis to 800. Its cup is at -28. Its valve is at 100, and has a loop of
+// 75 mm across that hangs below.
 fn pressed(x: F64, y: F64, reach: F64) -> Part {
   var horn = Horn.of(Point {}, straight(160)) else panic("the tube doesn't fit")
   expect horn.add_valve(20, ring(48))
